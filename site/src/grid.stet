@@ -1,0 +1,206 @@
+// The town's grid, and all that can be done to it. Other modules can only change a Grid through
+// these methods, so its rules hold whatever the player, the helper or the storm does.
+import ./homes { Homes }
+import ./wiring { Wiring, source }
+
+// A damaged line is still joined to both of its ends, and is a fault on their island until it's
+// cut. A crew then mends it, and hands it back with its switch open.
+pub type Condition = sound | damaged | mending(ticks_left: Size)
+
+// `rating` is the watts that a line can carry for good. Above that it gains `heat`, until it trips.
+pub data Line { rating: Size, condition: Condition = :sound, heat: Size = 0 }
+
+pub type Refusal = already_closed | being_mended | makes_loop | energizes_fault
+
+pub const mending_ticks = 300
+pub const trip_heat = 300
+
+pub type Grid {
+  pub readonly wiring: Wiring,
+  pub readonly lines: List<Line>,
+  pub readonly homes: List<Homes>,
+}
+  claim @lines.size == @wiring.ends.size and @homes.size == @wiring.places.size
+  // A damaged line never has power at either end.
+  claim every id, line in @lines {
+    if line.condition is :damaged {
+      @wiring.is_closed[id]
+        and not @wiring.is_lit(@wiring.ends[id].a)
+        and not @wiring.is_lit(@wiring.ends[id].b)
+    }
+  }
+  // A line that a crew is working on is never switched in.
+  claim every id, line in @lines {
+    if line.condition is :mending(_) { not @wiring.is_closed[id] }
+  }
+
+pub fn Grid.new(take wiring: Wiring, ratings: [Size], take homes: List<Homes>) -> Grid {
+  require ratings.size == wiring.ends.size and homes.size == wiring.places.size
+
+  Grid { wiring, lines: ratings.map(rating => Line { rating }), homes }
+}
+
+// ## Switching
+
+pub fn Grid.has_fault(self, island: Size) -> Bool {
+  claim result == any id in 0..@lines.size {
+    @lines[id].condition is :damaged and @wiring.island(@wiring.ends[id].a) == island
+  }
+
+  for id, line in @lines {
+    if line.condition is :damaged and @wiring.island(@wiring.ends[id].a) == island { return true }
+  }
+
+  false
+}
+
+// Why a switch won't close, or none if it will. An overload is no reason, since that's the
+// player's to judge.
+pub fn Grid.refusal(self, line: Size) -> Refusal? {
+  require line < @lines.size
+
+  (a, b) = (@wiring.island(@wiring.ends[line].a), @wiring.island(@wiring.ends[line].b))
+  if @wiring.is_closed[line] { return :already_closed }
+  if @lines[line].condition is :mending(_) { return :being_mended }
+  if a == b { return :makes_loop }
+  if (a == source and @has_fault(b)) or (b == source and @has_fault(a)) { return :energizes_fault }
+  none
+}
+
+// Closes a switch, or else says why it refused.
+pub fn Grid.close(edit self, line: Size) -> Refusal? {
+  require line < @lines.size
+  spec ends = old @wiring.ends[line]
+  spec is_available = not old @wiring.is_closed[line] and old @lines[line].condition is :sound
+  spec joins_two_islands = old @wiring.island(ends.a) != old @wiring.island(ends.b)
+  spec reaches_fault = (old @wiring.is_lit(ends.a) and old @has_fault(@wiring.island(ends.b)))
+    or (old @wiring.is_lit(ends.b) and old @has_fault(@wiring.island(ends.a)))
+  claim (result is none) == (is_available and joins_two_islands and not reaches_fault)
+  claim if result is not none { identical(self, old self) }
+  claim if result is none {
+    @wiring.is_closed == (old @wiring.is_closed).with_item_at(line, true)
+  }
+
+  claim @wiring.ends == old @wiring.ends and @lines == old @lines and @homes == old @homes
+
+  // Closing a switch puts nobody in the dark.
+  claim every site in 0..@homes.size { @wiring.is_lit(site) or not old @wiring.is_lit(site) }
+
+  refusal = @refusal(line)
+  if refusal is none { @wiring.close(line) }
+  refusal
+}
+
+// Opens a closed switch. If its line is damaged, that cuts it free, and a crew sets to work on it.
+pub fn Grid.open(edit self, line: Size) {
+  require line < @lines.size
+  claim @wiring.is_closed == (old @wiring.is_closed).with_item_at(line, false)
+  claim @lines[line].condition is not :damaged
+  claim @lines.size == old @lines.size and @homes == old @homes
+
+  if not @wiring.is_closed[line] { return }
+  @wiring.open(line)
+  if @lines[line].condition is :damaged { @lines[line].condition = :mending(mending_ticks) }
+}
+
+// ## The storm
+
+// Brings down a closed line. If it had power, the switch that feeds it trips in the same instant.
+// The lines from the source are out of the storm's reach.
+pub fn Grid.damage(edit self, line: Size) {
+  require line < @lines.size and @wiring.is_closed[line] and not @wiring.ends[line].has(source)
+  claim @lines[line].condition is :damaged
+
+  upper_end = @wiring.ends[line].opposite(@wiring.lower_end(line))
+  if @wiring.is_lit(upper_end) and @wiring.places[upper_end].route.last() is some(feed) {
+    @wiring.open(feed)
+  }
+
+  @lines[line].condition = :damaged
+}
+
+// Takes a line out of service until a crew has spent this long on it.
+pub fn Grid.take_out(edit self, line: Size, ticks: Size) {
+  require line < @lines.size
+
+  @open(line)
+  @lines[line].condition = :mending(ticks)
+}
+
+// ## Loads
+
+pub spec fn draw_on(grid: Grid, line: Size, site: Int) -> Int {
+  is_fed_by_line = 0 <= site < grid.homes.size
+    and grid.wiring.is_lit(site)
+    and grid.wiring.places[site].route.has(line)
+  if is_fed_by_line { grid.homes[site].demand() } else { 0 }
+}
+
+// A line carries the demand of every lit site whose path runs through it, surges and all.
+pub spec fn load(grid: Grid, line: Size) -> Int {
+  range_list(0, grid.homes.size).sum(site => draw_on(grid, line, site))
+}
+
+pub spec fn is_within_ratings(grid: Grid) -> Bool {
+  every id, line in grid.lines { load(grid, id) <= line.rating }
+}
+
+pub fn Grid.load_on(self, line: Size) -> Int {
+  claim result == load(self, line)
+
+  var watts = 0
+  for site, place in @wiring.places {
+    invariant watts == range_list(0, site).sum(earlier => draw_on(self, line, earlier))
+
+    if place.root == source and place.route.has(line) { watts += @homes[site].demand() }
+  }
+
+  watts
+}
+
+// ## Time
+
+// Moves on by one tick, and returns the line that tripped, if one did.
+pub fn Grid.tick(edit self) -> Size? {
+  claim if result is some(line) {
+    line < old @lines.size and load(old self, line) > (old @lines)[line].rating
+  }
+
+  claim if result is none { @wiring == old @wiring }
+
+  // Left alone, a grid that's within its ratings stays so, and nothing trips.
+  claim if is_within_ratings(old self) { result is none and is_within_ratings(self) }
+
+  tripped = @first_to_trip()
+  @lines = List.filled_by(@lines.size, id => @lines[id].after_tick(@load_on(id)))
+  @homes = List.filled_by(@homes.size, site => if @wiring.is_lit(site) {
+    @homes[site].after_lit_tick()
+  } else {
+    @homes[site].after_dark(1)
+  })
+
+  if tripped is some(line) { @open(line) }
+  tripped
+}
+
+// Only one line trips at a time, since that may be enough to save the others.
+fn Grid.first_to_trip(self) -> Size? {
+  for id, line in @lines {
+    if line.heat >= trip_heat and @load_on(id) > line.rating { return id }
+  }
+
+  none
+}
+
+// A line can ride out a slight overload for a few seconds, and a gross one for hardly any time.
+fn Line.after_tick(self, watts: Int) -> Line {
+  percent_over = (watts - @rating) * 100 / max(@rating, 1)
+  heat = if watts > @rating { min(@heat + 5 + percent_over, trip_heat) } else { max(@heat - 6, 0) }
+  condition: Condition = match @condition {
+    :mending(ticks_left) if ticks_left > 1 => :mending(ticks_left - 1)
+    :mending(_) | :sound => :sound
+    :damaged => :damaged
+  }
+
+  Line { rating: @rating, condition, heat }
+}
