@@ -83,8 +83,10 @@ pub fn Grid.close(edit self, line: Size) -> Refusal? {
 
   claim @wiring.ends == old @wiring.ends and @lines == old @lines and @homes == old @homes
 
-  // Closing a switch puts nobody in the dark.
-  claim every site in 0..@homes.size { @wiring.is_lit(site) or not old @wiring.is_lit(site) }
+  // Every site that was lit still is, and by the same path.
+  claim every site, place in old @wiring.places {
+    if place.root == source { @wiring.places[site] == place }
+  }
 
   refusal = @refusal(line)
   if refusal is none { @wiring.close(line) }

@@ -91,6 +91,10 @@ pub fn Wiring.close(edit self, line: Size) {
     @is_lit(site) == (place.root == source or (is_joined and (first == source or second == source)))
   }
 
+  claim every site, place in old @places {
+    if place.root == source { @places[site] == place }
+  }
+
   ends = @ends[line]
   (upper, lower) = if @is_lit(ends.b) { (ends.b, ends.a) } else { (ends.a, ends.b) }
   @make_root(lower)
