@@ -16,6 +16,4 @@ pub fn River.distance(self, at: Vec2) -> F32 {
   abs(at.x - @x_at(at.y)) / sqrt(1 + slope * slope) - half_width
 }
 
-pub fn River.separates(self, a: Vec2, b: Vec2) -> Bool {
-  (a.x < @x_at(a.y)) != (b.x < @x_at(b.y))
-}
+pub fn River.separates(self, a: Vec2, b: Vec2) -> Bool { (a.x < @x_at(a.y)) != (b.x < @x_at(b.y)) }
