@@ -1,0 +1,57 @@
+// Which part of the town the window shows.
+import shading { Camera2d, Vec2, vec2 }
+import extra/gestures { Motion }
+import ./layout
+
+const most_scale: F32 = 6
+
+// `window` is in CSS pixels, and `scale` is how many of those one of the town's units takes.
+pub type Camera { pub readonly window: Vec2, pub readonly center: Vec2, pub readonly scale: F32 }
+
+// Shows the whole town, unless the window is so narrow that its switches would be too small to tap.
+pub fn Camera.new(window: Vec2) -> Camera {
+  fits_height = window.y / layout.size.y
+  scale = if window.x < window.y { fits_height * 0.85 } else { whole_town_scale(window) }
+  Camera { window, center: Vec2.zero(), scale }
+}
+
+fn whole_town_scale(window: Vec2) -> F32 { min(window.x / layout.size.x, window.y / layout.size.y) }
+
+pub fn Camera.resize(edit self, window: Vec2) {
+  if window != @window { self = Camera(window) }
+}
+
+pub fn Camera.to_town(self, pixel: Vec2) -> Vec2 { @center + (pixel - @window / 2) / @scale }
+
+pub fn Camera.to_window(self, at: Vec2) -> Vec2 { (at - @center) * @scale + @window / 2 }
+
+pub fn Camera.rectangle(self) -> Camera2d {
+  Camera2d { top_left: @to_town(Vec2.zero()), size: @window / @scale }
+}
+
+// What was under a drag or a pinch stays under it, until the town's edge stops it.
+pub fn Camera.follow(edit self, motion: Motion) {
+  now_at = vec2(F32(motion.x), F32(motion.y))
+  held = @to_town(now_at - vec2(F32(motion.dx), F32(motion.dy)))
+  @scale =
+    (@scale * F32(motion.scale)).clamp(min(whole_town_scale(@window), most_scale), most_scale)
+  @look_at(held - (now_at - @window / 2) / @scale)
+}
+
+fn Camera.look_at(edit self, at: Vec2) {
+  reach = (layout.size / 2 - @window / @scale / 2).max(Vec2.zero()) + 120 / @scale
+  @center = at.min(reach).max(-reach)
+}
+
+test "zooming keeps the place under the pointer still" {
+  var camera = Camera(vec2(1200, 800))
+  before = camera.to_town(vec2(900, 300))
+  camera.follow(Motion { x: 900, y: 300, scale: 3 })
+  expect camera.scale == 2 and (camera.to_town(vec2(900, 300)) - before).length() < 0.01
+}
+
+test "the town can't be dragged out of sight" {
+  var camera = Camera(vec2(1200, 800))
+  camera.follow(Motion { x: 0, y: 0, dx: -90_000, dy: 90_000, scale: 0.01 })
+  expect (camera.to_window(Vec2.zero()) - vec2(480, 520)).length() < 0.01
+}
