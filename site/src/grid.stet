@@ -147,6 +147,15 @@ pub spec fn is_within_ratings(grid: Grid) -> Bool {
   every id, line in grid.lines { load(grid, id) <= line.rating }
 }
 
+pub fn Grid.dark_homes(self) -> Int {
+  var count = 0
+  for site, neighborhood in @homes {
+    if not @wiring.is_lit(site) { count += neighborhood.count }
+  }
+
+  count
+}
+
 pub fn Grid.load_on(self, line: Size) -> Int {
   claim result == load(self, line)
 
@@ -183,6 +192,24 @@ pub fn Grid.tick(edit self) -> Size? {
 
   if tripped is some(line) { @open(line) }
   tripped
+}
+
+// A copy to plan with, in which the lit sites' surges are over.
+pub fn Grid.settled(self) -> Grid {
+  rested = List.filled_by(@homes.size, site => {
+    if @wiring.is_lit(site) { Homes { ..@homes[site], surge: 0 } } else { @homes[site] }
+  })
+
+  Grid { wiring: @wiring, lines: @lines, homes: rested }
+}
+
+// A copy to plan with, in which the dark sites have cooled for this much longer.
+pub fn Grid.cooled(self, ticks: u16) -> Grid {
+  colder = List.filled_by(@homes.size, site => {
+    if @wiring.is_lit(site) { @homes[site] } else { @homes[site].after_dark(ticks) }
+  })
+
+  Grid { wiring: @wiring, lines: @lines, homes: colder }
 }
 
 // Only one line trips at a time, since that may be enough to save the others.

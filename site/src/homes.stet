@@ -6,8 +6,8 @@ pub const ticks_per_minute = 5
 
 pub const settled_watts = 800
 
-// After five hours all that can run is waiting to, and a longer outage adds nothing.
-pub const most_surge = 3000
+// After seven hours all that can run is waiting to, and a longer outage adds nothing.
+pub const most_surge = 4200
 const surge_per_dark_tick = 2
 
 pub type Surge = Int where 0 <= it <= most_surge
@@ -32,7 +32,7 @@ pub fn Homes.after_lit_tick(self) -> Homes {
   claim result.surge < @surge or result.surge == 0
   claim result.demand() <= @demand()
 
-  Homes { ..self, surge: max(@surge - @surge / 60 - 3, 0) }
+  Homes { ..self, surge: max(@surge - @surge / 100 - 3, 0) }
 }
 
 // Of two neighborhoods that began alike, the one that has been dark for longer wakes with the
@@ -47,13 +47,13 @@ pub proof fn longer_dark_demands_more(homes: Homes, shorter: u16, longer: u16) {
 
 expect Homes { count: 100 }.demand() == 80_000
 expect Homes { count: 100 }.after_dark(60 * ticks_per_minute).demand() == 140_000
-expect Homes { count: 100 }.after_dark(9 * 60 * ticks_per_minute).demand() == 380_000
+expect Homes { count: 100 }.after_dark(9 * 60 * ticks_per_minute).demand() == 500_000
 
-test "the worst surge halves in about four seconds, and is over in eighteen" {
+test "the worst surge halves in about six seconds, and is over in thirty" {
   var homes = Homes { count: 100, surge: most_surge }
-  for _ in 0..40 { homes = homes.after_lit_tick() }
-  expect 1400 < homes.surge < 1500
+  for _ in 0..65 { homes = homes.after_lit_tick() }
+  expect 2000 < homes.surge < 2100
 
-  for _ in 0..145 { homes = homes.after_lit_tick() }
+  for _ in 0..235 { homes = homes.after_lit_tick() }
   expect homes.surge == 0
 }

@@ -1,0 +1,53 @@
+// All that the helper has to say: a switch to close if there is one, and otherwise a remedy.
+import ./forecast { homes_relit, is_safe }
+import ./grid { Grid }
+import ./helper { Suggestion }
+import ./remedies { Remedy }
+import ./wiring { source }
+
+pub type Advice = close(Suggestion) | remedy(Remedy)
+
+// The switch or the damaged line that it points at.
+pub fn Advice.line(self) -> Size? {
+  match self {
+    :close(suggestion) => suggestion.line
+    :remedy(:cut(line) | :split(line) | :shift(line)) => line
+    :remedy(_) => none
+  }
+}
+
+// A switch that it says to close is safe, and no safe switch would relight more homes. If it names
+// none, no safe switch would relight any.
+pub spec fn is_sound(advice: Advice, grid: Grid) -> Bool {
+  most = if advice is :close(chosen) { chosen.homes } else { 0 }
+  is_true_of_switch = advice is not :close(suggestion)
+    or (is_safe(grid, suggestion.line) and homes_relit(grid, suggestion.line) == most)
+  is_true_of_switch and every line in 0..grid.lines.size {
+    if is_safe(grid, line) { homes_relit(grid, line) <= most }
+  }
+}
+
+// Remedies are slow to find, so the caller may pass one that it knows still applies.
+pub fn advise(grid: Grid, known: Remedy? = none) -> Advice {
+  claim is_sound(result, grid)
+
+  if helper.suggest(grid) is some(suggestion) { return :close(suggestion) }
+  if idle_breaker(grid) is some(line) {
+    return :close(Suggestion { line, homes: 0, peak_percent: 0 })
+  }
+
+  :remedy(known else remedies.find(grid))
+}
+
+// A substation's breaker relights nobody by itself, but is still worth closing.
+fn idle_breaker(grid: Grid) -> Size? {
+  claim if result is some(line) { is_safe(grid, line) and homes_relit(grid, line) == 0 }
+
+  for line, ends in grid.wiring.ends {
+    if not ends.has(source) { continue }
+    outcome = forecast.of_closing(grid, line) else continue
+    if outcome.homes == 0 and outcome.is_safe() { return line }
+  }
+
+  none
+}

@@ -1,0 +1,71 @@
+// One night's work: a grid, the clock, and the helper's advice about it.
+import random
+import ./advice { Advice, advise, is_sound }
+import ./grid { Grid, Refusal }
+import ./homes
+import ./outage
+import ./remedies { Remedy }
+import ./town { Town }
+
+// Something that happened to a line, for the page to show.
+pub type Event = closed | opened | cut | refused(Refusal) | tripped
+
+pub data News { line: Size, event: Event }
+
+// The helper looks for a new remedy this often, and after anything happens.
+const ticks_between_remedies = 20
+
+pub type Night {
+  pub readonly grid: Grid,
+  pub readonly advice: Advice,
+  pub readonly ticks: Int = 0,
+  pub readonly trips: Int = 0,
+}
+  // The advice is never stale, though surges change at every tick.
+  claim is_sound(@advice, @grid)
+
+pub fn Night.new(town: Town, seed: u32) -> Night {
+  var rng = random.stream(seed, 1)
+  grid = outage.after_storm(town, edit rng)
+  Night { advice: advise(grid), grid }
+}
+
+pub fn Night.is_over(self) -> Bool { @advice is :remedy(:finished) }
+
+// Cuts the line if it's damaged, and otherwise throws its switch.
+pub fn Night.operate(edit self, line: Size) -> News {
+  require line < @grid.lines.size
+
+  event: Event = if @grid.wiring.is_closed[line] {
+    was_damaged = @grid.lines[line].condition is :damaged
+    @grid.open(line)
+    if was_damaged { :cut } else { :opened }
+  } else if @grid.close(line) is some(refusal) {
+    :refused(refusal)
+  } else {
+    :closed
+  }
+
+  @advice = advise(@grid)
+  News { line, event }
+}
+
+pub fn Night.tick(edit self) -> News? {
+  @ticks += 1
+  var news: News? = none
+  if @grid.tick() is some(line) {
+    @trips += 1
+    news = News { line, event: :tripped }
+  }
+
+  is_due = news is not none or @ticks % ticks_between_remedies == 0
+  known: Remedy? = if not is_due and @advice is :remedy(remedy) { remedy } else { none }
+  @advice = advise(@grid, known: known)
+  news
+}
+
+// The minutes that the average home has spent in the dark.
+pub fn Night.average_wait(self) -> Int {
+  total = @grid.homes.sum(site => site.waited * site.count)
+  total / max(@grid.homes.sum(site => Int(site.count)), 1) / homes.ticks_per_minute
+}

@@ -1,0 +1,39 @@
+// Does as the helper says, about once a second, and checks the grid after every tick.
+fn follow_helper(seed: u32) -> Night {
+  var night = Night(Town(seed), seed)
+  while not night.is_over() and night.ticks < 3000 {
+    if night.ticks % 12 == 0 and night.advice.line() is some(line) {
+      expect night.operate(line).event is not :refused(_)
+    }
+
+    _ = night.tick()
+    for line in night.grid.lines { expect line.heat == 0 }
+  }
+
+  night
+}
+
+test "the helper lights every home, and never warms a line" {
+  set_time_limit(2m)
+  night = follow_helper(each(1, 2, 6, 7))
+  expect night.is_over() and night.trips == 0 and night.grid.dark_homes() == 0
+}
+
+test "a night begins mostly dark, with faults to cut and one substation out" {
+  seed: u32 = each(1, 2, 3)
+  grid = Night(Town(seed), seed).grid
+  total = grid.homes.sum(site => Int(site.count))
+  expect total * 3 / 4 < grid.dark_homes() < total
+  expect grid.lines.count(line => line.condition is :damaged) == 7
+  expect grid.wiring.is_closed[..4].count(is_closed => is_closed) == 3
+}
+
+test "closing every switch at once trips lines" {
+  var night = Night(Town(1), 1)
+  for line in 0..night.grid.lines.size {
+    if not night.grid.wiring.is_closed[line] { _ = night.operate(line) }
+  }
+
+  for _ in 0..50 { _ = night.tick() }
+  expect night.trips > 0
+}

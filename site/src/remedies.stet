@@ -1,0 +1,94 @@
+// What the helper says when no switch is safe to close. It looks for whatever is in the way.
+import ./forecast
+import ./grid { Grid }
+import ./helper
+
+// A `split` opens a switch in a dark island that's too large to wake at once. A `shift` opens a
+// live one, so that its homes can be fed another way and leave room for others.
+pub type Remedy =
+  | cut(line: Size)
+  | split(line: Size)
+  | shift(line: Size)
+  | wait_for_surges
+  | wait_for_crews
+  | stuck
+  | finished
+
+// Plans allow for dark homes to cool for this much longer, since nobody acts at once.
+const slack_ticks = 40
+
+pub fn find(grid: Grid) -> Remedy {
+  if grid.dark_homes() == 0 { return :finished }
+  if worst_fault(grid) is some(line) { return :cut(line) }
+
+  settled = grid.settled()
+  is_surging = settled.homes != grid.homes
+  if is_surging and helper.suggest(settled.cooled(slack_ticks)) is not none {
+    return :wait_for_surges
+  }
+
+  if best_to_open(settled, is_lit: false) is some(line) { return :split(line) }
+  if best_to_open(grid, is_lit: true) is some(line) { return :shift(line) }
+  if is_surging { return :wait_for_surges }
+  if grid.lines.any(line => line.condition is :mending(_)) { return :wait_for_crews }
+
+  // No single opening is enough, so break up what's left and look again.
+  closed = closed_lines(grid, is_lit: false).first() else return :stuck
+  :split(closed)
+}
+
+// The damaged line whose island has the most homes.
+fn worst_fault(grid: Grid) -> Size? {
+  damaged = closed_lines(grid, is_lit: false).filter(line => grid.lines[line].condition is :damaged)
+  damaged.max_by(line => homes_on(grid, grid.wiring.island(grid.wiring.ends[line].a)))
+}
+
+fn homes_on(grid: Grid, island: Size) -> Int {
+  var count = 0
+  for site, homes in grid.homes {
+    if grid.wiring.island(site) == island { count += homes.count }
+  }
+
+  count
+}
+
+fn closed_lines(grid: Grid, is_lit: Bool = false) -> List<Size> {
+  var lines = List<Size>()
+  for line, ends in grid.wiring.ends {
+    if grid.wiring.is_closed[line] and grid.wiring.is_lit(ends.a) == is_lit { lines.push(line) }
+  }
+
+  lines
+}
+
+// The opening that leads to the best outlook, if any is better than leaving things as they are.
+fn best_to_open(grid: Grid, is_lit: Bool = false) -> Size? {
+  var best: Size? = none, best_outlook = outlook(grid)
+  for line in closed_lines(grid, is_lit: is_lit) {
+    var trial = copy grid
+    trial.open(line)
+    trial_outlook = outlook(trial)
+    if trial_outlook < best_outlook { (best, best_outlook) = (line, trial_outlook) }
+  }
+
+  best
+}
+
+// Less is better. What matters most is the homes that are dark after the next two suggestions, then
+// how far the easiest switch is from fitting, and last the homes that are dark meanwhile.
+fn outlook(grid: Grid) -> (Int, Int, Int) {
+  var future = grid.cooled(slack_ticks)
+  for _ in 0..2 {
+    suggestion = helper.suggest(future) else break
+    _ = future.close(suggestion.line)
+  }
+
+  var easiest = Int.max_value()
+  for line in 0..future.lines.size {
+    if forecast.of_closing(future, line) is some(outcome) and outcome.homes > 0 {
+      easiest = min(easiest, outcome.peak_percent())
+    }
+  }
+
+  (future.dark_homes(), easiest, grid.dark_homes())
+}
