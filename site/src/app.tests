@@ -1,7 +1,7 @@
 import shading { vec2 }
-import test_tabs { css, open_tab }
-import ./town { Town }
-import ./viewer { brightness, color_of, draw_frame, open_town }
+import test_tabs { css, open_tab, wait }
+import ./viewer { brightness, color_of, draw_frame, lamp_color, open_town, window_color }
+import ./world { World }
 
 with test_tabs
 
@@ -13,6 +13,32 @@ test "the river is darker than the snow on its bank" {
   set_time_limit(2m)
   tab = open_town()
   draw_frame(tab)
-  water = vec2(Town(viewer.seed).layout.river.x_at(-470), -470)
+  water = vec2(World(viewer.seed).town.layout.river.x_at(-470), -470)
   expect brightness(color_of(tab, water)) < brightness(color_of(tab, water + vec2(36, 0))) - 20
+}
+
+test "lit neighborhoods have golden windows, and lamps tinted by their wait" {
+  set_time_limit(2m)
+  (tab, twin) = (open_town(), World(viewer.seed))
+  wait(4s)
+  draw_frame(tab)
+
+  grid = twin.night.grid
+  sites =
+    List.filled_by(grid.homes.size, site => Size(site)).filter(site => grid.homes[site].count > 0)
+  lit = sites.filter(site => grid.wiring.is_lit(site)).sorted_by(site => grid.homes[site].waited)
+  for site in lit {
+    windows = window_color(tab, twin.town, site)
+    expect windows.r > 130 and windows.r > windows.b + 15
+  }
+
+  for site in sites.filter(other => not grid.wiring.is_lit(other))[..6] {
+    expect window_color(tab, twin.town, site).r < 60
+  }
+
+  // A short wait is green, and a longer one is blue.
+  soonest = lamp_color(tab, twin.town, lit[0])
+  latest = lamp_color(tab, twin.town, lit[lit.size - 1])
+  expect soonest.g > soonest.r + 30 and latest.b > latest.r + 20
+  expect soonest.g - soonest.b > latest.g - latest.b + 15
 }

@@ -43,7 +43,7 @@ pub fn raise(layout: Layout, streets: [Street], edit land: Land, edit rng: Rng) 
     }
   }
 
-  for _ in 0..16_000 {
+  for _ in 0..30_000 {
     if sapling(edit rng) is some(tree) { build_if_free(tree, layout, edit land, edit buildings) }
   }
 
@@ -98,7 +98,7 @@ fn sapling(edit rng: Rng) -> Building? {
   at = jitter(edit rng, 0.72) * layout.size
   outskirts = smoothstep(0.7, 1.15, (at / layout.size * 2).length())
   woods = smoothstep(0.4, 0.62, noise(at * 0.007) * 0.7 + noise(at * 0.03) * 0.3)
-  if not rng.chance(F64(0.5 * (1 - outskirts) + woods * outskirts + 0.02)) { return none }
-  size = F32(0.9 + rng.float() * 0.8) + outskirts * 0.9
+  if not rng.chance(F64(0.5 * (1 - outskirts) + woods * outskirts + 0.01)) { return none }
+  size = F32(0.9 + rng.float() * 0.8) + outskirts * 1.3
   Building { kind: :tree, at, columns: size, floors: size, seed: u32(rng.below(1_000_000)) }
 }

@@ -2,6 +2,7 @@
 import shading { Vec2, vec2 }
 import test_tabs { BrowserTab, TestColor, css, open_blank_tab, wait }
 import ./camera { Camera }
+import ./town { Town }
 
 pub const seed = 1
 const width = 900
@@ -35,3 +36,24 @@ pub fn color_of(tab: BrowserTab, at: Vec2) -> TestColor {
 }
 
 pub fn brightness(color: TestColor) -> Int { color.r + color.g + color.b }
+
+fn mean_color(tab: BrowserTab, places: [Vec2]) -> TestColor {
+  colors = places[..min(places.size, 12)].map(at => color_of(tab, at))
+  TestColor {
+    r: colors.sum(color => color.r) / colors.size,
+    g: colors.sum(color => color.g) / colors.size,
+    b: colors.sum(color => color.b) / colors.size,
+  }
+}
+
+// A window is smaller than a pixel here, so these two average over some of a site's buildings, and
+// over some of its street lamps.
+pub fn window_color(tab: BrowserTab, town: Town, site: Size) -> TestColor {
+  homes = town.buildings.filter(building => building.site == site and building.floors > 1)
+  mean_color(tab, homes.map(building => building.at + vec2(0, 1)))
+}
+
+pub fn lamp_color(tab: BrowserTab, town: Town, site: Size) -> TestColor {
+  lanes = town.streets.filter(street => street.site == site and not street.is_avenue())
+  mean_color(tab, lanes.map(lane => lane.from.mix(lane.to, 0.5)))
+}

@@ -1,8 +1,12 @@
 // The buildings and the trees. Each is cut out of a quad, in units that run right and up from the
 // middle of its doorstep.
-import shading { Quad, Rgb, Rgba, Vec2, abs, floor, fract, mix, random, rgb, smoothstep, vec2 }
+import graphics { Texture }
+import shading {
+  Quad, Rgb, Rgba, Vec2, abs, black, floor, fract, mix, random, rgb, smoothstep, vec2,
+}
 import ../buildings { Building }
-import ./scene { Scene }
+import ./glow { Glow }
+import ./scene { Scene, lamplight }
 import ./shapes
 
 // Each window has a piece of wall this wide and this high.
@@ -27,22 +31,22 @@ fn height(building: Building) -> F32 {
 fn doorstep(building: Building) -> Vec2 { building.at + vec2(0, building.radius() * 0.75) }
 
 // One of the building's own random numbers.
-fn trait_of(building: Building, which: Int) -> F32 { random(Int(building.seed) *% 64 +% which) }
+fn trait_of(building: Building, which: Int) -> F32 { random(Int(building.seed) *% 128 +% which) }
 
 pub fn quad(building: Building, scene: Scene) -> Quad {
   size = vec2(half_width(building) * 2 + 2.5, height(building) + 1) + scene.pixel * 2
   Quad.rectangle(doorstep(building) - vec2(0, height(building) / 2), size, 0)
 }
 
-pub fn color_at(place: Vec2, building: Building, scene: Scene) -> Rgba {
+pub fn color_at(place: Vec2, building: Building, glow: Glow, pools: Texture, scene: Scene) -> Rgba {
   at = (place - doorstep(building)) * vec2(1, -1)
-  light = scene.moonlight()
+  light = scene.moonlight() + scene.cast_light(pools, doorstep(building)) * 0.25
   if building.kind == :tree { return fir(at, building, light, scene) }
 
   (wall, roof) = outline(at, building)
-  facade = paint(building) * light
-  glass = windows(at, building, scene)
-  lit_wall = facade.mix(light * 0.08, glass)
+  (window, glass) = window_at(at, building, scene)
+  lit_wall =
+    (paint(building) * light).mix(light * 0.08 + room(window, building, glow, scene), glass)
 
   // The moon is in the west, so each roof is brighter on that side.
   slope = if building.kind == :cottage or building.kind == :apartments {
@@ -86,12 +90,42 @@ fn paint(building: Building) -> Rgb {
   warm.mix(rgb(0.16, 0.24, 0.27), smoothstep(0.6, 0.8, pick))
 }
 
-// How much of the pixel is glass.
-fn windows(at: Vec2, building: Building, scene: Scene) -> F32 {
+// The number of the nearest window, and how much of the pixel is its glass.
+fn window_at(at: Vec2, building: Building, scene: Scene) -> (Int, F32) {
   grid = vec2(at.x / bay + building.columns / 2, (at.y - 0.5) / bay)
   cell = grid.map(floor).max(Vec2.zero()).min(vec2(building.columns, building.floors) - 1)
   offset = ((grid - cell - 0.5) * bay).abs()
-  scene.cover(offset.x - 0.72) * scene.cover(offset.y - 0.82)
+  (
+    (cell.y * 4 + cell.x).to_int_clamped(0, 31),
+    scene.cover(offset.x - 0.72) * scene.cover(offset.y - 0.82),
+  )
+}
+
+// The light in one room. They all wake together, and later people go from room to room. In the
+// dark, a few have candles.
+fn room(window: Int, building: Building, glow: Glow, scene: Scene) -> Rgb {
+  (luck, shade) = (trait_of(building, 2 + window), trait_of(building, 33 + window))
+  distance = building.distance + luck * 45
+  is_left = smoothstep(0.7, 0.72, fract(luck * 7 + scene.time * 0.012))
+    * smoothstep(3, 9, glow.age(distance))
+  bulb = if shade > 0.95 { rgb(0.35, 0.6, 1.0) } else { lamplight.mix(rgb(1, 0.66, 0.28), shade) }
+  flame = 0.4 + (scene.time * (5 + shade * 4) + shade * 90).sin() * 0.12
+  candle = if luck < 0.022 { rgb(1, 0.3, 0.04) * flame } else { black }
+  bulb * (glow.brightness(distance) * (1 - is_left * 0.95) * (1.5 + shade * 1.3)) + candle
+}
+
+// The windows light the snow in front of the door.
+pub fn pool_quad(building: Building, glow: Glow) -> Quad {
+  is_shining = building.kind != :tree and glow.level(building.distance) > 0
+  Quad.square(
+    doorstep(building) + vec2(0, 1.5),
+    if is_shining { building.radius() * 2.2 } else { 0 },
+  )
+}
+
+pub fn pool_at(uv: Vec2, building: Building, glow: Glow) -> Rgba {
+  nearness = smoothstep(0.5, 0, (uv - 0.5).length())
+  lamplight.with_alpha(nearness * nearness * glow.brightness(building.distance + 20) * 0.12)
 }
 
 // A fir has three tiers, with snow on top of each.

@@ -1,13 +1,16 @@
 // Draws a frame, from the ground up.
 import browser
 import gpu
-import graphics { Frame, RenderPass }
-import shading { Rgb, black, transparent, vec2 }
+import graphics { Frame, RenderPass, Texture }
+import shading { black, transparent }
 import ../buildings { Building }
 import ../camera { Camera }
 import ../river { River }
 import ../streets { Street }
 import ../town { Town }
+import ../world { World }
+import ./film
+import ./glow { Glow }
 import ./ground
 import ./houses
 import ./roads
@@ -24,37 +27,75 @@ pub fn Scenery.new(town: Town) -> Scenery {
   }
 }
 
-pub fn draw(canvas: HTMLCanvasElement, scenery: Scenery, camera: Camera, time: F32) {
+pub fn draw(canvas: HTMLCanvasElement, scenery: Scenery, world: World, camera: Camera) {
   var frame = Frame.new(canvas)
   view = camera.rectangle()
-  scene = Scene { time, pixel: view.size.y / F32(frame.height) }
-  town = frame.render_to_texture(frame.width, frame.height, transparent, (edit pass) => {
+  scene = Scene { view, time: world.time, pixel: view.size.y / F32(frame.height) }
+  glows = gpu.Buffer.of(glow.of_sites(world))
+
+  (width, height) = (max(frame.width / 2, 1), max(frame.height / 2, 1))
+  pools = frame.render_to_texture(width, height, transparent, (edit pass) => {
     pass.camera = view
-    draw_town(edit pass, scenery, scene)
+    draw_pools(edit pass, scenery, glows)
   })
 
-  frame.render_to_screen(black, (edit pass) => pass.fill(pixel => {
-    vignette = 1.15 - (pixel.uv - vec2(0.5, 0.5)).length_squared() * 1.2
-    develop(pixel.sample(town, pixel.uv).rgb() * vignette)
-  }))
+  lit_town = frame.render_to_texture(frame.width, frame.height, transparent, (edit pass) => {
+    pass.camera = view
+    draw_town(edit pass, scenery, glows, pools, scene)
+  })
+
+  halo = film.bloom(edit frame, lit_town)
+  frame.render_to_screen(
+    black,
+    (edit pass) => pass.fill(pixel => film.develop(pixel.uv, lit_town, halo)),
+  )
 }
 
-fn draw_town(edit pass: RenderPass, scenery: Scenery, scene: Scene) {
+fn draw_pools(edit pass: RenderPass, scenery: Scenery, glows: gpu.Buffer<Glow>) {
+  pass.draw_quads(
+    scenery.streets,
+    :add,
+    street => roads.pool_quad(street, glows.items()[street.site]),
+    (pixel, street) => roads.pool_at(pixel.position_2d(), street, glows.items()[street.site]),
+  )
+  pass.draw_quads(
+    scenery.buildings,
+    :add,
+    building => houses.pool_quad(building, glows.items()[building.site]),
+    (pixel, building) => houses.pool_at(pixel.uv, building, glows.items()[building.site]),
+  )
+}
+
+fn draw_town(
+  edit pass: RenderPass,
+  scenery: Scenery,
+  glows: gpu.Buffer<Glow>,
+  pools: Texture,
+  scene: Scene,
+) {
   river = scenery.river
-  pass.fill(pixel => ground.color_at(pixel.position_2d(), river, scene))
+  pass.fill(pixel => ground.color_at(pixel.position_2d(), river, pools, scene))
   pass.draw_quads(
     scenery.streets,
     :alpha,
     street => roads.quad(street, scene),
-    (pixel, street) => roads.color_at(pixel.position_2d(), street, scene),
+    (pixel, street) => roads.color_at(
+      pixel.position_2d(),
+      street,
+      glows.items()[street.site],
+      scene,
+    ),
   )
   pass.draw_quads(
     scenery.buildings,
     :alpha,
     building => houses.quad(building, scene),
-    (pixel, building) => houses.color_at(pixel.position_2d(), building, scene),
+    (pixel, building) => houses.color_at(
+      pixel.position_2d(),
+      building,
+      glows.items()[building.site],
+      pools,
+      scene,
+    ),
   )
 }
-
-// Like film, this lets bright colors fade gently to white.
-fn develop(light: Rgb) -> Rgb { light.map(amount => 1 - (-amount).exp()) }
