@@ -1,6 +1,6 @@
 import shading { vec2 }
 import test_tabs { css, open_tab, wait }
-import ./viewer { brightness, color_of, draw_frame, lamp_color, open_town, window_color }
+import ./viewer { brightest, brightness, color_of, draw_frame, lamp_color, open_town, window_color }
 import ./world { World }
 
 with test_tabs
@@ -41,4 +41,25 @@ test "lit neighborhoods have golden windows, and lamps tinted by their wait" {
   latest = lamp_color(tab, twin.town, lit[lit.size - 1])
   expect soonest.g > soonest.r + 30 and latest.b > latest.r + 20
   expect soonest.g - soonest.b > latest.g - latest.b + 15
+}
+
+test "a substation's gauge shows its load, and pulses run outward along its line" {
+  set_time_limit(2m)
+  (tab, twin) = (open_town(), World(viewer.seed))
+  wait(2s)
+  draw_frame(tab)
+  for breaker in 0..4 {
+    center = twin.town.layout.sites[breaker + 1].at
+    (just_past_top, just_before_top) = (center + vec2(4, -25.7), center + vec2(-4, -25.7))
+    expect (brightness(color_of(tab, just_past_top)) > 450) == (twin.loads[breaker] > 0)
+    expect brightness(color_of(tab, just_before_top)) < 350
+  }
+
+  // A pulse moves 19 units between these two frames.
+  span = twin.town.layout.spans[twin.loads.find_where(watts => watts > 0) else panic("one is lit")]
+  inward = (span.to - span.from).normalize_or_zero()
+  places = List.filled_by(34, k => span.switch - inward * (100 - F32(k) * 2.5))
+  before = brightest(tab, places)
+  draw_frame(tab)
+  expect 5 <= (brightest(tab, places) - before).floor_mod(34) <= 10
 }

@@ -25,6 +25,9 @@ pub fn Camera.to_town(self, pixel: Vec2) -> Vec2 { @center + (pixel - @window / 
 
 pub fn Camera.to_window(self, at: Vec2) -> Vec2 { (at - @center) * @scale + @window / 2 }
 
+// How many of the town's units a symbol's unit takes. Symbols grow more slowly than the town does.
+pub fn Camera.symbol_size(self) -> F32 { @scale.pow(-0.65) }
+
 pub fn Camera.rectangle(self) -> Camera2d {
   Camera2d { top_left: @to_town(Vec2.zero()), size: @window / @scale }
 }

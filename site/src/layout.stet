@@ -28,6 +28,12 @@ pub type Gauge = breaker | trunk | lateral
 // A line runs straight from `from` to its switch, and straight on from there to `to`.
 pub data Span { ends: Ends, gauge: Gauge, from: Vec2, switch: Vec2, to: Vec2 }
 
+pub fn Span.end_at(self, site: Size) -> Vec2 {
+  if site == @ends.a { @from } else { @to }
+}
+
+pub fn Span.length(self) -> F32 { (@switch - @from).length() + (@to - @switch).length() }
+
 pub data Layout { river: River, sites: List<Site>, spans: List<Span> }
 
 pub fn is_substation(site: Size) -> Bool { source < site <= substation_count }

@@ -57,3 +57,9 @@ pub fn lamp_color(tab: BrowserTab, town: Town, site: Size) -> TestColor {
   lanes = town.streets.filter(street => street.site == site and not street.is_avenue())
   mean_color(tab, lanes.map(lane => lane.from.mix(lane.to, 0.5)))
 }
+
+// The position in the list of the place that's brightest.
+pub fn brightest(tab: BrowserTab, places: [Vec2]) -> Int {
+  levels = places.map(at => brightness(color_of(tab, at)))
+  levels.find(levels.max() else 0) else panic("there's at least one place")
+}

@@ -5,24 +5,28 @@ import ./wave { Wave }
 
 const tick_seconds: F32 = 0.1
 
-// `time` is the seconds since the night began.
+// `time` is the seconds since the night began, and `loads` has the watts on each line.
 pub type World {
   pub readonly seed: u32,
   pub readonly town: Frozen<Town>,
   pub readonly night: Night,
   pub readonly wave: Wave,
+  pub readonly loads: List<Int> = [],
   pub readonly time: F32 = 0,
   since_tick: F32 = 0,
 }
 
 pub fn World.new(seed: u32) -> World {
   town = Town(seed)
-  World {
+  var world = World {
     seed,
     night: Night(town, seed),
     wave: Wave(town.layout.sites.size),
     town: Frozen.of(town),
   }
+
+  world.take_readings()
+  world
 }
 
 pub fn World.advance(edit self, seconds: F32) {
@@ -31,7 +35,13 @@ pub fn World.advance(edit self, seconds: F32) {
   while @since_tick >= tick_seconds {
     @since_tick -= tick_seconds
     _ = @night.tick()
+    @take_readings()
   }
+}
 
-  @wave.follow(@night.grid.wiring, @town.layout, @time)
+// Brings all that's shown up to date with the grid.
+fn World.take_readings(edit self) {
+  grid = @night.grid
+  @wave.follow(grid.wiring, @town.layout, @time)
+  @loads = List.filled_by(grid.lines.size, line => grid.load_on(line))
 }

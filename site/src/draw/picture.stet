@@ -9,12 +9,14 @@ import ../river { River }
 import ../streets { Street }
 import ../town { Town }
 import ../world { World }
+import ./feeders
 import ./film
 import ./glow { Glow }
 import ./ground
 import ./houses
 import ./roads
 import ./scene { Scene }
+import ./yards
 
 // The parts of a town that never change, which stay on the GPU.
 pub type Scenery { river: River, streets: gpu.Buffer<Street>, buildings: gpu.Buffer<Building> }
@@ -30,7 +32,13 @@ pub fn Scenery.new(town: Town) -> Scenery {
 pub fn draw(canvas: HTMLCanvasElement, scenery: Scenery, world: World, camera: Camera) {
   var frame = Frame.new(canvas)
   view = camera.rectangle()
-  scene = Scene { view, time: world.time, pixel: view.size.y / F32(frame.height) }
+  scene = Scene {
+    view,
+    time: world.time,
+    pixel: view.size.y / F32(frame.height),
+    symbol_size: camera.symbol_size(),
+  }
+
   glows = gpu.Buffer.of(glow.of_sites(world))
 
   (width, height) = (max(frame.width / 2, 1), max(frame.height / 2, 1))
@@ -42,6 +50,7 @@ pub fn draw(canvas: HTMLCanvasElement, scenery: Scenery, world: World, camera: C
   lit_town = frame.render_to_texture(frame.width, frame.height, transparent, (edit pass) => {
     pass.camera = view
     draw_town(edit pass, scenery, glows, pools, scene)
+    draw_grid(edit pass, world, scene)
   })
 
   halo = film.bloom(edit frame, lit_town)
@@ -97,5 +106,20 @@ fn draw_town(
       pools,
       scene,
     ),
+  )
+}
+
+fn draw_grid(edit pass: RenderPass, world: World, scene: Scene) {
+  pass.draw_quads(
+    gpu.Buffer.of(feeders.wires(world)),
+    :premultiplied,
+    wire => wire.quad(scene),
+    (pixel, wire) => wire.color_at(pixel.position_2d(), scene),
+  )
+  pass.draw_quads(
+    gpu.Buffer.of(yards.yards(world)),
+    :alpha,
+    yard => yard.quad(),
+    (pixel, yard) => yard.color_at(pixel.position_2d(), scene),
   )
 }

@@ -5,8 +5,9 @@ import shading { Camera2d, Rgb, Vec2, rgb, saturate }
 pub const lamplight = rgb(1.0, 0.44, 0.1)
 const moon = rgb(0.042, 0.066, 0.135)
 
-// `pixel` is the width of one of the screen's pixels, in the town's units.
-pub data Scene { view: Camera2d, time: F32, pixel: F32 }
+// `pixel` is the width of one of the screen's pixels, in the town's units. Wires and
+// switches are drawn at `symbol_size`, which keeps them legible however far the camera is.
+pub data Scene { view: Camera2d, time: F32, pixel: F32, symbol_size: F32 }
 
 // How much of a pixel is inside a shape, given the distance from its edge.
 pub fn Scene.cover(self, distance: F32) -> F32 { saturate(0.5 - distance / @pixel) }
