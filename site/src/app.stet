@@ -1,25 +1,15 @@
-// The page: it finds a GPU, passes the pointer to the camera, and draws each frame.
+// The page: it finds a GPU, passes input to the session, and draws each frame.
 import browser
 import gpu
 import graphics
-import router
 import shading { vec2 }
 import extra/gestures
-import ./camera { Camera }
 import ./draw/picture { Scenery }
-import ./world { World }
+import ./session
 
 var screen: HTMLCanvasElement? = none
 var has_gpu: Bool? = none
-var world = World(first_seed())
 var pointers = gestures.Pointers.new()
-var lens = Camera(vec2(1280, 800))
-
-// An address such as /?town=7 always gives the same town and the same storm.
-fn first_seed() -> u32 {
-  asked = (router.query("town") else "").to_int() else Random.below(100_000)
-  u32.wrap(asked)
-}
 
 // A browser may take its GPU away, as after a long sleep, and then have none for a while.
 task find_gpu {
@@ -37,17 +27,17 @@ task find_gpu {
 task animate {
   run while @has_gpu == true and @screen is some(canvas)
 
-  scenery = Scenery(@world.town)
+  scenery = Scenery(session.world.town)
   var last_frame = await Window.next_frame()
   loop {
     now = await Window.next_frame()
+    graphics.resize_to_display(canvas)
+    window_size = vec2(F32(max(canvas.client_width, 1)), F32(max(canvas.client_height, 1)))
 
     // A hidden tab gets no frames, so the gap is limited.
-    @world.advance(F32(min(now - last_frame, 250.0) / 1000))
+    session.advance(F32(min(now - last_frame, 250.0) / 1000), window_size)
     last_frame = now
-    graphics.resize_to_display(canvas)
-    @lens.resize(vec2(F32(max(canvas.client_width, 1)), F32(max(canvas.client_height, 1))))
-    picture.draw(canvas, scenery, @world, @lens)
+    picture.draw(canvas, scenery, session.world, session.lens)
   }
 }
 
@@ -58,10 +48,10 @@ view Page() {
       aria-label="A snowy town at night, seen from above."
       on.mount={@screen = element}
       on.pointerdown={@pointers.press(event)}
-      on.pointermove={if @pointers.move(event) is some(motion) { @lens.follow(motion) }}
-      on.pointerup={@pointers.lift(event)}
+      on.pointermove={if @pointers.move(event) is some(motion) { session.move_camera(motion) }}
+      on.pointerup={if @pointers.lift(event) { session.tap(event) }}
       on.pointercancel={@pointers.cancel(event)}
-      on.wheel.prevent={@lens.follow(gestures.wheel(event, always_zooms: true))}
+      on.wheel.prevent={session.move_camera(gestures.wheel(event, always_zooms: true))}
     ></canvas>
     if @has_gpu == false { <p>"This page needs WebGPU."</p> }
   </main>

@@ -1,6 +1,9 @@
 import shading { vec2 }
 import test_tabs { css, open_tab, wait }
-import ./viewer { brightest, brightness, color_of, draw_frame, lamp_color, open_town, window_color }
+import ./viewer {
+  badge_color, tap, brightest, brightness, color_of, draw_frame, lamp_color, open_town,
+  window_color,
+}
 import ./world { World }
 
 with test_tabs
@@ -62,4 +65,30 @@ test "a substation's gauge shows its load, and pulses run outward along its line
   before = brightest(tab, places)
   draw_frame(tab)
   expect 5 <= (brightest(tab, places) - before).floor_mod(34) <= 10
+}
+
+test "tapping a green switch lights its neighborhood, and tapping a red cross cuts the line" {
+  set_time_limit(2m)
+  (tab, twin) = (open_town(), World(viewer.seed))
+  ready = twin.night.advice.line() else panic("a night begins with a suggestion")
+  :ready(outcome) = twin.statuses[ready] else panic("a suggested switch is ready")
+  fallen = twin.statuses.find(:damaged) else panic("a night begins with faults")
+  (switch, fault) = (twin.town.layout.spans[ready].switch, twin.town.layout.spans[fallen].switch)
+  wait(1s)
+  draw_frame(tab)
+  (ring, cross) = (badge_color(tab, switch), color_of(tab, fault))
+  expect ring.g > ring.r + 80 and cross.r > cross.g + 100
+  expect window_color(tab, twin.town, outcome.sites[0]).r < 60
+
+  tap(tab, switch)
+  tap(tab, fault)
+  draw_frame(tab)
+  flash = color_of(tab, fault + vec2(0, 20))
+  expect flash.r > flash.b + 20
+
+  wait(4s)
+  draw_frame(tab)
+  expect window_color(tab, twin.town, outcome.sites[0]).r > 130
+  beacon = color_of(tab, fault)
+  expect beacon.r > beacon.b and beacon.g > cross.g + 20
 }

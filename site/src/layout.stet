@@ -156,3 +156,14 @@ pub fn Layout.nearest_site(self, at: Vec2) -> Size {
 
   nearest
 }
+
+// The line whose switch is nearest to a place, if that's within reach.
+pub fn Layout.switch_near(self, at: Vec2, reach: F32) -> Size? {
+  var nearest: Size? = none, least = reach
+  for line, span in @spans {
+    distance = (span.switch - at).length()
+    if distance < least { (nearest, least) = (line, distance) }
+  }
+
+  nearest
+}

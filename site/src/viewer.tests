@@ -63,3 +63,20 @@ pub fn brightest(tab: BrowserTab, places: [Vec2]) -> Int {
   levels = places.map(at => brightness(color_of(tab, at)))
   levels.find(levels.max() else 0) else panic("there's at least one place")
 }
+
+pub fn point_at(tab: BrowserTab, at: Vec2) {
+  (x, y) = pixel_of(at)
+  tab.point_at(css("canvas"), x, y)
+}
+
+pub fn tap(tab: BrowserTab, at: Vec2) {
+  point_at(tab, at)
+  tab.pointer_down()
+  tab.pointer_up()
+}
+
+// The color of the ring on one of the large badges.
+pub fn badge_color(tab: BrowserTab, switch: Vec2) -> TestColor {
+  places = List.filled_by(5, k => switch + vec2(3, -11.5 - F32(k)))
+  color_of(tab, places[brightest(tab, places)])
+}

@@ -1,17 +1,26 @@
 // A town, its night, and what the eye needs besides. The page passes it time and taps.
-import ./night { Night }
+import ./night { News, Night }
+import ./status { Status }
 import ./town { Town }
 import ./wave { Wave }
 
 const tick_seconds: F32 = 0.1
 
-// `time` is the seconds since the night began, and `loads` has the watts on each line.
+// How long each piece of news is shown for.
+pub const news_seconds: F32 = 1.6
+
+pub data Recent { news: News, time: F32 }
+
+// `time` is the seconds since the night began. `loads` has the watts on each line, and `statuses`
+// the state of each one's switch.
 pub type World {
   pub readonly seed: u32,
   pub readonly town: Frozen<Town>,
   pub readonly night: Night,
   pub readonly wave: Wave,
   pub readonly loads: List<Int> = [],
+  pub readonly statuses: List<Status> = [],
+  pub readonly recent: List<Recent> = [],
   pub readonly time: F32 = 0,
   since_tick: F32 = 0,
 }
@@ -34,9 +43,18 @@ pub fn World.advance(edit self, seconds: F32) {
   @since_tick += seconds
   while @since_tick >= tick_seconds {
     @since_tick -= tick_seconds
-    _ = @night.tick()
+    if @night.tick() is some(news) { @recent.push(Recent { news, time: @time }) }
     @take_readings()
   }
+
+  oldest = @time - news_seconds
+  @recent.retain(item => item.time > oldest)
+}
+
+pub fn World.operate(edit self, line: Size) {
+  news = @night.operate(line)
+  @recent.push(Recent { news, time: @time })
+  @take_readings()
 }
 
 // Brings all that's shown up to date with the grid.
@@ -44,4 +62,5 @@ fn World.take_readings(edit self) {
   grid = @night.grid
   @wave.follow(grid.wiring, @town.layout, @time)
   @loads = List.filled_by(grid.lines.size, line => grid.load_on(line))
+  @statuses = List.filled_by(grid.lines.size, line => status.of_line(grid, line))
 }

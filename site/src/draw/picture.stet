@@ -16,6 +16,8 @@ import ./ground
 import ./houses
 import ./roads
 import ./scene { Scene }
+import ./sparks
+import ./switches
 import ./yards
 
 // The parts of a town that never change, which stay on the GPU.
@@ -51,13 +53,15 @@ pub fn draw(canvas: HTMLCanvasElement, scenery: Scenery, world: World, camera: C
     pass.camera = view
     draw_town(edit pass, scenery, glows, pools, scene)
     draw_grid(edit pass, world, scene)
+    draw_sparks(edit pass, world, scene)
   })
 
   halo = film.bloom(edit frame, lit_town)
-  frame.render_to_screen(
-    black,
-    (edit pass) => pass.fill(pixel => film.develop(pixel.uv, lit_town, halo)),
-  )
+  frame.render_to_screen(black, (edit pass) => {
+    pass.camera = view
+    pass.fill(pixel => film.develop(pixel.uv, lit_town, halo))
+    draw_switches(edit pass, world, scene)
+  })
 }
 
 fn draw_pools(edit pass: RenderPass, scenery: Scenery, glows: gpu.Buffer<Glow>) {
@@ -121,5 +125,29 @@ fn draw_grid(edit pass: RenderPass, world: World, scene: Scene) {
     :alpha,
     yard => yard.quad(),
     (pixel, yard) => yard.color_at(pixel.position_2d(), scene),
+  )
+}
+
+fn draw_sparks(edit pass: RenderPass, world: World, scene: Scene) {
+  pass.draw_quads(
+    gpu.Buffer.of(sparks.flashes(world)),
+    :add,
+    flash => flash.quad(),
+    (pixel, flash) => flash.color_at(pixel.position_2d()),
+  )
+  pass.draw_quads(
+    gpu.Buffer.of(sparks.sparks(world)),
+    :add,
+    spark => spark.quad(scene),
+    (pixel, spark) => spark.color_at(pixel.uv),
+  )
+}
+
+fn draw_switches(edit pass: RenderPass, world: World, scene: Scene) {
+  pass.draw_quads(
+    gpu.Buffer.of(switches.badges(world)),
+    :alpha,
+    badge => badge.quad(scene),
+    (pixel, badge) => badge.color_at(pixel.position_2d(), scene),
   )
 }

@@ -1,0 +1,34 @@
+// The page's state, and what the player's hands can do to it.
+import router
+import shading { Vec2, vec2 }
+import extra/gestures { Motion }
+import ./camera { Camera }
+import ./world { World }
+
+// How near to a switch the pointer has to be, in CSS pixels.
+const reach: F32 = 26
+
+pub var world = World(first_seed())
+pub var lens = Camera(vec2(1280, 800))
+
+// An address such as /?town=7 always gives the same town and the same storm.
+fn first_seed() -> u32 {
+  asked = (router.query("town") else "").to_int() else Random.below(100_000)
+  u32.wrap(asked)
+}
+
+pub fn advance(seconds: F32, window: Vec2) {
+  @lens.resize(window)
+  @world.advance(seconds)
+}
+
+pub fn move_camera(motion: Motion) { @lens.follow(motion) }
+
+fn switch_under(event: PointerEvent) -> Size? {
+  at = @lens.to_town(vec2(F32(event.x), F32(event.y)))
+  @world.town.layout.switch_near(at, reach / @lens.scale)
+}
+
+pub fn tap(event: PointerEvent) {
+  if switch_under(event) is some(line) { @world.operate(line) }
+}
