@@ -4,7 +4,9 @@ import gpu
 import graphics
 import shading { vec2 }
 import extra/gestures
+import widgets/toasts
 import ./draw/picture { Scenery }
+import ./panels
 import ./session
 
 var screen: HTMLCanvasElement? = none
@@ -42,7 +44,7 @@ task animate {
 }
 
 view Page() {
-  <main>
+  <main class="dark">
     <canvas
       role="img"
       aria-label="A snowy town at night, seen from above."
@@ -53,6 +55,14 @@ view Page() {
       on.pointercancel={@pointers.cancel(event)}
       on.wheel.prevent={session.move_camera(gestures.wheel(event, always_zooms: true))}
     ></canvas>
-    if @has_gpu == false { <p>"This page needs WebGPU."</p> }
+    if @has_gpu == false {
+      <p class="notice">"This page needs WebGPU."</p>
+    } else {
+      <panels.SubstationLabels/>
+      <panels.Progress/>
+      <panels.Legend/>
+      <panels.Helper/>
+    }
+    <toasts.ToastList/>
   </main>
 }

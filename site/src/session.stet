@@ -2,7 +2,10 @@
 import router
 import shading { Vec2, vec2 }
 import extra/gestures { Motion }
+import widgets/toasts
 import ./camera { Camera }
+import ./night { News }
+import ./words
 import ./world { World }
 
 // How near to a switch the pointer has to be, in CSS pixels.
@@ -19,7 +22,13 @@ fn first_seed() -> u32 {
 
 pub fn advance(seconds: F32, window: Vec2) {
   @lens.resize(window)
-  @world.advance(seconds)
+  for news in @world.advance(seconds) { announce(news) }
+}
+
+fn announce(news: News) {
+  if words.warning(news, @world.town.layout) is some(text) {
+    toasts.show(text, kind: :warning, duration: 4s)
+  }
 }
 
 pub fn move_camera(motion: Motion) { @lens.follow(motion) }
@@ -30,5 +39,11 @@ fn switch_under(event: PointerEvent) -> Size? {
 }
 
 pub fn tap(event: PointerEvent) {
-  if switch_under(event) is some(line) { @world.operate(line) }
+  if switch_under(event) is some(line) { operate(line) }
 }
+
+pub fn follow_advice() {
+  if @world.night.advice.line() is some(line) { operate(line) }
+}
+
+fn operate(line: Size) { announce(@world.operate(line)) }

@@ -38,23 +38,29 @@ pub fn World.new(seed: u32) -> World {
   world
 }
 
-pub fn World.advance(edit self, seconds: F32) {
+// Returns what happened meanwhile.
+pub fn World.advance(edit self, seconds: F32) -> List<News> {
   @time += seconds
+  oldest = @time - news_seconds
+  @recent.retain(item => item.time > oldest)
+
+  var happened = List<News>()
   @since_tick += seconds
   while @since_tick >= tick_seconds {
     @since_tick -= tick_seconds
-    if @night.tick() is some(news) { @recent.push(Recent { news, time: @time }) }
+    if @night.tick() is some(news) { happened.push(news) }
     @take_readings()
   }
 
-  oldest = @time - news_seconds
-  @recent.retain(item => item.time > oldest)
+  for news in happened { @recent.push(Recent { news, time: @time }) }
+  happened
 }
 
-pub fn World.operate(edit self, line: Size) {
+pub fn World.operate(edit self, line: Size) -> News {
   news = @night.operate(line)
   @recent.push(Recent { news, time: @time })
   @take_readings()
+  news
 }
 
 // Brings all that's shown up to date with the grid.

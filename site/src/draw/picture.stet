@@ -9,6 +9,7 @@ import ../river { River }
 import ../streets { Street }
 import ../town { Town }
 import ../world { World }
+import ./beacon
 import ./feeders
 import ./film
 import ./glow { Glow }
@@ -144,6 +145,15 @@ fn draw_sparks(edit pass: RenderPass, world: World, scene: Scene) {
 }
 
 fn draw_switches(edit pass: RenderPass, world: World, scene: Scene) {
+  if world.night.advice.line() is some(line) {
+    pass.draw_quads(
+      gpu.Buffer.of([world.town.layout.spans[line].switch]),
+      :alpha,
+      switch => beacon.quad(switch, scene),
+      (pixel, switch) => beacon.color_at(pixel.position_2d(), switch, scene),
+    )
+  }
+
   pass.draw_quads(
     gpu.Buffer.of(switches.badges(world)),
     :alpha,

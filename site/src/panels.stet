@@ -1,0 +1,67 @@
+// The words and buttons that lie over the town.
+import shading { vec2 }
+import ./layout { substation_count }
+import ./session
+import ./words
+
+pub view Progress() {
+  live total = session.world.night.grid.homes.sum(site => Int(site.count))
+  live lit = @total - session.world.night.grid.dark_homes()
+  live average_wait = session.world.night.average_wait()
+
+  <header class="progress">
+    <h1>"Street by Street, the Lights"</h1>
+    <p class="count"><strong>{@lit.with_commas()}</strong>" of {@total.with_commas()} homes lit"</p>
+    <progress aria-label="Homes lit" max={@total} value={@lit}></progress>
+    <p class="wait">"Average wait {words.duration(@average_wait)}"</p>
+  </header>
+}
+
+pub view Legend() {
+  <figure class="legend">
+    <figcaption>"How long a street waited"</figcaption>
+    <div class="tints"></div>
+    <div class="hours"><span>"2 h"</span><span>"5 h"</span><span>"8 h+"</span></div>
+  </figure>
+}
+
+pub view Helper() {
+  live hint = words.hint(
+    session.world.night.advice, session.world.night.grid.wiring, session.world.town.layout,
+  )
+
+  <section class="helper" aria-label="The helper">
+    <p class="hint">{@hint.text}</p>
+    <button class="primary" disabled={@hint.button is none} on.click={session.follow_advice()}>
+      {@hint.button else "Wait"}
+    </button>
+  </section>
+}
+
+pub view SubstationLabels() {
+  for breaker in 0..substation_count { <SubstationLabel breaker={breaker}/> }
+}
+
+view SubstationLabel(breaker: Size) {
+  live site = session.world.town.layout.sites[breaker + 1]
+  live span = session.world.town.layout.spans[breaker]
+
+  // It sits on the line that comes from out of town, where it hides no switch.
+  live pixel = session.lens.to_window(@span.switch)
+    + (@span.from - @span.to).normalize_or_zero() * vec2(46, 28)
+  live percent = session.world.loads[breaker] * 100 / session.world.night.grid.lines[breaker].rating
+  live state = match session.world.statuses[breaker] {
+    :closed => "{@percent}%"
+    :mending(_) => "in repair"
+    else => "off"
+  }
+
+  <p
+    class="substation"
+    class.over={@percent >= 100}
+    style.left="{F64(@pixel.x)}px"
+    style.top="{F64(@pixel.y)}px"
+  >
+    "{@site.name.replace(" substation", "")} " <b>{@state}</b>
+  </p>
+}

@@ -1,0 +1,73 @@
+// The sentences that the page shows.
+import ./advice { Advice }
+import ./grid { Refusal }
+import ./layout { Layout }
+import ./night { News }
+import ./wiring { Wiring }
+
+pub fn duration(minutes: Int) -> Text { "{minutes / 60} h {(minutes % 60).zero_pad(2)} min" }
+
+pub fn homes(count: Int) -> Text { count.with_noun("home", "homes") }
+
+// A breaker is named for its substation, and any other line for both of its ends.
+pub fn line_name(plan: Layout, line: Size) -> Text {
+  span = plan.spans[line]
+  (from, to) = (plan.sites[span.ends.a].name, plan.sites[span.ends.b].name)
+  if span.gauge == :breaker { "{to}’s breaker" } else { "the line from {from} to {to}" }
+}
+
+// What the helper says, and the label of the button that does it.
+pub data Hint { text: Text, button: Text? = none }
+
+pub fn hint(advice: Advice, wires: Wiring, plan: Layout) -> Hint {
+  match advice {
+    :close(best) if best.homes == 0 => Hint {
+      text: "{line_name(plan, best.line)} is ready to close.",
+      button: "Close it",
+    }
+    :close(best) => {
+      ends = wires.ends[best.line]
+      place = plan.sites[if wires.is_lit(ends.a) { ends.b } else { ends.a }].name
+      Hint {
+        text: "The switch into {place} would safely relight {homes(best.homes)}.",
+        button: "Close it",
+      }
+    }
+    :remedy(:cut(line)) => Hint {
+      text: "Cut {line_name(plan, line)}. It’s down.",
+      button: "Cut it",
+    }
+    :remedy(:split(line)) => Hint {
+      text: "Too many cold homes are joined together. Open {line_name(plan, line)}.",
+      button: "Open it",
+    }
+    :remedy(:shift(line)) => Hint {
+      text: "This feeder is full. Open {line_name(plan, line)}, and feed those homes another way.",
+      button: "Open it",
+    }
+    :remedy(:wait_for_surges) => Hint { text: "Nothing more fits yet. Let the surges settle." }
+    :remedy(:wait_for_crews) => Hint { text: "Nothing more can be reached until a crew is done." }
+    :remedy(:stuck) => Hint {
+      text: "No one move would help. Try opening a few switches, to share the homes more evenly among the substations.",
+    }
+    :remedy(:finished) => Hint { text: "Every home has power." }
+  }
+}
+
+pub table refusal(reason: Refusal) -> Str {
+  :already_closed  => "It’s closed already."
+  :being_mended    => "A crew is working on this line."
+  :makes_loop      => "It would form a loop."
+  :energizes_fault => "It would energize a damaged line. Cut that first."
+}
+
+// Only bad news is put into words, since the rest can be seen.
+pub fn warning(news: News, plan: Layout) -> Text? {
+  match news.event {
+    :refused(reason) => "The switch won’t close. {refusal(reason)}"
+    :tripped => "An overload tripped {line_name(plan, news.line)}."
+    :closed | :opened | :cut => none
+  }
+}
+
+expect duration(65) == "1 h 05 min" and duration(600) == "10 h 00 min"
