@@ -46,10 +46,35 @@ button.primary { background: #ffc266; border-color: #ffc266; color: #24180a; }
 .helper { bottom: 1rem; width: min(44rem, 100vw - 1.5rem); padding: 0.55rem 0.6rem 0.55rem 1rem; display: flex; align-items: center; gap: 0.9rem; }
 .hint { flex: 1; line-height: 1.3; }
 .helper button { min-width: 5.5rem; }
+.auto { display: flex; align-items: center; gap: 0.5rem; font-size: 0.8rem; font-weight: 400; color: #a5b3d1; white-space: nowrap; }
+.finale { padding-block: 0.8rem; border-color: #8a6a3a; }
+.finale h2 { margin: 0 0 0.15rem; font: italic 400 1.4rem/1.2 var(--font-heading); color: #ffe3b3; }
 .notice { top: 40%; padding: 1rem 1.5rem; }
+
+.toolbar { position: fixed; top: 0.9rem; right: 1rem; display: flex; gap: 0.25rem; }
+
+.help { background: #0e172e; border-color: #2b3858; max-width: min(32rem, 100vw - 2rem); }
+.help p { color: #c3cee6; }
+.help > * + * { margin-top: 0.9rem; }
+.key { padding: 0; list-style: none; display: grid; gap: 0.4rem; }
+.key li { display: flex; align-items: center; gap: 0.7rem; margin: 0; }
+.key i { flex: none; width: 1.05rem; height: 1.05rem; border: 2px solid #657999; border-radius: 50%; }
+.key .ready { border-color: #61f9a0; }
+.key .heavy { border-color: #ffb830; }
+.key .damaged { border-color: #ff4b3f; }
+.key .closed { border-color: #cbe7ff; }
 
 .toasts { --toasts-inset: 3.5rem 1rem auto auto; }
 
 @media (max-width: 1120px) {
-  .legend { bottom: 5.25rem; }
+  .legend { bottom: 6.5rem; }
+}
+
+@media (max-width: 640px) {
+  .progress h1 { font-size: 1.2rem; }
+  .toolbar span { position: absolute; clip-path: inset(50%); width: 1px; overflow: hidden; }
+  .helper { flex-wrap: wrap; justify-content: space-between; gap: 0.5rem; }
+  .hint { flex-basis: 100%; }
+  .legend { top: 6.4rem; bottom: auto; }
+  .toasts { --toasts-inset: auto 0.75rem 8rem auto; }
 }

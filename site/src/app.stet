@@ -5,6 +5,7 @@ import graphics
 import shading { vec2 }
 import extra/gestures
 import widgets/toasts
+import ./controls
 import ./draw/picture { Scenery }
 import ./panels
 import ./session
@@ -28,6 +29,7 @@ task find_gpu {
 
 task animate {
   run while @has_gpu == true and @screen is some(canvas)
+  restart on session.world.seed
 
   scenery = Scenery(session.world.town)
   var last_frame = await Window.next_frame()
@@ -37,14 +39,15 @@ task animate {
     window_size = vec2(F32(max(canvas.client_width, 1)), F32(max(canvas.client_height, 1)))
 
     // A hidden tab gets no frames, so the gap is limited.
-    session.advance(F32(min(now - last_frame, 250.0) / 1000), window_size)
+    seconds = F32(min(now - last_frame, 250.0) / 1000)
+    session.advance(if controls.is_reading_help { 0 } else { seconds }, window_size)
     last_frame = now
     picture.draw(canvas, scenery, session.world, session.lens)
   }
 }
 
 view Page() {
-  <main class="dark">
+  <main class="dark" on.keydown={controls.press(event)}>
     <canvas
       role="img"
       aria-label="A snowy town at night, seen from above."
@@ -61,7 +64,8 @@ view Page() {
       <panels.SubstationLabels/>
       <panels.Progress/>
       <panels.Legend/>
-      <panels.Helper/>
+      <controls.Toolbar/>
+      if session.world.night.is_over() { <panels.Finale/> } else { <panels.Helper/> }
     }
     <toasts.ToastList/>
   </main>

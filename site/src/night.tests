@@ -1,12 +1,11 @@
-// Does as the helper says, about once a second, and checks the grid after every tick.
-fn follow_helper(seed: u32) -> Night {
-  var night = Night(Town(seed), seed)
-  while not night.is_over() and night.ticks < 3000 {
-    if night.ticks % 12 == 0 and night.advice.line() is some(line) {
-      expect night.operate(line).event is not :refused(_)
-    }
+import ./pilot { Pilot }
 
+// Does as the helper says, and checks the grid after every tick.
+fn follow_helper(seed: u32) -> Night {
+  var night = Night(Town(seed), seed), pilot = Pilot()
+  while not night.is_over() and night.ticks < 3000 {
     _ = night.tick()
+    expect pilot.work(edit night)?.event is not some(:refused(_))
     for line in night.grid.lines { expect line.heat == 0 }
   }
 

@@ -32,9 +32,29 @@ pub view Helper() {
 
   <section class="helper" aria-label="The helper">
     <p class="hint">{@hint.text}</p>
+    <label class="auto">
+      <input
+        type="checkbox"
+        role="switch"
+        checked={session.world.is_piloted()}
+        on.change={session.let_helper_work(checked)}
+      />
+      "Let the helper work"
+    </label>
     <button class="primary" disabled={@hint.button is none} on.click={session.follow_advice()}>
       {@hint.button else "Wait"}
     </button>
+  </section>
+}
+
+pub view Finale() {
+  <section class="helper finale" aria-label="The night's result">
+    <div class="hint">
+      <h2>"Every light is on"</h2>
+      <p>{words.verdict(session.world.night, session.world.rival)}</p>
+    </div>
+    <button on.click={session.start_over()}>"Play it again"</button>
+    <button class="primary" on.click={session.new_town()}>"Next town"</button>
   </section>
 }
 

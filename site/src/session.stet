@@ -11,6 +11,13 @@ import ./world { World }
 // How near to a switch the pointer has to be, in CSS pixels.
 const reach: F32 = 26
 
+// If nobody has touched anything by this many seconds, the helper sets to work.
+const idle_seconds: F32 = 12
+
+// A helper that has finished lets the town be admired for this long, and then goes on to another.
+const encore_pause = 25s
+
+var is_untouched = true
 pub var world = World(first_seed())
 pub var lens = Camera(vec2(1280, 800))
 
@@ -23,6 +30,36 @@ fn first_seed() -> u32 {
 pub fn advance(seconds: F32, window: Vec2) {
   @lens.resize(window)
   for news in @world.advance(seconds) { announce(news) }
+  if @is_untouched and @world.time > idle_seconds {
+    let_helper_work(true)
+    toasts.show("The helper has set to work. Tap any switch to take over.")
+  }
+}
+
+task encore {
+  run while @world.is_piloted() and @world.night.advice is :remedy(:finished | :stuck)
+
+  await sleep(encore_pause)
+  new_town()
+}
+
+pub fn let_helper_work(is_working: Bool) {
+  @is_untouched = false
+  @world.set_piloted(is_working)
+}
+
+pub fn new_town() { begin(u32(Random.below(100_000))) }
+
+pub fn start_over() {
+  let_helper_work(false)
+  begin(@world.seed)
+}
+
+fn begin(seed: u32) {
+  is_piloted = @world.is_piloted()
+  @world = World(seed)
+  @world.set_piloted(is_piloted)
+  @lens = Camera(@lens.window)
 }
 
 fn announce(news: News) {
@@ -46,4 +83,7 @@ pub fn follow_advice() {
   if @world.night.advice.line() is some(line) { operate(line) }
 }
 
-fn operate(line: Size) { announce(@world.operate(line)) }
+fn operate(line: Size) {
+  let_helper_work(false)
+  announce(@world.operate(line))
+}

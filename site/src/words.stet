@@ -2,7 +2,7 @@
 import ./advice { Advice }
 import ./grid { Refusal }
 import ./layout { Layout }
-import ./night { News }
+import ./night { News, Night }
 import ./wiring { Wiring }
 
 pub fn duration(minutes: Int) -> Text { "{minutes / 60} h {(minutes % 60).zero_pad(2)} min" }
@@ -68,6 +68,18 @@ pub fn warning(news: News, plan: Layout) -> Text? {
     :tripped => "An overload tripped {line_name(plan, news.line)}."
     :closed | :opened | :cut => none
   }
+}
+
+// How a finished night went, beside the same night as the helper played it.
+pub fn verdict(night: Night, rival: Night) -> Text {
+  trips = if night.trips == 0 { "nothing" } else { night.trips.with_noun("line", "lines") }
+  comparison = if rival.is_over() {
+    "The helper alone made it {duration(rival.average_wait())}."
+  } else {
+    "The helper alone would still have {homes(rival.grid.dark_homes())} in the dark."
+  }
+
+  "The average home waited {duration(night.average_wait())}, and {trips} tripped. {comparison}"
 }
 
 expect duration(65) == "1 h 05 min" and duration(600) == "10 h 00 min"

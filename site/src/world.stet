@@ -1,5 +1,6 @@
 // A town, its night, and what the eye needs besides. The page passes it time and taps.
 import ./night { News, Night }
+import ./pilot { Pilot }
 import ./status { Status }
 import ./town { Town }
 import ./wave { Wave }
@@ -12,24 +13,30 @@ pub const news_seconds: F32 = 1.6
 pub data Recent { news: News, time: F32 }
 
 // `time` is the seconds since the night began. `loads` has the watts on each line, and `statuses`
-// the state of each one's switch.
+// the state of each one's switch. `rival` is the same night as the helper would play it alone, and
+// is never drawn.
 pub type World {
   pub readonly seed: u32,
   pub readonly town: Frozen<Town>,
   pub readonly night: Night,
+  pub readonly rival: Night,
   pub readonly wave: Wave,
   pub readonly loads: List<Int> = [],
   pub readonly statuses: List<Status> = [],
   pub readonly recent: List<Recent> = [],
   pub readonly time: F32 = 0,
   since_tick: F32 = 0,
+  pilot: Pilot? = none,
+  rival_pilot: Pilot = Pilot(),
 }
 
 pub fn World.new(seed: u32) -> World {
   town = Town(seed)
+  night = Night(town, seed)
   var world = World {
     seed,
-    night: Night(town, seed),
+    night,
+    rival: night,
     wave: Wave(town.layout.sites.size),
     town: Frozen.of(town),
   }
@@ -48,12 +55,27 @@ pub fn World.advance(edit self, seconds: F32) -> List<News> {
   @since_tick += seconds
   while @since_tick >= tick_seconds {
     @since_tick -= tick_seconds
-    if @night.tick() is some(news) { happened.push(news) }
-    @take_readings()
+    @tick(edit happened)
   }
 
   for news in happened { @recent.push(Recent { news, time: @time }) }
   happened
+}
+
+fn World.tick(edit self, edit happened: List<News>) {
+  if @night.tick() is some(news) { happened.push(news) }
+  if edit @pilot is some(pilot) and pilot.work(edit @night) is some(news) { happened.push(news) }
+  @take_readings()
+
+  if @rival.is_over() { return }
+  _ = @rival.tick()
+  _ = @rival_pilot.work(edit @rival)
+}
+
+pub fn World.is_piloted(self) -> Bool { @pilot is not none }
+
+pub fn World.set_piloted(edit self, is_piloted: Bool) {
+  @pilot = if is_piloted { Pilot() } else { none }
 }
 
 pub fn World.operate(edit self, line: Size) -> News {

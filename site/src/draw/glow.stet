@@ -53,7 +53,7 @@ pub fn Glow.level(self, distance: F32) -> F32 {
 // Lights are brightest as they wake, and ease off as the surge settles.
 pub fn Glow.brightness(self, distance: F32) -> F32 {
   flare = if @is_lit { exp(-max(@age(distance), 0) * 2.2) } else { 0 }
-  @level(distance) * (1 + flare * 3 + @surge * 1.1)
+  @level(distance) * (1.4 + flare * 3.5 + @surge * 1.1)
 }
 
 expect tint_for(0) == tints[0] and tint_for(5) == tints[2] and tint_for(30) == tint_for(8)

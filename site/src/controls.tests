@@ -1,0 +1,45 @@
+import test_tabs { becomes_true, css, wait }
+import ./viewer { open_town }
+
+with test_tabs
+
+const at_first: List<Text> = ["896 of 5,602 homes lit"]
+
+test "left alone, the helper lights the whole town and goes on to another" {
+  set_time_limit(5m)
+  tab = open_town()
+  wait(11s)
+  expect tab.texts(css(".count")) == at_first and not tab.is_checked("Let the helper work")
+  wait(4s)
+  expect tab.texts(css(".count")) != at_first and tab.is_checked("Let the helper work")
+
+  expect becomes_true(200s, () => tab.is_visible("Every light is on"))
+  expect tab.texts(css(".count")) == ["5,602 of 5,602 homes lit"]
+  expect tab.has_text(css(".finale"), "and nothing tripped")
+  wait(26s)
+  expect not tab.is_visible("Every light is on") and not tab.has_text(css(".count"), "5,602")
+}
+
+test "a move of the player's stops the helper, and the night can be started over" {
+  set_time_limit(2m)
+  tab = open_town()
+  tab.press("a")
+  expect tab.is_checked("Let the helper work")
+  tab.press("d")
+  wait(15s)
+  expect tab.texts(css(".count")) == ["1,092 of 5,602 homes lit"]
+  tab.press("r")
+  expect tab.texts(css(".count")) == at_first
+}
+
+test "the night stands still while the help is open" {
+  set_time_limit(2m)
+  tab = open_town()
+  tab.click("How to play")
+  before = tab.texts(css(".wait"))
+  wait(5s)
+  expect tab.is_visible("Bring the lights back") and tab.texts(css(".wait")) == before
+  tab.click("Back to the town")
+  wait(5s)
+  expect tab.texts(css(".wait")) != before
+}
