@@ -33,6 +33,23 @@ button.primary { background: #ffc266; border-color: #ffc266; color: #24180a; }
 .substation b { display: block; color: #e6f1ff; font-weight: 600; }
 .substation.over b { color: #ff6a5c; }
 
+.pointing { cursor: pointer; }
+.switch-card {
+  position: fixed;
+  translate: -50% calc(-100% - 24px);
+  width: max-content;
+  max-width: 15rem;
+  padding: 0.45rem 0.7rem;
+  border: 1px solid #2b3858;
+  border-radius: 0.6rem;
+  background: #0a1122e6;
+  font-size: 0.8rem;
+  line-height: 1.3;
+  pointer-events: none;
+}
+.switch-card.below { translate: -50% 24px; }
+.switch-card p { color: #a5b3d1; }
+
 .helper, .notice {
   position: fixed;
   left: 50%;

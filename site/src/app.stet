@@ -42,7 +42,7 @@ task animate {
     seconds = F32(min(now - last_frame, 250.0) / 1000)
     session.advance(if controls.is_reading_help { 0 } else { seconds }, window_size)
     last_frame = now
-    picture.draw(canvas, scenery, session.world, session.lens)
+    picture.draw(canvas, scenery, session.world, session.lens, session.shown)
   }
 }
 
@@ -51,10 +51,18 @@ view Page() {
     <canvas
       role="img"
       aria-label="A snowy town at night, seen from above."
+      class.pointing={session.hovered is not none}
       on.mount={@screen = element}
       on.pointerdown={@pointers.press(event)}
-      on.pointermove={if @pointers.move(event) is some(motion) { session.move_camera(motion) }}
-      on.pointerup={if @pointers.lift(event) { session.tap(event) }}
+      on.pointermove={
+        if @pointers.move(event) is some(motion) {
+          session.move_camera(motion)
+        } else {
+          session.hover(event)
+        }
+      }
+      on.pointerleave={session.leave(event)}
+      on.pointerup={if @pointers.lift(event) and event.button == 0 { session.tap(event) }}
       on.pointercancel={@pointers.cancel(event)}
       on.wheel.prevent={session.move_camera(gestures.wheel(event, always_zooms: true))}
     ></canvas>
@@ -62,6 +70,7 @@ view Page() {
       <p class="notice">"This page needs WebGPU."</p>
     } else {
       <panels.SubstationLabels/>
+      if session.hovered is some(line) { <panels.SwitchCard line={line}/> }
       <panels.Progress/>
       <panels.Legend/>
       <controls.Toolbar/>

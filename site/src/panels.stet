@@ -58,6 +58,24 @@ pub view Finale() {
   </section>
 }
 
+// What a tap on this switch would do. It stays inside the window.
+pub view SwitchCard(line: Size) {
+  live card = words.card(session.world.night.grid, line, session.world.statuses[line])
+  live pixel = session.lens.to_window(session.world.town.layout.spans[line].switch)
+  live left = max(min(@pixel.x, session.lens.window.x - 130), 130)
+
+  <div
+    class="switch-card"
+    role="tooltip"
+    class.below={@pixel.y < 130}
+    style.left="{F64(@left)}px"
+    style.top="{F64(@pixel.y)}px"
+  >
+    <b>{@card.title}</b>
+    <p>{@card.detail}</p>
+  </div>
+}
+
 pub view SubstationLabels() {
   for breaker in 0..substation_count { <SubstationLabel breaker={breaker}/> }
 }

@@ -1,6 +1,7 @@
+import shading
 import test_tabs { css, wait }
 import ./grid
-import ./viewer { open_town, tap }
+import ./viewer { color_of, draw_frame, open_town, point_at, tap }
 import ./world { World }
 
 with test_tabs
@@ -38,4 +39,20 @@ test "a switch that refuses says why, and lights nobody" {
   }
 
   expect tab.texts(css(".count")) == ["896 of 5,602 homes lit"]
+}
+
+test "resting on a switch tells what it would do, and traces the path in green" {
+  set_time_limit(3m)
+  (tab, twin) = (open_town(), World(viewer.seed))
+  line = twin.night.advice.line() else panic("a night begins with a suggestion")
+  span = twin.town.layout.spans[line]
+  wait(400ms)
+  point_at(tab, span.switch)
+  expect tab.texts(css(".switch-card b")) == ["Close to light 196 homes"]
+  draw_frame(tab)
+  band = color_of(tab, span.switch.mix(span.to, 0.75))
+  expect band.g > band.r + 60 and band.g > band.b + 30
+
+  point_at(tab, shading.vec2(-850, 0))
+  expect tab.count(css(".switch-card")) == 0
 }

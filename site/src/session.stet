@@ -5,6 +5,7 @@ import extra/gestures { Motion }
 import widgets/toasts
 import ./camera { Camera }
 import ./night { News }
+import ./preview { Preview }
 import ./words
 import ./world { World }
 
@@ -20,6 +21,15 @@ const encore_pause = 25s
 var is_untouched = true
 pub var world = World(first_seed())
 pub var lens = Camera(vec2(1280, 800))
+
+// The line whose switch the pointer is resting on.
+pub var hovered: Size? = none
+
+pub live shown = if @hovered is some(line) {
+  preview.of_switch(@world.night.grid, line, @world.statuses[line])
+} else {
+  Preview {}
+}
 
 // An address such as /?town=7 always gives the same town and the same storm.
 fn first_seed() -> u32 {
@@ -57,6 +67,7 @@ pub fn start_over() {
 
 fn begin(seed: u32) {
   is_piloted = @world.is_piloted()
+  @hovered = none
   @world = World(seed)
   @world.set_piloted(is_piloted)
   @lens = Camera(@lens.window)
@@ -68,15 +79,31 @@ fn announce(news: News) {
   }
 }
 
-pub fn move_camera(motion: Motion) { @lens.follow(motion) }
+pub fn move_camera(motion: Motion) {
+  @hovered = none
+  @lens.follow(motion)
+}
 
 fn switch_under(event: PointerEvent) -> Size? {
   at = @lens.to_town(vec2(F32(event.x), F32(event.y)))
   @world.town.layout.switch_near(at, reach / @lens.scale)
 }
 
+pub fn hover(event: PointerEvent) {
+  if not event.touch { @hovered = switch_under(event) }
+}
+
+pub fn leave(event: PointerEvent) {
+  if not event.touch { @hovered = none }
+}
+
 pub fn tap(event: PointerEvent) {
-  if switch_under(event) is some(line) { operate(line) }
+  @hovered = none
+  line = switch_under(event) else return
+  operate(line)
+
+  // A finger can't hover, so a switch that has refused it shows why until the next touch.
+  if @world.statuses[line] is :refuses(_) { @hovered = line }
 }
 
 pub fn follow_advice() {

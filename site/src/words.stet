@@ -1,13 +1,17 @@
 // The sentences that the page shows.
 import ./advice { Advice }
-import ./grid { Refusal }
+import ./forecast { Forecast }
+import ./grid { Grid, Refusal }
+import ./homes { ticks_per_minute }
 import ./layout { Layout }
 import ./night { News, Night }
+import ./preview
+import ./status { Status }
 import ./wiring { Wiring }
 
 pub fn duration(minutes: Int) -> Text { "{minutes / 60} h {(minutes % 60).zero_pad(2)} min" }
 
-pub fn homes(count: Int) -> Text { count.with_noun("home", "homes") }
+pub fn home_count(count: Int) -> Text { count.with_noun("home", "homes") }
 
 // A breaker is named for its substation, and any other line for both of its ends.
 pub fn line_name(plan: Layout, line: Size) -> Text {
@@ -29,7 +33,7 @@ pub fn hint(advice: Advice, wires: Wiring, plan: Layout) -> Hint {
       ends = wires.ends[best.line]
       place = plan.sites[if wires.is_lit(ends.a) { ends.b } else { ends.a }].name
       Hint {
-        text: "The switch into {place} would safely relight {homes(best.homes)}.",
+        text: "The switch into {place} would safely relight {home_count(best.homes)}.",
         button: "Close it",
       }
     }
@@ -61,6 +65,37 @@ pub table refusal(reason: Refusal) -> Str {
   :energizes_fault => "It would energize a damaged line. Cut that first."
 }
 
+pub data Card { title: Text, detail: Text }
+
+fn kilowatts(watts: Int) -> Text { "{(watts / 1000).with_commas()} kW" }
+
+// What a tap on a switch would do.
+pub fn card(grid: Grid, line: Size, state: Status) -> Card {
+  (title, detail): (Text, Text) = match state {
+    :ready(outcome) if outcome.homes == 0 => ("Close", "It carries power, but lights no homes yet.")
+    :ready(outcome) => ("Close to light {home_count(outcome.homes)}", surge(grid, outcome))
+    :too_heavy(outcome) =>
+      ("Too heavy for now", "{home_count(outcome.homes)}. {surge(grid, outcome)}")
+    :closed if grid.wiring.is_lit(grid.wiring.ends[line].a) => (
+      "Open to drop {home_count(preview.sites_fed_by(grid, line).sum(site => Int(grid.homes[site].count)))}",
+      "It carries {kilowatts(grid.load_on(line))} of its {kilowatts(grid.lines[line].rating)}.",
+    )
+    :closed => ("Open", "These streets will wake together unless you do.")
+    :idle => ("No power yet", "Close it now, and both sides will wake together.")
+    :refuses(reason) => ("It won’t close", "{refusal(reason)}")
+    :damaged => ("Cut this line", "It’s down, and nothing joined to it can be lit.")
+    :mending(ticks) =>
+      ("A crew is here", "They need another {ticks.ceil_div(ticks_per_minute)} min.")
+  }
+
+  Card { title, detail }
+}
+
+fn surge(grid: Grid, outcome: Forecast) -> Text {
+  watts = outcome.sites.sum(site => grid.homes[site].demand())
+  "They would wake at {kilowatts(watts)}, and take the fullest line to {outcome.peak_percent()}%."
+}
+
 // Only bad news is put into words, since the rest can be seen.
 pub fn warning(news: News, plan: Layout) -> Text? {
   match news.event {
@@ -76,7 +111,7 @@ pub fn verdict(night: Night, rival: Night) -> Text {
   comparison = if rival.is_over() {
     "The helper alone made it {duration(rival.average_wait())}."
   } else {
-    "The helper alone would still have {homes(rival.grid.dark_homes())} in the dark."
+    "The helper alone would still have {home_count(rival.grid.dark_homes())} in the dark."
   }
 
   "The average home waited {duration(night.average_wait())}, and {trips} tripped. {comparison}"

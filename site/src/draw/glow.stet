@@ -17,10 +17,10 @@ const tints = [
 ]
 
 // `since` is the seconds since the power came or went, and is negative while it's on its way.
-// `surge` runs from 0 to 1.
-pub data Glow { is_lit: Bool, since: F32, tint: Rgb, surge: F32 }
+// `surge` runs from 0 to 1. A site `is_previewed` if the switch under the pointer would change it.
+pub data Glow { is_lit: Bool, since: F32, tint: Rgb, surge: F32, is_previewed: Bool }
 
-pub fn of_sites(world: World) -> List<Glow> {
+pub fn of_sites(world: World, previewed: [Size]) -> List<Glow> {
   List.filled_by(world.wave.changes.size, site => {
     (change, neighborhood) = (world.wave.changes[site], world.night.grid.homes[site])
     Glow {
@@ -28,6 +28,7 @@ pub fn of_sites(world: World) -> List<Glow> {
       since: world.time - change.time,
       tint: tint_for(F32(neighborhood.waited) / F32(60 * homes.ticks_per_minute)),
       surge: F32(neighborhood.surge) / F32(homes.most_surge),
+      is_previewed: previewed.has(site),
     }
   })
 }

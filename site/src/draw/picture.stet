@@ -5,6 +5,7 @@ import graphics { Frame, RenderPass, Texture }
 import shading { black, transparent }
 import ../buildings { Building }
 import ../camera { Camera }
+import ../preview { Preview }
 import ../river { River }
 import ../streets { Street }
 import ../town { Town }
@@ -19,6 +20,7 @@ import ./roads
 import ./scene { Scene }
 import ./sparks
 import ./switches
+import ./traces
 import ./yards
 
 // The parts of a town that never change, which stay on the GPU.
@@ -32,7 +34,13 @@ pub fn Scenery.new(town: Town) -> Scenery {
   }
 }
 
-pub fn draw(canvas: HTMLCanvasElement, scenery: Scenery, world: World, camera: Camera) {
+pub fn draw(
+  canvas: HTMLCanvasElement,
+  scenery: Scenery,
+  world: World,
+  camera: Camera,
+  shown: Preview,
+) {
   var frame = Frame.new(canvas)
   view = camera.rectangle()
   scene = Scene {
@@ -42,7 +50,7 @@ pub fn draw(canvas: HTMLCanvasElement, scenery: Scenery, world: World, camera: C
     symbol_size: camera.symbol_size(),
   }
 
-  glows = gpu.Buffer.of(glow.of_sites(world))
+  glows = gpu.Buffer.of(glow.of_sites(world, shown.sites))
 
   (width, height) = (max(frame.width / 2, 1), max(frame.height / 2, 1))
   pools = frame.render_to_texture(width, height, transparent, (edit pass) => {
@@ -61,6 +69,12 @@ pub fn draw(canvas: HTMLCanvasElement, scenery: Scenery, world: World, camera: C
   frame.render_to_screen(black, (edit pass) => {
     pass.camera = view
     pass.fill(pixel => film.develop(pixel.uv, lit_town, halo))
+    pass.draw_quads(
+      gpu.Buffer.of(traces.traces(shown, world.town.layout)),
+      :alpha,
+      band => band.quad(scene),
+      (pixel, band) => band.color_at(pixel.position_2d(), scene),
+    )
     draw_switches(edit pass, world, scene)
   })
 }

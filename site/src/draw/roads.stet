@@ -20,7 +20,8 @@ pub fn color_at(at: Vec2, street: Street, glow: Glow, scene: Scene) -> Rgba {
   lamp = smoothstep(3.4, 0, from_lamp) * 0.3 + scene.cover(from_lamp - 0.7) * 2.2
   shine = if street.is_avenue() { 0.06 } else { 0.2 + lamp }
   tint = glow.tint * (0.035 + glow.brightness(distance) * shine)
-  (scene.moonlight() * 0.1 + tint).with_alpha(scene.cover(across - street.half_width))
+  moonlit = scene.moonlight() * (if glow.is_previewed { 3.2 } else { 0.1 })
+  (moonlit + tint).with_alpha(scene.cover(across - street.half_width))
 }
 
 // The street's lamps light the snow on both sides.
