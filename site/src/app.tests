@@ -1,5 +1,7 @@
 import shading { vec2 }
-import test_tabs { css, open_tab, wait }
+import test_tabs { becomes_true, css, open_tab, wait }
+import ./draw/scene { Scene }
+import ./draw/weather
 import ./viewer {
   badge_color, tap, brightest, brightness, color_of, draw_frame, lamp_color, open_town,
   window_color,
@@ -91,4 +93,42 @@ test "tapping a green switch lights its neighborhood, and tapping a red cross cu
   expect window_color(tab, twin.town, outcome.sites[0]).r > 130
   beacon = color_of(tab, fault)
   expect beacon.r > beacon.b and beacon.g > cross.g + 20
+}
+
+test "lightning brightens the snow when a gust brings a line down" {
+  set_time_limit(3m)
+  tab = open_town()
+  tab.press("a")
+  fields = List.filled_by(6, k => vec2(-860 + F32(k) * 20, 330))
+  wait(20s)
+  draw_frame(tab)
+  calm = fields.sum(at => brightness(color_of(tab, at)))
+
+  expect becomes_true(20s, () => tab.has_text(css("main"), "A gust has brought down"))
+  draw_frame(tab)
+  expect fields.sum(at => brightness(color_of(tab, at))) > calm * 5 / 4
+}
+
+test "snowflakes are drawn over the fields" {
+  set_time_limit(2m)
+  tab = open_town()
+
+  // The help holds the clock at 0, so the test knows where each flake is.
+  tab.press("?")
+  wait(400ms)
+  draw_frame(tab)
+  scene = Scene {
+    view: viewer.camera().rectangle(),
+    time: 0,
+    pixel: 2,
+    symbol_size: 1,
+    lightning: 0,
+  }
+
+  quads = List.filled_by(weather.flake_count, flake => weather.quad(u32(flake), scene))
+  flakes = quads.filter(quad => quad.across.x > 3 and 420 < quad.center.y.abs() < 490)
+  expect flakes.size > 10
+  on_flakes = flakes.sum(quad => brightness(color_of(tab, quad.center)))
+  beside = flakes.sum(quad => brightness(color_of(tab, quad.center + vec2(0, 8))))
+  expect on_flakes > beside * 3 / 2
 }

@@ -156,6 +156,15 @@ pub fn Grid.dark_homes(self) -> Int {
   count
 }
 
+pub fn Grid.sites_fed_by(self, line: Size) -> List<Size> {
+  var sites = List<Size>()
+  for site, place in @wiring.places {
+    if place.root == source and place.route.has(line) { sites.push(site) }
+  }
+
+  sites
+}
+
 pub fn Grid.load_on(self, line: Size) -> Int {
   claim result == load(self, line)
 

@@ -2,13 +2,14 @@
 import random
 import ./advice { Advice, advise, is_sound }
 import ./grid { Grid, Refusal }
+import ./gusts { Gusts }
 import ./homes
 import ./outage
 import ./remedies { Remedy }
 import ./town { Town }
 
 // Something that happened to a line, for the page to show.
-pub type Event = closed | opened | cut | refused(Refusal) | tripped
+pub type Event = closed | opened | cut | refused(Refusal) | tripped | fell
 
 pub data News { line: Size, event: Event }
 
@@ -20,6 +21,7 @@ pub type Night {
   pub readonly advice: Advice,
   pub readonly ticks: Int = 0,
   pub readonly trips: Int = 0,
+  gusts: Gusts,
 }
   // The advice is never stale, though surges change at every tick.
   claim is_sound(@advice, @grid)
@@ -27,7 +29,7 @@ pub type Night {
 pub fn Night.new(town: Town, seed: u32) -> Night {
   var rng = random.stream(seed, 1)
   grid = outage.after_storm(town, edit rng)
-  Night { advice: advise(grid), grid }
+  Night { advice: advise(grid), grid, gusts: Gusts(rng) }
 }
 
 pub fn Night.is_over(self) -> Bool { @advice is :remedy(:finished) }
@@ -56,6 +58,8 @@ pub fn Night.tick(edit self) -> News? {
   if @grid.tick() is some(line) {
     @trips += 1
     news = News { line, event: :tripped }
+  } else if @advice is not :remedy(:finished) and @gusts.blow(edit @grid, @ticks) is some(line) {
+    news = News { line, event: :fell }
   }
 
   is_due = news is not none or @ticks % ticks_between_remedies == 0

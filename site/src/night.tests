@@ -36,3 +36,19 @@ test "closing every switch at once trips lines" {
   for _ in 0..50 { _ = night.tick() }
   expect night.trips > 0
 }
+
+test "a gust brings down a live line, and darkens only a few neighborhoods" {
+  var night = Night(Town(2), 2), pilot = Pilot(), falls = 0
+  while not night.is_over() {
+    lit_before = night.grid.wiring.places.count(place => place.root == 0)
+    if night.tick() is some(news) {
+      falls += 1
+      expect news.event == :fell and night.grid.lines[news.line].condition == :damaged
+      expect 2 <= lit_before - night.grid.wiring.places.count(place => place.root == 0) <= 4
+    }
+
+    _ = pilot.work(edit night)
+  }
+
+  expect falls == 2
+}

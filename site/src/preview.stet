@@ -16,7 +16,7 @@ pub fn of_switch(grid: Grid, line: Size, state: Status) -> Preview {
         burden => (burden.line, if burden.watts > burden.rating { Tone.objects } else { Tone.fits })
       ),
     }
-    :closed => Preview { sites: sites_fed_by(grid, line) }
+    :closed => Preview { sites: grid.sites_fed_by(line) }
     :refuses(:makes_loop) => objection(loop_through(grid, line))
     :refuses(_) => objection(faults_beside(grid, line))
     :idle | :damaged | :mending(_) => Preview {}
@@ -25,15 +25,6 @@ pub fn of_switch(grid: Grid, line: Size, state: Status) -> Preview {
 
 fn objection(lines: [Size]) -> Preview {
   Preview { lines: lines.map(line => (line, Tone.objects)) }
-}
-
-pub fn sites_fed_by(grid: Grid, line: Size) -> List<Size> {
-  var sites = List<Size>()
-  for site, place in grid.wiring.places {
-    if grid.wiring.is_lit(site) and place.route.has(line) { sites.push(site) }
-  }
-
-  sites
 }
 
 // The loop is the line itself, and its two ends' routes from where they part.

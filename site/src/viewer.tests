@@ -25,8 +25,10 @@ pub fn draw_frame(tab: BrowserTab) {
   tab.set_gpu_drawing(false)
 }
 
+pub fn camera() -> Camera { Camera(vec2(width, height)) }
+
 fn pixel_of(at: Vec2) -> (F64, F64) {
-  pixel = Camera(vec2(width, height)).to_window(at)
+  pixel = camera().to_window(at)
   (F64(pixel.x), F64(pixel.y))
 }
 

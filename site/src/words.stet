@@ -5,7 +5,6 @@ import ./grid { Grid, Refusal }
 import ./homes { ticks_per_minute }
 import ./layout { Layout }
 import ./night { News, Night }
-import ./preview
 import ./status { Status }
 import ./wiring { Wiring }
 
@@ -77,7 +76,7 @@ pub fn card(grid: Grid, line: Size, state: Status) -> Card {
     :too_heavy(outcome) =>
       ("Too heavy for now", "{home_count(outcome.homes)}. {surge(grid, outcome)}")
     :closed if grid.wiring.is_lit(grid.wiring.ends[line].a) => (
-      "Open to drop {home_count(preview.sites_fed_by(grid, line).sum(site => Int(grid.homes[site].count)))}",
+      "Open to drop {home_count(grid.sites_fed_by(line).sum(site => Int(grid.homes[site].count)))}",
       "It carries {kilowatts(grid.load_on(line))} of its {kilowatts(grid.lines[line].rating)}.",
     )
     :closed => ("Open", "These streets will wake together unless you do.")
@@ -101,6 +100,7 @@ pub fn warning(news: News, plan: Layout) -> Text? {
   match news.event {
     :refused(reason) => "The switch won’t close. {refusal(reason)}"
     :tripped => "An overload tripped {line_name(plan, news.line)}."
+    :fell => "A gust has brought down {line_name(plan, news.line)}."
     :closed | :opened | :cut => none
   }
 }

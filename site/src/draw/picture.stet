@@ -21,16 +21,23 @@ import ./scene { Scene }
 import ./sparks
 import ./switches
 import ./traces
+import ./weather
 import ./yards
 
 // The parts of a town that never change, which stay on the GPU.
-pub type Scenery { river: River, streets: gpu.Buffer<Street>, buildings: gpu.Buffer<Building> }
+pub type Scenery {
+  river: River,
+  streets: gpu.Buffer<Street>,
+  buildings: gpu.Buffer<Building>,
+  flakes: gpu.Buffer<u32>,
+}
 
 pub fn Scenery.new(town: Town) -> Scenery {
   Scenery {
     river: town.layout.river,
     streets: gpu.Buffer.of(town.streets),
     buildings: gpu.Buffer.of(town.buildings),
+    flakes: gpu.Buffer.filled_by(weather.flake_count, k => u32.wrap(k)),
   }
 }
 
@@ -48,6 +55,7 @@ pub fn draw(
     time: world.time,
     pixel: view.size.y / F32(frame.height),
     symbol_size: camera.symbol_size(),
+    lightning: weather.lightning(world),
   }
 
   glows = gpu.Buffer.of(glow.of_sites(world, shown.sites))
@@ -63,6 +71,7 @@ pub fn draw(
     draw_town(edit pass, scenery, glows, pools, scene)
     draw_grid(edit pass, world, scene)
     draw_sparks(edit pass, world, scene)
+    draw_snow(edit pass, scenery, pools, scene)
   })
 
   halo = film.bloom(edit frame, lit_town)
@@ -155,6 +164,15 @@ fn draw_sparks(edit pass: RenderPass, world: World, scene: Scene) {
     :add,
     spark => spark.quad(scene),
     (pixel, spark) => spark.color_at(pixel.uv),
+  )
+}
+
+fn draw_snow(edit pass: RenderPass, scenery: Scenery, pools: Texture, scene: Scene) {
+  pass.draw_quads(
+    scenery.flakes,
+    :add,
+    flake => weather.quad(flake, scene),
+    (pixel, _) => weather.color_at(pixel.uv, pixel.position_2d(), pools, scene),
   )
 }
 

@@ -17,6 +17,7 @@ table look_of(event: Event) -> (Rgb, F32, Int) {
   :cut        => (amber, 40, 30)
   :refused(_) => (red, 45, 0)
   :tripped    => (rgb(0.9, 1.2, 2.4), 150, 70)
+  :fell       => (rgb(1.4, 1.0, 2.4), 190, 90)
 }
 
 pub fn flashes(world: World) -> List<Flash> {
@@ -32,7 +33,7 @@ pub fn Flash.quad(self) -> Quad { Quad.square(@at, @reach) }
 pub fn Flash.color_at(self, at: Vec2) -> Rgba {
   distance = (at - @at).length() / @reach
   burst = exp(-distance * 7 - @age * 9) * 7
-  ring = smoothstep(0.06, 0, abs(distance - (1 - exp(-@age * 4)))) * (1 - @age).powi(3) * 1.5
+  ring = smoothstep(3.5, 0, @reach * abs(distance - (1 - exp(-@age * 4)))) * (1 - @age).powi(3)
   @color.with_alpha((burst + ring) * smoothstep(1, 0.8, distance))
 }
 
