@@ -12,9 +12,10 @@ fn follow_helper(seed: u32) -> Night {
   night
 }
 
+// In towns 216 and 263, it has to even out the feeders before the last homes fit.
 test "the helper lights every home, and never warms a line" {
   set_time_limit(2m)
-  night = follow_helper(each(1, 2, 6, 7))
+  night = follow_helper(each(1, 2, 6, 7, 216, 263))
   expect night.is_over() and night.trips == 0 and night.grid.dark_homes() == 0
 }
 

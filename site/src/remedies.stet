@@ -32,9 +32,9 @@ pub fn find(grid: Grid) -> Remedy {
   if is_surging { return :wait_for_surges }
   if grid.lines.any(line => line.condition is :mending(_)) { return :wait_for_crews }
 
-  // No single opening is enough, so break up what's left and look again.
-  closed = closed_lines(grid, is_lit: false).first() else return :stuck
-  :split(closed)
+  // No single opening is enough, so break up what's dark, even out what's lit, and look again.
+  if closed_lines(grid, is_lit: false).first() is some(line) { return :split(line) }
+  :shift(best_to_open(grid, is_lit: true, evens_out: true) else return :stuck)
 }
 
 // The damaged line whose island has the most homes.
@@ -62,33 +62,54 @@ fn closed_lines(grid: Grid, is_lit: Bool = false) -> List<Size> {
 }
 
 // The opening that leads to the best outlook, if any is better than leaving things as they are.
-fn best_to_open(grid: Grid, is_lit: Bool = false) -> Size? {
-  var best: Size? = none, best_outlook = outlook(grid)
+fn best_to_open(grid: Grid, is_lit: Bool = false, evens_out: Bool = false) -> Size? {
+  var best: Size? = none, best_outlook = outlook(grid, evens_out)
   for line in closed_lines(grid, is_lit: is_lit) {
     var trial = copy grid
     trial.open(line)
-    trial_outlook = outlook(trial)
+    trial_outlook = outlook(trial, evens_out)
     if trial_outlook < best_outlook { (best, best_outlook) = (line, trial_outlook) }
   }
 
   best
 }
 
-// Less is better. What matters most is the homes that are dark after the next two suggestions, then
-// how far the easiest switch is from fitting, and last the homes that are dark meanwhile.
-fn outlook(grid: Grid) -> (Int, Int, Int) {
+// Less is better, and each field matters more than those after it.
+type Outlook { dark_afterward: Int, easiest_percent: Int, unevenness: Int, dark_meanwhile: Int }
+
+Outlook is Ordered
+
+// How things would stand after the next two suggestions.
+fn outlook(grid: Grid, evens_out: Bool) -> Outlook {
   var future = grid.cooled(slack_ticks)
   for _ in 0..2 {
     suggestion = helper.suggest(future) else break
     _ = future.close(suggestion.line)
   }
 
+  Outlook {
+    dark_afterward: future.dark_homes(),
+    easiest_percent: easiest_percent(future),
+    unevenness: if evens_out { unevenness(future.settled()) } else { 0 },
+    dark_meanwhile: grid.dark_homes(),
+  }
+}
+
+// How near any switch that would light some homes is to fitting.
+fn easiest_percent(grid: Grid) -> Int {
   var easiest = Int.max_value()
-  for line in 0..future.lines.size {
-    if forecast.of_closing(future, line) is some(outcome) and outcome.homes > 0 {
+  for line in 0..grid.lines.size {
+    if forecast.of_closing(grid, line) is some(outcome) and outcome.homes > 0 {
       easiest = min(easiest, outcome.peak_percent())
     }
   }
 
-  (future.dark_homes(), easiest, grid.dark_homes())
+  easiest
+}
+
+// Squaring makes one full line count for more than two that are half full.
+fn unevenness(grid: Grid) -> Int {
+  var total = 0
+  for id, line in grid.lines { total += (grid.load_on(id) * 100 / line.rating).pow(2) }
+  total
 }
