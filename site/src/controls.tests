@@ -1,5 +1,7 @@
 import test_tabs { becomes_true, css, wait }
-import ./viewer { open_town }
+import ./draw/fireworks
+import ./town { Town }
+import ./viewer { brightness, color_of, draw_frame, open_town }
 
 with test_tabs
 
@@ -16,7 +18,14 @@ test "left alone, the helper lights the whole town and goes on to another" {
   expect becomes_true(200s, () => tab.is_visible("Every light is on"))
   expect tab.texts(css(".count")) == ["5,602 of 5,602 homes lit"]
   expect tab.has_text(css(".finale"), "and nothing tripped")
-  wait(26s)
+
+  // The first rocket has burst, and its stars are brighter than the settled town.
+  wait(2200ms)
+  draw_frame(tab)
+  stars = fireworks.stars(2.4, Town(viewer.seed).layout.river)
+  expect stars[..20].count(star => brightness(color_of(tab, star.at.mix(star.tail, 0.3))) > 550)
+    > 12
+  wait(24s)
   expect not tab.is_visible("Every light is on") and not tab.has_text(css(".count"), "5,602")
 }
 

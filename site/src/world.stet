@@ -25,6 +25,7 @@ pub type World {
   pub readonly statuses: List<Status> = [],
   pub readonly recent: List<Recent> = [],
   pub readonly time: F32 = 0,
+  pub readonly seconds_all_lit: F32 = 0,
   since_tick: F32 = 0,
   pilot: Pilot? = none,
   rival_pilot: Pilot = Pilot(),
@@ -48,6 +49,7 @@ pub fn World.new(seed: u32) -> World {
 // Returns what happened meanwhile.
 pub fn World.advance(edit self, seconds: F32) -> List<News> {
   @time += seconds
+  @seconds_all_lit = if @night.is_over() { @seconds_all_lit + seconds } else { 0 }
   oldest = @time - news_seconds
   @recent.retain(item => item.time > oldest)
 

@@ -13,6 +13,7 @@ import ../world { World }
 import ./beacon
 import ./feeders
 import ./film
+import ./fireworks
 import ./glow { Glow }
 import ./ground
 import ./houses
@@ -153,6 +154,7 @@ fn draw_grid(edit pass: RenderPass, world: World, scene: Scene) {
 }
 
 fn draw_sparks(edit pass: RenderPass, world: World, scene: Scene) {
+  stars = fireworks.stars(world.seconds_all_lit, world.town.layout.river)
   pass.draw_quads(
     gpu.Buffer.of(sparks.flashes(world)),
     :add,
@@ -160,7 +162,7 @@ fn draw_sparks(edit pass: RenderPass, world: World, scene: Scene) {
     (pixel, flash) => flash.color_at(pixel.position_2d()),
   )
   pass.draw_quads(
-    gpu.Buffer.of(sparks.sparks(world)),
+    gpu.Buffer.of(sparks.sparks(world) + stars),
     :add,
     spark => spark.quad(scene),
     (pixel, spark) => spark.color_at(pixel.uv),

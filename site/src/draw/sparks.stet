@@ -59,7 +59,7 @@ pub fn sparks(world: World) -> List<Spark> {
 }
 
 // The air slows a spark, and then it falls.
-fn flight(thrown: Vec2, age: F32) -> Vec2 {
+pub fn flight(thrown: Vec2, age: F32) -> Vec2 {
   thrown * (1 - exp(-age * 3.5)) + vec2(0, age * age * 16)
 }
 
