@@ -16,6 +16,7 @@ button.primary { background: #ffc266; border-color: #ffc266; color: #24180a; }
   text-shadow: 0 1px 6px #050914, 0 0 2px #050914;
 }
 
+.progress, .legend, .toolbar { border-radius: 0.5rem; background: #080e1ec4; box-shadow: 0 0 14px 14px #080e1ec4; }
 .progress { top: 1rem; left: 1.25rem; display: grid; gap: 0.2rem; }
 .progress h1 { margin: 0; font: italic 400 1.45rem/1.2 var(--font-heading); color: #ffe3b3; }
 .progress strong { font-size: 1.15rem; color: #ffc266; }

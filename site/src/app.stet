@@ -71,8 +71,8 @@ view Page() {
     } else {
       <panels.SubstationLabels/>
       if session.hovered is some(line) { <panels.SwitchCard line={line}/> }
-      <panels.Progress/>
       <panels.Legend/>
+      <panels.Progress/>
       <controls.Toolbar/>
       if session.world.night.is_over() { <panels.Finale/> } else { <panels.Helper/> }
     }

@@ -18,7 +18,15 @@ pub fn Camera.new(window: Vec2) -> Camera {
 fn whole_town_scale(window: Vec2) -> F32 { min(window.x / layout.size.x, window.y / layout.size.y) }
 
 pub fn Camera.resize(edit self, window: Vec2) {
-  if window != @window { self = Camera(window) }
+  if window == @window { return }
+
+  // A player who has zoomed in keeps their place.
+  if @scale == Camera(@window).scale {
+    self = Camera(window)
+  } else {
+    @window = window
+    @follow(Motion { x: 0, y: 0 })
+  }
 }
 
 pub fn Camera.to_town(self, pixel: Vec2) -> Vec2 { @center + (pixel - @window / 2) / @scale }
@@ -41,6 +49,15 @@ pub fn Camera.follow(edit self, motion: Motion) {
   @look_at(held - (now_at - @window / 2) / @scale)
 }
 
+// Glides just far enough to bring a place into the middle half of the window. It stays still if the
+// whole town shows already.
+pub fn Camera.glide_toward(edit self, at: Vec2, seconds: F32) {
+  if @scale <= whole_town_scale(@window) { return }
+  slack = @window / @scale / 4
+  goal = @center.min(at + slack).max(at - slack)
+  @look_at(@center.mix(goal, 1 - (-seconds * 3).exp()))
+}
+
 fn Camera.look_at(edit self, at: Vec2) {
   reach = (layout.size / 2 - @window / @scale / 2).max(Vec2.zero()) + 120 / @scale
   @center = at.min(reach).max(-reach)
@@ -57,4 +74,11 @@ test "the town can't be dragged out of sight" {
   var camera = Camera(vec2(1200, 800))
   camera.follow(Motion { x: 0, y: 0, dx: -90_000, dy: 90_000, scale: 0.01 })
   expect (camera.to_window(Vec2.zero()) - vec2(480, 520)).length() < 0.01
+}
+
+test "a phone glides to a switch that's out of sight, and a wide window doesn't need to" {
+  var phone = Camera(vec2(390, 800)), wide = Camera(vec2(1200, 800))
+  phone.glide_toward(vec2(700, 100), 5)
+  wide.glide_toward(vec2(700, 100), 5)
+  expect (phone.to_window(vec2(700, 100)).x - 292.5).abs() < 1 and wide.center == Vec2.zero()
 }

@@ -1,7 +1,7 @@
 import test_tabs { becomes_true, css, wait }
 import ./draw/fireworks
 import ./town { Town }
-import ./viewer { brightness, color_of, draw_frame, open_town }
+import ./viewer { brightness, color_of, draw_frame, open_town, window_color }
 
 with test_tabs
 
@@ -51,4 +51,30 @@ test "the night stands still while the help is open" {
   tab.click("Back to the town")
   wait(5s)
   expect tab.texts(css(".wait")) != before
+}
+
+test "the panels fit a phone, and don't cover one another" {
+  set_time_limit(2m)
+  tab = open_town()
+  tab.resize(390, 800)
+  wait(1s)
+  boxes = [".progress", ".toolbar", ".legend", ".helper"].map(name => tab.bounding_box(css(name)))
+  for k, box in boxes {
+    expect box.x >= 0 and box.x + box.width <= 390 and box.y + box.height <= 800
+    expect not boxes[..k].any(other => other.overlaps(box))
+  }
+}
+
+test "the night goes on where it was after the GPU is lost" {
+  set_time_limit(3m)
+  tab = open_town()
+  tab.press("d")
+  tab.lose_gpu()
+  wait(12s)
+  draw_frame(tab)
+  expect tab.texts(css(".count")) == ["1,092 of 5,602 homes lit"]
+  town = Town(viewer.seed)
+  relit =
+    town.layout.sites.find_where(site => site.name == "Weavers Court") else panic("it's in town")
+  expect window_color(tab, town, relit).r > 130
 }

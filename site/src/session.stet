@@ -19,6 +19,9 @@ const idle_seconds: F32 = 12
 const encore_pause = 25s
 
 var is_untouched = true
+
+// The camera keeps the helper's switch in sight, until the player goes their own way.
+var follows_helper = true
 pub var world = World(first_seed())
 pub var lens = Camera(vec2(1280, 800))
 
@@ -40,6 +43,10 @@ fn first_seed() -> u32 {
 pub fn advance(seconds: F32, window: Vec2) {
   @lens.resize(window)
   for news in @world.advance(seconds) { announce(news) }
+  if @follows_helper and @world.night.advice.line() is some(line) {
+    @lens.glide_toward(@world.town.layout.spans[line].switch, seconds)
+  }
+
   if @is_untouched and @world.time > idle_seconds {
     let_helper_work(true)
     toasts.show("The helper has set to work. Tap any switch to take over.")
@@ -56,6 +63,7 @@ task encore {
 pub fn let_helper_work(is_working: Bool) {
   @is_untouched = false
   @world.set_piloted(is_working)
+  if is_working { @follows_helper = true }
 }
 
 pub fn new_town() { begin(u32(Random.below(100_000))) }
@@ -67,7 +75,7 @@ pub fn start_over() {
 
 fn begin(seed: u32) {
   is_piloted = @world.is_piloted()
-  @hovered = none
+  (@hovered, @follows_helper) = (none, true)
   @world = World(seed)
   @world.set_piloted(is_piloted)
   @lens = Camera(@lens.window)
@@ -80,7 +88,7 @@ fn announce(news: News) {
 }
 
 pub fn move_camera(motion: Motion) {
-  @hovered = none
+  (@hovered, @follows_helper) = (none, false)
   @lens.follow(motion)
 }
 
@@ -100,6 +108,7 @@ pub fn leave(event: PointerEvent) {
 pub fn tap(event: PointerEvent) {
   @hovered = none
   line = switch_under(event) else return
+  @follows_helper = false
   operate(line)
 
   // A finger can't hover, so a switch that has refused it shows why until the next touch.
@@ -107,6 +116,7 @@ pub fn tap(event: PointerEvent) {
 }
 
 pub fn follow_advice() {
+  @follows_helper = true
   if @world.night.advice.line() is some(line) { operate(line) }
 }
 
