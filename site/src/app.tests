@@ -1,4 +1,4 @@
-import shading { vec2 }
+import shading { direction, vec2 }
 import test_tabs { becomes_true, css, open_tab, wait }
 import ./draw/scene { Scene }
 import ./draw/weather
@@ -131,4 +131,49 @@ test "snowflakes are drawn over the fields" {
   on_flakes = flakes.sum(quad => brightness(color_of(tab, quad.center)))
   beside = flakes.sum(quad => brightness(color_of(tab, quad.center + vec2(0, 8))))
   expect on_flakes > beside * 3 / 2
+}
+
+test "the helper's switch has a pale ring around it, and other green switches don't" {
+  set_time_limit(2m)
+  (tab, twin) = (open_town(), World(viewer.seed))
+  wait(400ms)
+  draw_frame(tab)
+  for line, state in twin.statuses {
+    if state is not :ready(_) { continue }
+    switch = twin.town.layout.spans[line].switch
+    ring = List.filled_by(8, k => color_of(tab, switch + direction(F32(k) * 0.785) * 22.7))
+    expect ring.all(color => brightness(color) > 480) == (twin.night.advice.line() == line)
+  }
+}
+
+test "an overloaded line turns red and trips, and its homes go dark again" {
+  set_time_limit(3m)
+  tab = open_town()
+  var twin = World(viewer.seed)
+  wait(400ms)
+
+  // Taps take no time, so the surges pile up until the last one is too much.
+  var overloaded: Size? = none
+  while overloaded is none {
+    line = twin.statuses.find_where(
+      state => state is :too_heavy(outcome) and outcome.peak_percent() > 112
+    )
+      else twin.night.advice.line()
+      else panic("the helper has something to do")
+    if twin.statuses[line] is :too_heavy(outcome) {
+      overloaded = outcome.upstream.max_by(burden => burden.percent())?.line
+    }
+
+    tap(tab, twin.town.layout.spans[line].switch)
+    _ = twin.operate(line)
+  }
+
+  span = twin.town.layout.spans[overloaded else panic("the loop found one")]
+  draw_frame(tab)
+  wire = color_of(tab, span.switch.mix(span.to, 0.35))
+  expect wire.r > wire.g + 50
+
+  lit_before = tab.texts(css(".count"))
+  expect becomes_true(4s, () => tab.has_text(css("main"), "An overload tripped"))
+  expect tab.texts(css(".count")) != lit_before
 }
