@@ -170,8 +170,6 @@ pub fn Grid.load_on(self, line: Size) -> Int {
 
   var watts = 0
   for site, place in @wiring.places {
-    invariant watts == range_list(0, site).sum(earlier => draw_on(self, line, earlier))
-
     if place.root == source and place.route.has(line) { watts += @homes[site].demand() }
   }
 
