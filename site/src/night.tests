@@ -53,3 +53,10 @@ test "a gust brings down a live line, and darkens only a few neighborhoods" {
 
   expect falls == 2
 }
+
+// Here the helper once opened and closed the same switch for ever.
+test "in a town that it can't finish, the helper says so and leaves the switches alone" {
+  set_time_limit(2m)
+  night = follow_helper(443)
+  expect night.advice == :remedy(:stuck) and night.grid.dark_homes() == 177
+}

@@ -63,12 +63,17 @@ fn closed_lines(grid: Grid, is_lit: Bool = false) -> List<Size> {
 
 // The opening that leads to the best outlook, if any is better than leaving things as they are.
 fn best_to_open(grid: Grid, is_lit: Bool = false, evens_out: Bool = false) -> Size? {
-  var best: Size? = none, best_outlook = outlook(grid, evens_out)
+  outlook_at_once = outlook(grid, evens_out)
+  var best: Size? = none, best_outlook = outlook(grid.cooled(slack_ticks), evens_out)
   for line in closed_lines(grid, is_lit: is_lit) {
     var trial = copy grid
     trial.open(line)
-    trial_outlook = outlook(trial, evens_out)
-    if trial_outlook < best_outlook { (best, best_outlook) = (line, trial_outlook) }
+    trial_outlook = outlook(trial.cooled(slack_ticks), evens_out)
+
+    // It has to help a quick player too, or the next suggestion could be to close it again.
+    if trial_outlook < best_outlook and outlook(trial, evens_out) < outlook_at_once {
+      (best, best_outlook) = (line, trial_outlook)
+    }
   }
 
   best
@@ -81,7 +86,7 @@ Outlook is Ordered
 
 // How things would stand after the next two suggestions.
 fn outlook(grid: Grid, evens_out: Bool) -> Outlook {
-  var future = grid.cooled(slack_ticks)
+  var future = copy grid
   for _ in 0..2 {
     suggestion = helper.suggest(future) else break
     _ = future.close(suggestion.line)
