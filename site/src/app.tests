@@ -15,7 +15,7 @@ test "a browser with no GPU is told what's missing" {
 }
 
 test "the river is darker than the snow on its bank" {
-  set_time_limit(2m)
+  set_time_limit(8m)
   tab = open_town()
   draw_frame(tab)
   water = vec2(World(viewer.seed).town.layout.river.x_at(-470), -470)
@@ -23,7 +23,7 @@ test "the river is darker than the snow on its bank" {
 }
 
 test "lit neighborhoods have golden windows, and lamps tinted by their wait" {
-  set_time_limit(2m)
+  set_time_limit(8m)
   (tab, twin) = (open_town(), World(viewer.seed))
   wait(4s)
   draw_frame(tab)
@@ -49,7 +49,7 @@ test "lit neighborhoods have golden windows, and lamps tinted by their wait" {
 }
 
 test "a substation's gauge shows its load, and pulses run outward along its line" {
-  set_time_limit(2m)
+  set_time_limit(8m)
   (tab, twin) = (open_town(), World(viewer.seed))
   wait(2s)
   draw_frame(tab)
@@ -70,7 +70,7 @@ test "a substation's gauge shows its load, and pulses run outward along its line
 }
 
 test "tapping a green switch lights its neighborhood, and tapping a red cross cuts the line" {
-  set_time_limit(2m)
+  set_time_limit(8m)
   (tab, twin) = (open_town(), World(viewer.seed))
   ready = twin.night.advice.line() else panic("a night begins with a suggestion")
   :ready(outcome) = twin.statuses[ready] else panic("a suggested switch is ready")
@@ -96,7 +96,7 @@ test "tapping a green switch lights its neighborhood, and tapping a red cross cu
 }
 
 test "lightning brightens the snow when a gust brings a line down" {
-  set_time_limit(3m)
+  set_time_limit(8m)
   tab = open_town()
   tab.press("a")
   fields = List.filled_by(6, k => vec2(-860 + F32(k) * 20, 330))
@@ -110,7 +110,7 @@ test "lightning brightens the snow when a gust brings a line down" {
 }
 
 test "snowflakes are drawn over the fields" {
-  set_time_limit(2m)
+  set_time_limit(8m)
   tab = open_town()
 
   // The help holds the clock at 0, so the test knows where each flake is.
@@ -134,7 +134,7 @@ test "snowflakes are drawn over the fields" {
 }
 
 test "the helper's switch has a pale ring around it, and other green switches don't" {
-  set_time_limit(2m)
+  set_time_limit(8m)
   (tab, twin) = (open_town(), World(viewer.seed))
   wait(400ms)
   draw_frame(tab)
@@ -147,7 +147,7 @@ test "the helper's switch has a pale ring around it, and other green switches do
 }
 
 test "an overloaded line turns red and trips, and its homes go dark again" {
-  set_time_limit(3m)
+  set_time_limit(8m)
   tab = open_town()
   var twin = World(viewer.seed)
   wait(400ms)

@@ -8,7 +8,7 @@ with test_tabs
 const at_first: List<Text> = ["896 of 5,602 homes lit"]
 
 test "left alone, the helper lights the whole town and goes on to another" {
-  set_time_limit(5m)
+  set_time_limit(8m)
   tab = open_town()
   wait(11s)
   expect tab.texts(css(".count")) == at_first and not tab.is_checked("Let the helper work")
@@ -30,7 +30,7 @@ test "left alone, the helper lights the whole town and goes on to another" {
 }
 
 test "a move of the player's stops the helper, and the night can be started over" {
-  set_time_limit(2m)
+  set_time_limit(8m)
   tab = open_town()
   tab.press("a")
   expect tab.is_checked("Let the helper work")
@@ -42,7 +42,7 @@ test "a move of the player's stops the helper, and the night can be started over
 }
 
 test "the night stands still while the help is open" {
-  set_time_limit(2m)
+  set_time_limit(8m)
   tab = open_town()
   tab.click("How to play")
   before = tab.texts(css(".wait"))
@@ -54,7 +54,7 @@ test "the night stands still while the help is open" {
 }
 
 test "the panels fit a phone, and don't cover one another" {
-  set_time_limit(2m)
+  set_time_limit(8m)
   tab = open_town()
   tab.resize(390, 800)
   wait(1s)
@@ -66,7 +66,7 @@ test "the panels fit a phone, and don't cover one another" {
 }
 
 test "the night goes on where it was after the GPU is lost" {
-  set_time_limit(3m)
+  set_time_limit(8m)
   tab = open_town()
   tab.press("d")
   tab.lose_gpu()

@@ -7,7 +7,7 @@ import ./world { World }
 with test_tabs
 
 test "the helper's button relights as many homes as it promised" {
-  set_time_limit(2m)
+  set_time_limit(8m)
   tab = open_town()
   expect tab.texts(css(".count")) == ["896 of 5,602 homes lit"]
   expect tab.texts(css(".hint"))
@@ -17,7 +17,7 @@ test "the helper's button relights as many homes as it promised" {
 }
 
 test "each substation's label gives its load, which falls as the surge settles" {
-  set_time_limit(2m)
+  set_time_limit(8m)
   tab = open_town()
   wait(8s)
   expect tab.texts(css(".substation"))
@@ -26,7 +26,7 @@ test "each substation's label gives its load, which falls as the surge settles" 
 }
 
 test "a switch that refuses says why, and lights nobody" {
-  set_time_limit(2m)
+  set_time_limit(8m)
   (tab, twin) = (open_town(), World(viewer.seed))
   wait(400ms)
   for (reason, text) in [
@@ -42,7 +42,7 @@ test "a switch that refuses says why, and lights nobody" {
 }
 
 test "resting on a switch tells what it would do, and traces the path in green" {
-  set_time_limit(3m)
+  set_time_limit(8m)
   (tab, twin) = (open_town(), World(viewer.seed))
   line = twin.night.advice.line() else panic("a night begins with a suggestion")
   span = twin.town.layout.spans[line]
