@@ -24,7 +24,7 @@ pub fn after_storm(town: Town, edit rng: Rng) -> Grid {
   var damaged = blacked_out(town, edit rng)
   leave_islands(edit damaged, town.layout, edit rng)
 
-  // One substation is out too. The others have each picked up their first streets.
+  // One substation is out too. The others are back, and the first few switches have been closed.
   broken = rng.below(substation_count)
   for line, span in town.layout.spans {
     if span.ends.has(broken + 1) { damaged.take_out(line, substation_repair_ticks) }
