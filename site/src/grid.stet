@@ -1,7 +1,7 @@
 // The town's grid, and all that can be done to it. Other modules can only change a Grid through
 // these methods, so its rules hold whatever the player, the helper or the storm does.
 import ./homes { Homes }
-import ./wiring { Wiring, source }
+import ./wiring { Place, Wiring, source }
 
 // A damaged line is still joined to both of its ends, and is a fault on their island until it's
 // cut. A crew then mends it, and hands it back with its switch open.
@@ -77,6 +77,16 @@ pub fn Grid.close(edit self, line: Size) -> Refusal? {
     or (old @wiring.is_lit(ends.b) and old @has_fault(@wiring.island(ends.a)))
   claim (result is none) == (is_available and joins_two_islands and not reaches_fault)
   claim if result is not none { identical(self, old self) }
+
+  // The reason that it gives is true.
+  claim match result {
+    none => true
+    some(:already_closed) => old @wiring.is_closed[line]
+    some(:being_mended) => old @lines[line].condition is :mending(_)
+    some(:makes_loop) => not old @wiring.is_closed[line] and not joins_two_islands
+    some(:energizes_fault) => reaches_fault
+  }
+
   claim if result is none {
     @wiring.is_closed == (old @wiring.is_closed).with_item_at(line, true)
   }
@@ -88,17 +98,52 @@ pub fn Grid.close(edit self, line: Size) -> Refusal? {
     if place.root == source { @wiring.places[site] == place }
   }
 
+  // If one end had power, the whole island at the other wakes, and nothing else does.
+  claim if result is none {
+    every site, place in old @wiring.places {
+      is_reached = (old @wiring.is_lit(ends.a) and place.root == old @wiring.island(ends.b))
+        or (old @wiring.is_lit(ends.b) and place.root == old @wiring.island(ends.a))
+      @wiring.is_lit(site) == (place.root == source or is_reached)
+    }
+  }
+
   refusal = @refusal(line)
   if refusal is none { @wiring.close(line) }
   refusal
+}
+
+// Just the sites that were fed through this line have gone dark, and the rest keep their paths.
+pub spec fn is_cut_off_at(before: Wiring, after: Wiring, line: Size) -> Bool {
+  after.places.size == before.places.size and every site, place in before.places {
+    if place.root == source and not place.route.has(line) {
+      after.places[site] == place
+    } else {
+      not after.is_lit(site)
+    }
+  }
 }
 
 // Opens a closed switch. If its line is damaged, that cuts it free, and a crew sets to work on it.
 pub fn Grid.open(edit self, line: Size) {
   require line < @lines.size
   claim @wiring.is_closed == (old @wiring.is_closed).with_item_at(line, false)
+  claim is_cut_off_at(old @wiring, @wiring, line)
+  claim @wiring.ends == old @wiring.ends and @homes == old @homes
+
+  // No other line changes, so one that's damaged stays so.
+  spec before = old @lines[line]
+  claim @lines
+    == if before.condition is :damaged {
+      (old @lines).with_item_at(line, Line { ..before, condition: :mending(mending_ticks) })
+    } else {
+      old @lines
+    }
+
   claim @lines[line].condition is not :damaged
-  claim @lines.size == old @lines.size and @homes == old @homes
+
+  prove every site in 0..@homes.size { wiring.is_laid_in_order(@wiring, site) } by {
+    wiring.routes_are_laid_in_order(@wiring, site)
+  }
 
   if not @wiring.is_closed[line] { return }
   @wiring.open(line)
@@ -107,11 +152,25 @@ pub fn Grid.open(edit self, line: Size) {
 
 // ## The storm
 
+// The switch just upstream of a closed line, or none if the line has no power.
+pub spec fn feed_of(wires: Wiring, line: Size) -> Size? {
+  if line >= wires.ends.size { return none }
+  Place { root, route } = wires.places[wires.lower_end(line)]
+  if root == source { route.get(route.size - 2) } else { none }
+}
+
 // Brings down a closed line. If it had power, the switch that feeds it trips in the same instant.
 // The lines from the source are out of the storm's reach.
 pub fn Grid.damage(edit self, line: Size) {
   require line < @lines.size and @wiring.is_closed[line] and not @wiring.ends[line].has(source)
-  claim @lines[line].condition is :damaged
+  claim @lines == (old @lines).with_item_at(line, Line { ..old @lines[line], condition: :damaged })
+  claim @wiring.ends == old @wiring.ends and @homes == old @homes
+  claim if feed_of(old @wiring, line) is some(feed) {
+    @wiring.is_closed == (old @wiring.is_closed).with_item_at(feed, false)
+      and is_cut_off_at(old @wiring, @wiring, feed)
+  } else {
+    identical(@wiring, old @wiring)
+  }
 
   upper_end = @wiring.ends[line].opposite(@wiring.lower_end(line))
   if @wiring.is_lit(upper_end) and @wiring.places[upper_end].route.last() is some(feed) {
@@ -124,6 +183,11 @@ pub fn Grid.damage(edit self, line: Size) {
 // Takes a line out of service until a crew has spent this long on it.
 pub fn Grid.take_out(edit self, line: Size, ticks: Size) {
   require line < @lines.size
+  claim @wiring.is_closed == (old @wiring.is_closed).with_item_at(line, false)
+  claim is_cut_off_at(old @wiring, @wiring, line)
+  claim @wiring.ends == old @wiring.ends and @homes == old @homes
+  claim @lines
+    == (old @lines).with_item_at(line, Line { ..old @lines[line], condition: :mending(ticks) })
 
   @open(line)
   @lines[line].condition = :mending(ticks)

@@ -33,6 +33,18 @@ test "a live line that falls trips only the switch that feeds it" {
   expect grid.wiring.is_lit(3) and not grid.wiring.is_closed[tie]
 }
 
+test "opening a switch darkens only what it fed, and leaves other faults as they are" {
+  var grid = sample(0, [west_breaker, east_breaker, west_feeder, east_feeder, spur])
+  grid.open(spur)
+  expect grid.dark_homes() == 50 and grid.wiring.is_lit(3) and grid.wiring.is_lit(4)
+
+  grid = sample(0, [west_breaker, tie, spur])
+  grid.damage(tie)
+  grid.damage(spur)
+  grid.open(tie)
+  expect grid.lines[spur].condition == :damaged and grid.close(west_feeder) == :energizes_fault
+}
+
 test "a line carries all that's lit below it, surge and all" {
   // After an hour, each home wants 800 + 600 watts.
   grid = sample(60, [west_breaker, west_feeder, spur, back_lane, east_breaker])

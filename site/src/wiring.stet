@@ -118,6 +118,15 @@ pub fn Wiring.open(edit self, line: Size) {
     if @is_lit(site) { @places[site] == place }
   }
 
+  // Just the sites that it fed go dark.
+  claim every site, place in old @places {
+    @is_lit(site) == (place.root == source and not place.route.has(line))
+  }
+
+  prove every site in 0..@places.size { is_laid_in_order(self, site) } by {
+    routes_are_laid_in_order(self, site)
+  }
+
   lower = @lower_end(line)
   depth = @places[lower].route.size
   @places = @places.map(place => if place.route.get(depth - 1) == line {
@@ -151,4 +160,23 @@ fn Wiring.make_root(edit self, site: Size) {
   } else {
     Place { root: site, route: [line] + place.route }
   })
+}
+
+// Every line of the site's route is closed, and is as far down the route as it is from the root.
+pub spec fn is_laid_in_order(wiring: Wiring, site: Size) -> Bool {
+  site < wiring.places.size and every step, line in wiring.places[site].route {
+    line < wiring.ends.size
+      and wiring.is_closed[line]
+      and wiring.places[wiring.lower_end(line)].route.size == step + 1
+  }
+}
+
+pub proof fn routes_are_laid_in_order(wiring: Wiring, site: Size) {
+  require site < wiring.places.size
+  claim is_laid_in_order(wiring, site)
+  decreases wiring.places[site].route.size
+
+  if wiring.places[site].route.last() is some(line) {
+    routes_are_laid_in_order(wiring, wiring.ends[line].opposite(site))
+  }
 }
