@@ -15,6 +15,9 @@ pub type Refusal = already_closed | being_mended | makes_loop | energizes_fault
 pub const mending_ticks = 300
 pub const trip_heat = 300
 
+// What even the slightest overload adds to a line's heat in a tick.
+const least_heating = 5
+
 pub type Grid {
   pub readonly wiring: Wiring,
   pub readonly lines: List<Line>,
@@ -211,6 +214,31 @@ pub spec fn is_within_ratings(grid: Grid) -> Bool {
   every id, line in grid.lines { load(grid, id) <= line.rating }
 }
 
+// If nobody has woken, and nobody who's lit wants more, then no line carries more than it did.
+pub proof fn loads_only_fall(before: Grid, after: Grid) {
+  require after.homes.size == before.homes.size
+  require every site, homes in after.homes {
+    if after.wiring.is_lit(site) {
+      after.wiring.places[site] == before.wiring.places[site]
+        and homes.demand() <= before.homes[site].demand()
+    }
+  }
+
+  claim every line in 0..after.lines.size { load(after, line) <= load(before, line) }
+}
+
+// A line that's open, damaged or being mended carries nothing.
+pub proof fn only_live_lines_are_loaded(grid: Grid, line: Size) {
+  require line < grid.lines.size
+  claim if load(grid, line) > 0 {
+    grid.wiring.is_closed[line] and grid.lines[line].condition is :sound
+  }
+
+  prove every site in 0..grid.homes.size { wiring.is_laid_in_order(grid.wiring, site) } by {
+    wiring.routes_are_laid_in_order(grid.wiring, site)
+  }
+}
+
 pub fn Grid.dark_homes(self) -> Int {
   var count = 0
   for site, neighborhood in @homes {
@@ -242,10 +270,50 @@ pub fn Grid.load_on(self, line: Size) -> Int {
 
 // ## Time
 
+// In one tick, every dark neighborhood grows colder, and every lit one's surge eases.
+pub spec fn homes_have_aged(before: Grid, after: Grid) -> Bool {
+  after.homes.size == before.homes.size and every site, earlier in before.homes {
+    after.homes[site]
+      == if before.wiring.is_lit(site) { earlier.after_lit_tick() } else { earlier.after_dark(1) }
+  }
+}
+
+// In one tick, every overloaded line heats up, and every crew gets on with its work. Time changes
+// no rating, and neither makes a fault nor clears one.
+pub spec fn lines_have_aged(before: Grid, after: Grid) -> Bool {
+  after.lines.size == before.lines.size and every id, earlier in before.lines {
+    later = after.lines[id]
+    is_hotter = later.heat >= min(earlier.heat + least_heating, trip_heat)
+    later.rating == earlier.rating
+      and (if load(before, id) > earlier.rating { is_hotter } else { later.heat <= earlier.heat })
+      and match earlier.condition {
+        :mending(left) if left > 1 => later.condition == :mending(left - 1)
+        :mending(_) => later.condition is :sound
+        else => later.condition == earlier.condition
+      }
+  }
+}
+
 // Moves on by one tick, and returns the line that tripped, if one did.
 pub fn Grid.tick(edit self) -> Size? {
+  claim homes_have_aged(old self, self) and lines_have_aged(old self, self)
+  claim @wiring.ends == old @wiring.ends
+
+  // Something trips just when a line is both hot and overloaded, and it's a line like that.
+  claim (result is not none)
+    == any id, line in old @lines { line.heat >= trip_heat and load(old self, id) > line.rating }
+
   claim if result is some(line) {
-    line < old @lines.size and load(old self, line) > (old @lines)[line].rating
+    line < old @lines.size
+      and load(old self, line) > (old @lines)[line].rating
+      and (old @lines)[line].heat >= trip_heat
+  }
+
+  // A trip opens that line's switch, and no other.
+  claim if result is some(line) {
+    old @wiring.is_closed[line]
+      and @wiring.is_closed == (old @wiring.is_closed).with_item_at(line, false)
+      and is_cut_off_at(old @wiring, @wiring, line)
   }
 
   claim if result is none { @wiring == old @wiring }
@@ -254,6 +322,17 @@ pub fn Grid.tick(edit self) -> Size? {
   claim if is_within_ratings(old self) { result is none and is_within_ratings(self) }
 
   tripped = @first_to_trip()
+  @age()
+  if tripped is some(line) { @open(line) }
+  tripped
+}
+
+fn Grid.age(edit self) {
+  claim homes_have_aged(old self, self) and lines_have_aged(old self, self)
+  claim identical(@wiring, old @wiring)
+  claim if is_within_ratings(old self) { is_within_ratings(self) }
+
+  spec before = self
   @lines = List.filled_by(@lines.size, id => @lines[id].after_tick(@load_on(id)))
   @homes = List.filled_by(@homes.size, site => if @wiring.is_lit(site) {
     @homes[site].after_lit_tick()
@@ -261,8 +340,7 @@ pub fn Grid.tick(edit self) -> Size? {
     @homes[site].after_dark(1)
   })
 
-  if tripped is some(line) { @open(line) }
-  tripped
+  proof loads_only_fall(before, self)
 }
 
 // A copy to plan with, in which the lit sites' surges are over.
@@ -285,7 +363,18 @@ pub fn Grid.cooled(self, ticks: u16) -> Grid {
 
 // Only one line trips at a time, since that may be enough to save the others.
 fn Grid.first_to_trip(self) -> Size? {
+  claim if result is some(id) {
+    id < @lines.size
+      and @lines[id].heat >= trip_heat
+      and load(self, id) > @lines[id].rating
+      and @wiring.is_closed[id]
+      and @lines[id].condition is :sound
+  } else {
+    every id, line in @lines { line.heat < trip_heat or load(self, id) <= line.rating }
+  }
+
   for id, line in @lines {
+    proof only_live_lines_are_loaded(self, id)
     if line.heat >= trip_heat and @load_on(id) > line.rating { return id }
   }
 
@@ -295,7 +384,12 @@ fn Grid.first_to_trip(self) -> Size? {
 // A line can ride out a slight overload for a few seconds, and a gross one for hardly any time.
 fn Line.after_tick(self, watts: Int) -> Line {
   percent_over = (watts - @rating) * 100 / max(@rating, 1)
-  heat = if watts > @rating { min(@heat + 5 + percent_over, trip_heat) } else { max(@heat - 6, 0) }
+  heat = if watts > @rating {
+    min(@heat + least_heating + percent_over, trip_heat)
+  } else {
+    max(@heat - 6, 0)
+  }
+
   condition: Condition = match @condition {
     :mending(ticks_left) if ticks_left > 1 => :mending(ticks_left - 1)
     :mending(_) | :sound => :sound

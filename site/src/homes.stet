@@ -8,7 +8,7 @@ pub const settled_watts = 800
 
 // After seven hours all that can run is waiting to, and a longer outage adds nothing.
 pub const most_surge = 4200
-const surge_per_dark_tick = 2
+pub const surge_per_dark_tick = 2
 
 pub type Surge = Int where 0 <= it <= most_surge
 
@@ -20,6 +20,9 @@ pub data Homes { count: u16, surge: Surge = 0, waited: Int = 0 }
 pub fn Homes.demand(self) -> Int { Int(@count) * (settled_watts + @surge) }
 
 pub fn Homes.after_dark(self, ticks: u16) -> Homes {
+  claim result.count == @count and result.waited == @waited + ticks
+  claim if ticks > 0 { result.surge > @surge or result.surge == most_surge }
+
   Homes {
     count: @count,
     surge: min(@surge + Int(ticks) * surge_per_dark_tick, most_surge),

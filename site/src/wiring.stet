@@ -162,11 +162,13 @@ fn Wiring.make_root(edit self, site: Size) {
   })
 }
 
-// Every line of the site's route is closed, and is as far down the route as it is from the root.
+// Every line of the site's route is closed, is on its island, and is as far along the route as it
+// is from the root.
 pub spec fn is_laid_in_order(wiring: Wiring, site: Size) -> Bool {
   site < wiring.places.size and every step, line in wiring.places[site].route {
     line < wiring.ends.size
       and wiring.is_closed[line]
+      and wiring.island(wiring.lower_end(line)) == wiring.island(site)
       and wiring.places[wiring.lower_end(line)].route.size == step + 1
   }
 }
