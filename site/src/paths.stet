@@ -1,4 +1,5 @@
-// What it means for a site to be fed by exactly one path, and the proof that it always is.
+// What it means for a site to be fed by exactly one path, and the proof that it always is. Also the
+// proof that the wiring's islands are just what its closed lines join.
 import ./wiring { Wiring, source }
 
 // Whether these closed lines lead from the source to the site, without doubling back. This looks
@@ -35,5 +36,37 @@ pub proof fn one_substation_feeds_each_lit_site(wiring: Wiring, site: Size) {
 
   if wiring.places[site].route.last() is some(line) {
     one_substation_feeds_each_lit_site(wiring, wiring.ends[line].opposite(site))
+  }
+}
+
+// Whether these closed lines lead from one site to another, lit or dark, by any way at all.
+pub spec fn is_walk(wiring: Wiring, from: Size, lines: [Size], to: Size) -> Bool {
+  line = lines.last() else return to == from
+  line < wiring.ends.size
+    and wiring.is_closed[line]
+    and wiring.ends[line].has(to)
+    and is_walk(wiring, from, lines[..lines.size - 1], wiring.ends[line].opposite(to))
+}
+
+// So a switch whose ends are joined, and which would make a loop, is always refused.
+pub proof fn joined_sites_share_an_island(wiring: Wiring, from: Size, lines: [Size], to: Size) {
+  require to < wiring.places.size and is_walk(wiring, from, lines, to)
+  claim from < wiring.places.size and wiring.island(from) == wiring.island(to)
+
+  if lines.last() is some(line) {
+    earlier = lines[..lines.size - 1]
+    joined_sites_share_an_island(wiring, from, earlier, wiring.ends[line].opposite(to))
+  }
+}
+
+// Closed lines lead from an island's root to each of its sites. So any two of them are joined, and
+// a switch that's refused for making a loop really would make one.
+pub proof fn an_island_is_all_joined(wiring: Wiring, site: Size) {
+  require site < wiring.places.size
+  claim is_walk(wiring, wiring.island(site), wiring.places[site].route, site)
+  decreases wiring.places[site].route.size
+
+  if wiring.places[site].route.last() is some(line) {
+    an_island_is_all_joined(wiring, wiring.ends[line].opposite(site))
   }
 }
