@@ -48,9 +48,17 @@ pub spec fn is_safe(grid: Grid, line: Size) -> Bool {
   }
 }
 
+// The forecast names just the sites that would wake, and counts their homes.
+pub spec fn Forecast.is_true_of(self, grid: Grid, line: Size) -> Bool {
+  after = after_closing(grid, line) else return false
+  @homes == homes_relit(grid, line)
+    and every site: Size { @sites.has(site) == wakes(grid, after, site) }
+}
+
 pub fn of_closing(grid: Grid, line: Size) -> Forecast? {
   claim is_safe(grid, line) == (result is some(forecast) and forecast.is_safe())
   claim if result is some(forecast) { forecast.homes == homes_relit(grid, line) }
+  claim if result is some(forecast) { forecast.is_true_of(grid, line) }
 
   after = try after_closing(grid, line)
   sites = woken_sites(grid, after)

@@ -249,6 +249,11 @@ pub fn Grid.dark_homes(self) -> Int {
 }
 
 pub fn Grid.sites_fed_by(self, line: Size) -> List<Size> {
+  claim every site: Size {
+    result.has(site)
+      == (site < @homes.size and @wiring.is_lit(site) and @wiring.places[site].route.has(line))
+  }
+
   var sites = List<Size>()
   for site, place in @wiring.places {
     if place.root == source and place.route.has(line) { sites.push(site) }

@@ -1,6 +1,6 @@
 // What the player needs to know about a switch before touching it.
-import ./forecast { Forecast }
-import ./grid { Grid, Refusal }
+import ./forecast { Forecast, after_closing, is_safe }
+import ./grid { Grid, Refusal, is_within_ratings }
 
 // An `idle` switch would close, but has no power on either side.
 pub type Status =
@@ -12,7 +12,28 @@ pub type Status =
   | damaged
   | mending(ticks_left: Size)
 
+// Each status says what's so. No two of these can both hold, so a safe switch that has power is
+// always `ready`, and no other is.
+pub spec fn is_true_of(status: Status, grid: Grid, line: Size) -> Bool {
+  if line >= grid.lines.size { return false }
+  (condition, ends) = (grid.lines[line].condition, grid.wiring.ends[line])
+  has_power = grid.wiring.is_lit(ends.a) or grid.wiring.is_lit(ends.b)
+  match status {
+    :closed => condition is :sound and grid.wiring.is_closed[line]
+    :idle => grid.refusal(line) is none and not has_power
+    :ready(outcome) => has_power and is_safe(grid, line) and outcome.is_true_of(grid, line)
+    :too_heavy(outcome) => has_power and not is_safe(grid, line) and outcome.is_true_of(grid, line)
+    :refuses(reason) =>
+      condition is :sound and not grid.wiring.is_closed[line] and grid.refusal(line) == reason
+    :damaged => condition is :damaged
+    :mending(ticks_left) => condition == :mending(ticks_left)
+  }
+}
+
 pub fn of_line(grid: Grid, line: Size) -> Status {
+  require line < grid.lines.size
+  claim is_true_of(result, grid, line)
+
   match grid.lines[line].condition {
     :damaged => return :damaged
     :mending(ticks_left) => return :mending(ticks_left)
@@ -25,4 +46,12 @@ pub fn of_line(grid: Grid, line: Size) -> Status {
   if not grid.wiring.is_lit(ends.a) and not grid.wiring.is_lit(ends.b) { return :idle }
   outcome = forecast.of_closing(grid, line) else panic("a switch with no refusal closes")
   if outcome.is_safe() { :ready(outcome) } else { :too_heavy(outcome) }
+}
+
+// A player who only closes green switches never overloads a line, anywhere in town.
+pub proof fn green_does_no_harm(status: Status, grid: Grid, line: Size) {
+  require status is :ready(_) and is_true_of(status, grid, line) and is_within_ratings(grid)
+  claim after_closing(grid, line) is some(after) and is_within_ratings(after)
+
+  forecast.a_safe_switch_does_no_harm(grid, line)
 }

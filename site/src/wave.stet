@@ -19,8 +19,16 @@ pub fn Wave.new(site_count: Size) -> Wave {
   }
 }
 
+// Each site is shown lit, or about to be, just if it has power.
+pub spec fn Wave.shows(self, wires: Wiring) -> Bool {
+  @changes.size == wires.places.size
+    and every site, change in @changes { change.is_lit == wires.is_lit(site) }
+}
+
 pub fn Wave.follow(edit self, wires: Wiring, plan: Layout, time: F32) {
-  @changes = List.filled_by(@changes.size, site => {
+  claim @shows(wires)
+
+  @changes = List.filled_by(wires.places.size, site => {
     is_lit = wires.is_lit(site)
     if is_lit == @changes[site].is_lit { return @changes[site] }
     Change { is_lit, time: if is_lit { time + @way_to(site, wires, plan) / speed } else { time } }

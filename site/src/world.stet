@@ -1,4 +1,5 @@
 // A town, its night, and what the eye needs besides. The page passes it time and taps.
+import ./grid { Grid, load }
 import ./night { News, Night }
 import ./pilot { Pilot }
 import ./status { Status }
@@ -21,8 +22,8 @@ pub type World {
   pub readonly night: Night,
   pub readonly rival: Night,
   pub readonly wave: Wave,
-  pub readonly loads: List<Int> = [],
-  pub readonly statuses: List<Status> = [],
+  pub readonly loads: List<Int>,
+  pub readonly statuses: List<Status>,
   pub readonly recent: List<Recent> = [],
   pub readonly time: F32 = 0,
   pub readonly seconds_all_lit: F32 = 0,
@@ -30,20 +31,24 @@ pub type World {
   pilot: Pilot? = none,
   rival_pilot: Pilot = Pilot(),
 }
+  // What's shown is never behind the grid.
+  claim are_current(@loads, @statuses, @night.grid) and @wave.shows(@night.grid.wiring)
+
+spec fn are_current(loads: [Int], statuses: [Status], grid: Grid) -> Bool {
+  loads.size == grid.lines.size
+    and statuses.size == grid.lines.size
+    and every line in 0..grid.lines.size {
+      loads[line] == load(grid, line) and status.is_true_of(statuses[line], grid, line)
+    }
+}
 
 pub fn World.new(seed: u32) -> World {
   town = Town(seed)
   night = Night(town, seed)
-  var world = World {
-    seed,
-    night,
-    rival: night,
-    wave: Wave(town.layout.sites.size),
-    town: Frozen.of(town),
-  }
-
-  world.take_readings()
-  world
+  (loads, statuses) = readings(night.grid)
+  var wave = Wave(town.layout.sites.size)
+  wave.follow(night.grid.wiring, town.layout, 0)
+  World { seed, night, rival: night, wave, loads, statuses, town: Frozen.of(town) }
 }
 
 // Returns what happened meanwhile.
@@ -67,7 +72,8 @@ pub fn World.advance(edit self, seconds: F32) -> List<News> {
 fn World.tick(edit self, edit happened: List<News>) {
   if @night.tick() is some(news) { happened.push(news) }
   if edit @pilot is some(pilot) and pilot.work(edit @night) is some(news) { happened.push(news) }
-  @take_readings()
+  (@loads, @statuses) = readings(@night.grid)
+  @wave.follow(@night.grid.wiring, @town.layout, @time)
 
   if @rival.is_over() { return }
   _ = @rival.tick()
@@ -83,14 +89,14 @@ pub fn World.set_piloted(edit self, is_piloted: Bool) {
 pub fn World.operate(edit self, line: Size) -> News {
   news = @night.operate(line)
   @recent.push(Recent { news, time: @time })
-  @take_readings()
+  (@loads, @statuses) = readings(@night.grid)
+  @wave.follow(@night.grid.wiring, @town.layout, @time)
   news
 }
 
-// Brings all that's shown up to date with the grid.
-fn World.take_readings(edit self) {
-  grid = @night.grid
-  @wave.follow(grid.wiring, @town.layout, @time)
-  @loads = List.filled_by(grid.lines.size, line => grid.load_on(line))
-  @statuses = List.filled_by(grid.lines.size, line => status.of_line(grid, line))
+fn readings(grid: Grid) -> (List<Int>, List<Status>) {
+  claim are_current(result.0, result.1, grid)
+
+  loads = List.filled_by(grid.lines.size, line => grid.load_on(line))
+  (loads, List.filled_by(grid.lines.size, line => status.of_line(grid, line)))
 }

@@ -21,6 +21,10 @@ const tints = [
 pub data Glow { is_lit: Bool, since: F32, tint: Rgb, surge: F32, is_previewed: Bool }
 
 pub fn of_sites(world: World, previewed: [Size]) -> List<Glow> {
+  // Windows are lit just where there's power.
+  claim result.size == world.night.grid.homes.size
+    and every site, glow in result { glow.is_lit == world.night.grid.wiring.is_lit(site) }
+
   List.filled_by(world.wave.changes.size, site => {
     (change, neighborhood) = (world.wave.changes[site], world.night.grid.homes[site])
     Glow {

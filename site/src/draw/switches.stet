@@ -20,6 +20,11 @@ pub type Icon = open_blade | closed_blade | cross | beacon
 pub data Badge { at: Vec2, along: Vec2, icon: Icon, color: Rgb, radius: F32, filled: F32 }
 
 pub fn badges(world: World) -> List<Badge> {
+  // A badge is green just if its switch is ready.
+  claim result.size == world.statuses.size and every line, badge in result {
+    (badge.color == green) == (world.statuses[line] is :ready(_))
+  }
+
   List.filled_by(world.statuses.size, line => {
     span = world.town.layout.spans[line]
     (icon, color, radius) = look_of(world.statuses[line])
