@@ -17,18 +17,23 @@ pub fn Advice.line(self) -> Size? {
 }
 
 // A switch that it says to close is safe, and no safe switch would relight more homes. If it names
-// none, no safe switch would relight any.
+// none, no safe switch would relight any, and its remedy is true of the grid.
 pub spec fn is_sound(advice: Advice, grid: Grid) -> Bool {
   most = if advice is :close(chosen) { chosen.homes } else { 0 }
-  is_true_of_switch = advice is not :close(suggestion)
-    or (is_safe(grid, suggestion.line) and homes_relit(grid, suggestion.line) == most)
-  is_true_of_switch and every line in 0..grid.lines.size {
+  is_true = match advice {
+    :close(suggestion) =>
+      is_safe(grid, suggestion.line) and homes_relit(grid, suggestion.line) == most
+    :remedy(remedy) => remedy.is_true_of(grid)
+  }
+
+  is_true and every line in 0..grid.lines.size {
     if is_safe(grid, line) { homes_relit(grid, line) <= most }
   }
 }
 
 // Remedies are slow to find, so the caller may pass one that it knows still applies.
 pub fn advise(grid: Grid, known: Remedy? = none) -> Advice {
+  proved require known is not some(remedy) or remedy.is_true_of(grid)
   claim is_sound(result, grid)
 
   if helper.suggest(grid) is some(suggestion) { return :close(suggestion) }

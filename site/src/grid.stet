@@ -240,6 +240,10 @@ pub proof fn only_live_lines_are_loaded(grid: Grid, line: Size) {
 }
 
 pub fn Grid.dark_homes(self) -> Int {
+  claim result == range_list(0, @homes.size)
+    .sum(site => if @wiring.is_lit(site) { 0 } else { Int(@homes[site].count) })
+  claim (result == 0) == every site, homes in @homes { homes.count == 0 or @wiring.is_lit(site) }
+
   var count = 0
   for site, neighborhood in @homes {
     if not @wiring.is_lit(site) { count += neighborhood.count }

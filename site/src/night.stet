@@ -13,7 +13,7 @@ pub type Event = closed | opened | cut | refused(Refusal) | tripped | fell
 
 pub data News { line: Size, event: Event }
 
-// The helper looks for a new remedy this often, and after anything happens.
+// The helper looks for a new remedy this often, after anything happens, and when a wait is over.
 const ticks_between_remedies = 20
 
 pub type Night {
@@ -32,11 +32,19 @@ pub fn Night.new(town: Town, seed: u32) -> Night {
   Night { advice: advise(grid), grid, gusts: Gusts(rng) }
 }
 
-pub fn Night.is_over(self) -> Bool { @advice is :remedy(:finished) }
+// The page says "Every light is on" just when this is true.
+pub fn Night.is_over(self) -> Bool {
+  claim if result {
+    every site, neighborhood in @grid.homes { neighborhood.count == 0 or @grid.wiring.is_lit(site) }
+  }
+
+  @advice is :remedy(:finished)
+}
 
 // Cuts the line if it's damaged, and otherwise throws its switch.
 pub fn Night.operate(edit self, line: Size) -> News {
   require line < @grid.lines.size
+  claim @advice == advise(@grid)
 
   event: Event = if @grid.wiring.is_closed[line] {
     was_damaged = @grid.lines[line].condition is :damaged
@@ -53,6 +61,9 @@ pub fn Night.operate(edit self, line: Size) -> News {
 }
 
 pub fn Night.tick(edit self) -> News? {
+  // The helper thinks afresh after a trip or a gust, and otherwise every two seconds.
+  claim if result is not none or @ticks % 20 == 0 { @advice == advise(@grid) }
+
   @ticks += 1
   var news: News? = none
   if @grid.tick() is some(line) {
@@ -63,7 +74,12 @@ pub fn Night.tick(edit self) -> News? {
   }
 
   is_due = news is not none or @ticks % ticks_between_remedies == 0
-  known: Remedy? = if not is_due and @advice is :remedy(remedy) { remedy } else { none }
+  known: Remedy? = if not is_due and @advice is :remedy(remedy) and not remedy.has_lapsed(@grid) {
+    remedy
+  } else {
+    none
+  }
+
   @advice = advise(@grid, known: known)
   news
 }

@@ -7,6 +7,9 @@ fn follow_helper(seed: u32) -> Night {
     _ = night.tick()
     expect pilot.work(edit night)?.event is not some(:refused(_))
     for line in night.grid.lines { expect line.heat == 0 }
+
+    // In towns 216, 263 and 443, it once went on saying this after the last surge was over.
+    if night.advice is :remedy(:wait_for_surges) { expect night.grid.settled() != night.grid }
   }
 
   night

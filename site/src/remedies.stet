@@ -17,28 +17,83 @@ pub type Remedy =
 // Plans allow for dark homes to cool for this much longer, since nobody acts at once.
 const slack_ticks = 40
 
+// What each remedy's words take for granted. This doesn't say that following it will help.
+pub spec fn Remedy.is_true_of(self, grid: Grid) -> Bool {
+  is_all_lit = every site, homes in grid.homes { homes.count == 0 or grid.wiring.is_lit(site) }
+  has_fault = any line in grid.lines { line.condition is :damaged }
+  has_crew = any line in grid.lines { line.condition is :mending(_) }
+  has_surge = any site, homes in grid.homes {
+    grid.wiring.is_lit(site) and homes.count > 0 and homes.surge > 0
+  }
+
+  is_all_lit == (self is :finished) and match self {
+    :cut(line) => is_closed(grid, line) and grid.lines[line].condition is :damaged
+    :split(line) => not has_fault and is_closed(grid, line) and not has_power(grid, line)
+    :shift(line) => not has_fault and is_closed(grid, line) and has_power(grid, line)
+    :wait_for_surges => not has_fault and has_surge
+    :wait_for_crews => not has_fault and has_crew
+    :stuck => not has_fault and not has_surge and not has_crew
+    :finished => true
+  }
+}
+
+spec fn is_closed(grid: Grid, line: Size) -> Bool {
+  line < grid.lines.size and grid.wiring.is_closed[line]
+}
+
+spec fn has_power(grid: Grid, line: Size) -> Bool {
+  line < grid.lines.size and grid.wiring.is_lit(grid.wiring.ends[line].a)
+}
+
+// Whether what it says to wait for is over. Time alone can't make any other remedy untrue.
+pub fn Remedy.has_lapsed(self, grid: Grid) -> Bool {
+  match self {
+    :wait_for_surges => not is_surging(grid)
+    :wait_for_crews => not has_crews(grid)
+    else => false
+  }
+}
+
 pub fn find(grid: Grid) -> Remedy {
+  claim result.is_true_of(grid)
+
   if grid.dark_homes() == 0 { return :finished }
   if worst_fault(grid) is some(line) { return :cut(line) }
 
   settled = grid.settled()
-  is_surging = settled.homes != grid.homes
-  if is_surging and helper.suggest(settled.cooled(slack_ticks)) is not none {
+  if is_surging(grid) and helper.suggest(settled.cooled(slack_ticks)) is not none {
     return :wait_for_surges
   }
 
   if best_to_open(settled, is_lit: false) is some(line) { return :split(line) }
   if best_to_open(grid, is_lit: true) is some(line) { return :shift(line) }
-  if is_surging { return :wait_for_surges }
-  if grid.lines.any(line => line.condition is :mending(_)) { return :wait_for_crews }
+  if is_surging(grid) { return :wait_for_surges }
+  if has_crews(grid) { return :wait_for_crews }
 
   // No single opening is enough, so break up what's dark, even out what's lit, and look again.
   if closed_lines(grid, is_lit: false).first() is some(line) { return :split(line) }
   :shift(best_to_open(grid, is_lit: true, evens_out: true) else return :stuck)
 }
 
+// A substation has no homes, so it has no surge to wait for, however long it was dark.
+fn is_surging(grid: Grid) -> Bool {
+  for site, homes in grid.homes {
+    if grid.wiring.is_lit(site) and homes.count > 0 and homes.surge > 0 { return true }
+  }
+
+  false
+}
+
+fn has_crews(grid: Grid) -> Bool { grid.lines.any(line => line.condition is :mending(_)) }
+
 // The damaged line whose island has the most homes.
 fn worst_fault(grid: Grid) -> Size? {
+  claim if result is some(line) {
+    line < grid.lines.size and grid.lines[line].condition is :damaged
+  } else {
+    every line in grid.lines { line.condition is not :damaged }
+  }
+
   damaged = closed_lines(grid, is_lit: false).filter(line => grid.lines[line].condition is :damaged)
   damaged.max_by(line => homes_on(grid, grid.wiring.island(grid.wiring.ends[line].a)))
 }
@@ -53,6 +108,10 @@ fn homes_on(grid: Grid, island: Size) -> Int {
 }
 
 fn closed_lines(grid: Grid, is_lit: Bool = false) -> List<Size> {
+  claim every line: Size {
+    result.has(line) == (is_closed(grid, line) and has_power(grid, line) == is_lit)
+  }
+
   var lines = List<Size>()
   for line, ends in grid.wiring.ends {
     if grid.wiring.is_closed[line] and grid.wiring.is_lit(ends.a) == is_lit { lines.push(line) }
@@ -63,6 +122,8 @@ fn closed_lines(grid: Grid, is_lit: Bool = false) -> List<Size> {
 
 // The opening that leads to the best outlook, if any is better than leaving things as they are.
 fn best_to_open(grid: Grid, is_lit: Bool = false, evens_out: Bool = false) -> Size? {
+  claim if result is some(line) { is_closed(grid, line) and has_power(grid, line) == is_lit }
+
   outlook_at_once = outlook(grid, evens_out)
   var best: Size? = none, best_outlook = outlook(grid.cooled(slack_ticks), evens_out)
   for line in closed_lines(grid, is_lit: is_lit) {

@@ -33,3 +33,21 @@ test "the helper admits it when nothing would help, and knows when it's done" {
   expect find(sample(0, [east_breaker, east_feeder, tie]).cooled(5000)) == :stuck
   expect find(sample(0, [east_breaker, east_feeder, tie, spur])) == :finished
 }
+
+test "a substation that has just been switched on is no surge to wait for" {
+  // Site 5 is too cold for either of its lines. The west substation has no homes to be cold, so
+  // the helper goes straight on to handing it site 3.
+  var grid = sample(0, [east_breaker, east_feeder, tie]).cooled(5000)
+  expect grid.close(west_breaker) is none
+  expect find(grid) == :shift(tie)
+}
+
+test "a wait lapses in the tick that its surge or its repair ends" {
+  var grid = sample(2, [west_breaker, west_feeder])
+  grid.take_out(spur, 10)
+  for tick in 1..=10 {
+    _ = grid.tick()
+    expect Remedy.wait_for_surges.has_lapsed(grid) == (tick >= 7)
+    expect Remedy.wait_for_crews.has_lapsed(grid) == (tick == 10)
+  }
+}
