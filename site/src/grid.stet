@@ -143,6 +143,7 @@ pub fn Grid.open(edit self, line: Size) {
     }
 
   claim @lines[line].condition is not :damaged
+  claim if is_within_ratings(old self) { is_within_ratings(self) }
 
   prove every site in 0..@homes.size { wiring.is_laid_in_order(@wiring, site) } by {
     wiring.routes_are_laid_in_order(@wiring, site)
@@ -151,6 +152,7 @@ pub fn Grid.open(edit self, line: Size) {
   if not @wiring.is_closed[line] { return }
   @wiring.open(line)
   if @lines[line].condition is :damaged { @lines[line].condition = :mending(mending_ticks) }
+  proof loads_only_fall(old self, self)
 }
 
 // ## The storm
@@ -175,12 +177,15 @@ pub fn Grid.damage(edit self, line: Size) {
     identical(@wiring, old @wiring)
   }
 
+  claim if is_within_ratings(old self) { is_within_ratings(self) }
+
   upper_end = @wiring.ends[line].opposite(@wiring.lower_end(line))
   if @wiring.is_lit(upper_end) and @wiring.places[upper_end].route.last() is some(feed) {
     @wiring.open(feed)
   }
 
   @lines[line].condition = :damaged
+  proof loads_only_fall(old self, self)
 }
 
 // Takes a line out of service until a crew has spent this long on it.

@@ -1,6 +1,6 @@
 // The tail of the storm, which brings down a few more lines while the player works.
 import random { Rng }
-import ./grid { Grid }
+import ./grid { Grid, Line, is_within_ratings }
 import ./wiring { source }
 
 // A gust never darkens more neighborhoods than this, so it's a setback and not a fresh start.
@@ -16,6 +16,16 @@ pub fn Gusts.new(take rng: Rng) -> Gusts {
 
 // Damages a live line if a gust is due, and returns which.
 pub fn Gusts.blow(edit self, edit grid: Grid, ticks: Int) -> Size? {
+  claim if result is none { identical(grid, old grid) }
+  claim if result is some(line) {
+    line < grid.lines.size
+      and grid.lines
+        == (old grid.lines).with_item_at(line, Line { ..old grid.lines[line], condition: :damaged })
+  }
+
+  claim grid.homes == old grid.homes and grid.wiring.ends == old grid.wiring.ends
+  claim if is_within_ratings(old grid) { is_within_ratings(grid) }
+
   if (try @due.last()) > ticks { return none }
   _ = @due.pop()
   line = try @rng.choice(exposed_lines(grid))

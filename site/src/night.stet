@@ -1,7 +1,11 @@
 // One night's work: a grid, the clock, and the helper's advice about it.
 import random
 import ./advice { Advice, advise, is_sound }
-import ./grid { Grid, Refusal }
+import ./forecast { after_closing }
+import ./grid {
+  Grid, Refusal, homes_have_aged, is_cut_off_at, is_within_ratings, lines_have_aged, load,
+  trip_heat,
+}
 import ./gusts { Gusts }
 import ./homes
 import ./outage
@@ -45,6 +49,31 @@ pub fn Night.is_over(self) -> Bool {
 pub fn Night.operate(edit self, line: Size) -> News {
   require line < @grid.lines.size
   claim @advice == advise(@grid)
+  claim result.line == line and @ticks == old @ticks and @trips == old @trips
+  claim @grid.homes == old @grid.homes and @grid.lines.size == old @grid.lines.size
+
+  // The news says what happened.
+  claim match result.event {
+    :closed => after_closing(old @grid, line) == @grid
+    :opened | :cut => old @grid.wiring.is_closed[line]
+      and @grid.wiring.is_closed == (old @grid.wiring.is_closed).with_item_at(line, false)
+      and is_cut_off_at(old @grid.wiring, @grid.wiring, line)
+      and (result.event is :cut) == (old @grid.lines[line].condition is :damaged)
+    :refused(reason) => reason is not :already_closed
+      and old @grid.refusal(line) == reason
+      and identical(@grid, old @grid)
+    :tripped | :fell => false
+  }
+
+  // Doing as the helper says does just what its words say, and overloads nothing.
+  claim match old @advice {
+    :close(suggestion) if suggestion.line == line => result.event is :closed
+    :remedy(:cut(named)) if named == line => result.event is :cut
+    :remedy(:split(named) | :shift(named)) if named == line => result.event is :opened
+    else => true
+  }
+
+  claim if old @advice.line() == line and is_within_ratings(old @grid) { is_within_ratings(@grid) }
 
   event: Event = if @grid.wiring.is_closed[line] {
     was_damaged = @grid.lines[line].condition is :damaged
@@ -61,6 +90,23 @@ pub fn Night.operate(edit self, line: Size) -> News {
 }
 
 pub fn Night.tick(edit self) -> News? {
+  claim @ticks == old @ticks + 1 and homes_have_aged(old @grid, @grid)
+  claim @grid.lines.size == old @grid.lines.size
+  claim @trips == old @trips + (if result?.event == :tripped { 1 } else { 0 })
+
+  // A hot, overloaded line always makes something trip. No switch moves without news of it.
+  claim (result?.event == :tripped) == any id, line in old @grid.lines {
+    line.heat >= trip_heat and load(old @grid, id) > line.rating
+  }
+
+  claim if result is none {
+    @grid.wiring == old @grid.wiring and lines_have_aged(old @grid, @grid)
+  }
+
+  // Neither time nor a gust overloads a line, and once every light is on, the storm is over.
+  claim if is_within_ratings(old @grid) { is_within_ratings(@grid) and @trips == old @trips }
+  claim if old @is_over() { result?.event != :fell }
+
   // The helper thinks afresh after a trip or a gust, and otherwise every two seconds.
   claim if result is not none or @ticks % 20 == 0 { @advice == advise(@grid) }
 

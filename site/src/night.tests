@@ -28,6 +28,7 @@ test "a night begins mostly dark, with faults to cut and one substation out" {
   total = grid.homes.sum(site => Int(site.count))
   expect total * 3 / 4 < grid.dark_homes() < total
   expect grid.lines.count(line => line.condition is :damaged) == 7
+  for id, line in grid.lines { expect grid.load_on(id) <= line.rating }
   expect grid.wiring.is_closed[..4].count(is_closed => is_closed) == 3
 }
 
@@ -39,6 +40,26 @@ test "closing every switch at once trips lines" {
 
   for _ in 0..50 { _ = night.tick() }
   expect night.trips > 0
+}
+
+test "the advice is new in the very tick that a line trips" {
+  var night = Night(Town(1), 1)
+  for line in 0..night.grid.lines.size {
+    if not night.grid.wiring.is_closed[line] { _ = night.operate(line) }
+  }
+
+  while night.tick()?.event != :tripped { expect night.ticks < 61 }
+  expect night.advice == advise(night.grid)
+}
+
+test "the helper points for 1.4 seconds before each move" {
+  var night = Night(Town(1), 1), pilot = Pilot(), moves = List<Int>()
+  while moves.size < 3 {
+    _ = night.tick()
+    if pilot.work(edit night) is not none { moves.push(night.ticks) }
+  }
+
+  expect moves == [14, 28, 42]
 }
 
 test "a gust brings down a live line, and darkens only a few neighborhoods" {

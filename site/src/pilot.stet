@@ -1,4 +1,5 @@
 // Does as the helper says, slowly enough to be watched.
+import ./grid { is_within_ratings }
 import ./night { News, Night }
 
 // It points at a switch for this long before it throws it.
@@ -10,6 +11,19 @@ pub fn Pilot.new() -> Pilot { Pilot {} }
 
 // Call this once for each tick.
 pub fn Pilot.work(edit self, edit night: Night) -> News? {
+  claim night.ticks == old night.ticks and night.trips == old night.trips
+  claim night.grid.homes == old night.grid.homes
+  claim if result is some(news) {
+    old night.advice.line() == news.line
+  } else {
+    identical(night, old night)
+  }
+
+  // It acts as soon as it has paused for long enough, and never overloads a line.
+  claim (result is not none)
+    == (old night.advice.line() is not none and old @waited + 1 >= pause_ticks)
+  claim if is_within_ratings(old night.grid) { is_within_ratings(night.grid) }
+
   line = night.advice.line() else {
     @waited = 0
     return none
