@@ -19,6 +19,11 @@ test "left alone, the helper lights the whole town and goes on to another" {
   expect tab.texts(css(".count")) == ["5,602 of 5,602 homes lit"]
   expect tab.has_text(css(".finale"), "and nothing tripped")
 
+  // It set to work twelve seconds late here, so it does worse than it would have alone.
+  expect tab.texts(css(".finale p")) == [
+    "The average home waited 4 h 35 min, and nothing tripped. The helper alone made it 4 h 12 min.",
+  ]
+
   // The first rocket has burst, and its stars are brighter than the settled town.
   wait(2200ms)
   draw_frame(tab)

@@ -31,6 +31,8 @@ pub type Night {
   claim is_sound(@advice, @grid)
 
 pub fn Night.new(town: Town, seed: u32) -> Night {
+  claim result.ticks == 0 and result.trips == 0
+
   var rng = random.stream(seed, 1)
   grid = outage.after_storm(town, edit rng)
   Night { advice: advise(grid), grid, gusts: Gusts(rng) }

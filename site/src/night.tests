@@ -1,4 +1,5 @@
 import ./pilot { Pilot }
+import ./samples { sample, west_breaker, west_feeder }
 
 // Does as the helper says, and checks the grid after every tick.
 fn follow_helper(seed: u32) -> Night {
@@ -83,4 +84,13 @@ test "in a town that it can't finish, the helper says so and leaves the switches
   set_time_limit(2m)
   night = follow_helper(443)
   expect night.advice == :remedy(:stuck) and night.grid.dark_homes() == 177
+}
+
+test "the average wait counts each home once, and only while it's dark" {
+  // All have waited an hour. Then 250 of the 350 wait for 14 minutes more, which adds 10.
+  grid = sample(60, [west_breaker, west_feeder])
+  var night = Night { grid, advice: advise(grid), gusts: Gusts(random.new(1)) }
+  expect night.average_wait() == 60
+  for _ in 0..70 { _ = night.tick() }
+  expect night.average_wait() == 70
 }

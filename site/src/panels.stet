@@ -51,7 +51,7 @@ pub view Finale() {
   <section class="helper finale" aria-label="The night's result">
     <div class="hint">
       <h2>"Every light is on"</h2>
-      <p>{words.verdict(session.world.night, session.world.rival)}</p>
+      <p>{words.verdict(session.world.night, session.world.rival.night)}</p>
     </div>
     <button on.click={session.start_over()}>"Play it again"</button>
     <button class="primary" on.click={session.new_town()}>"Next town"</button>

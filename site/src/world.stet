@@ -2,6 +2,7 @@
 import ./grid { Grid, load }
 import ./night { News, Night }
 import ./pilot { Pilot }
+import ./rival { Rival }
 import ./status { Status }
 import ./town { Town }
 import ./wave { Wave }
@@ -14,13 +15,12 @@ pub const news_seconds: F32 = 1.6
 pub data Recent { news: News, time: F32 }
 
 // `time` is the seconds since the night began. `loads` has the watts on each line, and `statuses`
-// the state of each one's switch. `rival` is the same night as the helper would play it alone, and
-// is never drawn.
+// the state of each one's switch.
 pub type World {
   pub readonly seed: u32,
   pub readonly town: Frozen<Town>,
   pub readonly night: Night,
-  pub readonly rival: Night,
+  pub readonly rival: Rival,
   pub readonly wave: Wave,
   pub readonly loads: List<Int>,
   pub readonly statuses: List<Status>,
@@ -29,10 +29,11 @@ pub type World {
   pub readonly seconds_all_lit: F32 = 0,
   since_tick: F32 = 0,
   pilot: Pilot? = none,
-  rival_pilot: Pilot = Pilot(),
 }
   // What's shown is never behind the grid.
   claim are_current(@loads, @statuses, @night.grid) and @wave.shows(@night.grid.wiring)
+  // The rival began with the same night as the player, and has had just as long.
+  claim @rival.start == Night(@town, @seed) and @rival.ticks == @night.ticks
 
 spec fn are_current(loads: [Int], statuses: [Status], grid: Grid) -> Bool {
   loads.size == grid.lines.size
@@ -43,12 +44,14 @@ spec fn are_current(loads: [Int], statuses: [Status], grid: Grid) -> Bool {
 }
 
 pub fn World.new(seed: u32) -> World {
+  claim result.seed == seed and result.night == result.rival.start
+
   town = Town(seed)
   night = Night(town, seed)
   (loads, statuses) = readings(night.grid)
   var wave = Wave(town.layout.sites.size)
   wave.follow(night.grid.wiring, town.layout, 0)
-  World { seed, night, rival: night, wave, loads, statuses, town: Frozen.of(town) }
+  World { seed, night, rival: Rival(night), wave, loads, statuses, town: Frozen.of(town) }
 }
 
 // Returns what happened meanwhile.
@@ -74,10 +77,7 @@ fn World.tick(edit self, edit happened: List<News>) {
   if edit @pilot is some(pilot) and pilot.work(edit @night) is some(news) { happened.push(news) }
   (@loads, @statuses) = readings(@night.grid)
   @wave.follow(@night.grid.wiring, @town.layout, @time)
-
-  if @rival.is_over() { return }
-  _ = @rival.tick()
-  _ = @rival_pilot.work(edit @rival)
+  @rival.tick()
 }
 
 pub fn World.is_piloted(self) -> Bool { @pilot is not none }

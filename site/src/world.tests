@@ -1,3 +1,5 @@
+import ./words
+
 test "what's shown follows a tap at once, and then the surge as it settles" {
   var world = World(1)
   line = world.night.advice.line() else panic("a night begins with a suggestion")
@@ -11,4 +13,55 @@ test "what's shown follows a tap at once, and then the surge as it settles" {
 
   _ = world.advance(0.15)
   for burden in outcome.upstream { expect 0 < world.loads[burden.line] < burden.watts }
+}
+
+test "a second is ten ticks, at any frame rate" {
+  frames = each(4, 30, 144)
+  var world = World(1)
+  _ = world.advance(0.05)
+  for _ in 0..3 * frames { _ = world.advance(1 / F32(frames)) }
+  expect world.night.ticks == 30 and world.rival.night.ticks == 30
+}
+
+fn play_out(edit world: World) {
+  world.set_piloted(true)
+  while not world.night.is_over() {
+    expect world.time < 300
+    _ = world.advance(0.1)
+  }
+}
+
+test "a player who leaves it all to the helper ties with it" {
+  set_time_limit(2m)
+  var world = World(1)
+  play_out(edit world)
+  expect world.rival.night.is_over()
+  expect words.verdict(world.night, world.rival.night)
+    == "The average home waited 4 h 12 min, and nothing tripped. The helper alone made it 4 h 12 min."
+}
+
+test "the helper's score doesn't depend on what the player does" {
+  set_time_limit(2m)
+  var world = World(1)
+  for line, is_closed in copy world.night.grid.wiring.is_closed {
+    if not is_closed { _ = world.operate(line) }
+  }
+
+  _ = world.advance(10)
+  play_out(edit world)
+  expect words.verdict(world.night, world.rival.night)
+    == "The average home waited 5 h 08 min, and 1 line tripped. The helper alone made it 4 h 12 min."
+}
+
+test "a player who beats the helper is told how many homes it has left" {
+  set_time_limit(2m)
+  var world = World(1)
+  while not world.night.is_over() {
+    expect world.time < 300
+    if world.night.advice.line() is some(line) { _ = world.operate(line) }
+    _ = world.advance(0.1)
+  }
+
+  expect words.verdict(world.night, world.rival.night)
+    == "The average home waited 3 h 37 min, and nothing tripped. The helper alone would still have 1,509 homes in the dark."
 }
