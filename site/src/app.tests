@@ -146,6 +146,27 @@ test "the helper's switch has a pale ring around it, and other green switches do
   }
 }
 
+test "a switch turns from green to amber once the surges ahead of it leave no room" {
+  set_time_limit(8m)
+  tab = open_town()
+  var twin = World(viewer.seed)
+  at_first = copy twin.statuses
+
+  var turned: Size? = none
+  while turned is none {
+    line = twin.night.advice.line() else panic("the helper has something to do")
+    tab.click("Close it")
+    _ = twin.operate(line)
+    for other, state in twin.statuses {
+      if state is :too_heavy(_) and at_first[other] is :ready(_) { turned = other }
+    }
+  }
+
+  draw_frame(tab)
+  ring = badge_color(tab, twin.town.layout.spans[turned else panic("the loop found one")].switch)
+  expect ring.r > ring.g + 40 and ring.g > ring.b + 40
+}
+
 test "an overloaded line turns red and trips, and its homes go dark again" {
   set_time_limit(8m)
   tab = open_town()

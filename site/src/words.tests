@@ -1,0 +1,80 @@
+import shading { Vec2 }
+import ./advice { advise }
+import ./layout { Site, Span }
+import ./river { River }
+import ./samples {
+  back_lane, east_breaker, east_feeder, sample, spur, tie, west_breaker, west_feeder,
+}
+
+// Names for the sample grid's sites. Where they are doesn't matter here.
+fn sample_plan() -> Layout {
+  nowhere = Vec2.zero()
+  Layout {
+    river: River { phase: 0 },
+    sites: ["beyond", "West", "East", "Ash", "Birch", "Cedar"].map(name => Site {
+      name,
+      at: nowhere,
+    }),
+    spans: sample(0, []).wiring.ends.map(ends => Span {
+      ends,
+      gauge: if ends.has(0) { :breaker } else { :lateral },
+      from: nowhere,
+      switch: nowhere,
+      to: nowhere,
+    }),
+  }
+}
+
+fn hint_for(grid: Grid) -> (Text, Text?) {
+  Hint { text, button } = hint(advise(grid), grid.wiring, sample_plan())
+  (text, button)
+}
+
+fn card_for(grid: Grid, line: Size) -> Text {
+  Card { title, detail } = card(grid, line, status.of_line(grid, line))
+  "{title}: {detail}"
+}
+
+test "the helper names the place that would wake, from whichever end it's fed" {
+  expect hint_for(sample(0, [west_breaker, west_feeder]))
+    == ("The switch into Birch would safely relight 200 homes.", "Close it")
+  expect hint_for(sample(0, [east_breaker, east_feeder]))
+    == ("The switch into Ash would safely relight 100 homes.", "Close it")
+  expect hint_for(sample(0, [])) == ("West’s breaker is ready to close.", "Close it")
+}
+
+test "its button says what it will do, and there's none while it waits" {
+  var grid = sample(0, [west_breaker, east_breaker, tie, spur])
+  grid.damage(spur)
+  expect hint_for(grid) == ("Cut the line from Ash to Cedar. It’s down.", "Cut it")
+
+  grid = sample(250, [west_breaker, east_breaker, spur, back_lane]).cooled(5000)
+  expect hint_for(grid)
+    == ("Too many cold homes are joined together. Open the line from Ash to Cedar.", "Open it")
+
+  grid = sample(250, [west_breaker, east_breaker, west_feeder, tie]).settled().cooled(50)
+  expect hint_for(grid)
+    == (
+      "This feeder is full. Open the line from Ash to Birch, and feed those homes another way.",
+      "Open it",
+    )
+
+  grid = sample(40, [west_breaker, west_feeder, spur])
+  grid.take_out(east_breaker, 100)
+  expect hint_for(grid) == ("Nothing more fits yet. Let the surges settle.", none)
+}
+
+test "a switch's card gives the homes, the watts and the fullest line" {
+  // After an hour each home wants 1,400 watts, and the west breaker is rated for 400 kW.
+  var grid = sample(60, [west_breaker, west_feeder])
+  expect card_for(grid, spur)
+    == "Close to light 50 homes: They would wake at 70 kW, and take the fullest line to 53%."
+  expect card_for(grid, tie)
+    == "Too heavy for now: 200 homes. They would wake at 280 kW, and take the fullest line to 105%."
+
+  expect grid.close(spur) is none
+  expect card_for(grid, west_feeder) == "Open to drop 150 homes: It carries 210 kW of its 500 kW."
+
+  grid.take_out(back_lane, 11)
+  expect card_for(grid, back_lane) == "A crew is here: They need another 3 min."
+}
