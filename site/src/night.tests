@@ -94,3 +94,35 @@ test "the average wait counts each home once, and only while it's dark" {
   for _ in 0..70 { _ = night.tick() }
   expect night.average_wait() == 70
 }
+
+// The proof that the helper alone never trips a line starts from this.
+test "no town begins with a line overloaded" (seed: u32) {
+  set_time_limit(2m)
+  grid = Night(Town(seed), seed).grid
+  for id, line in grid.lines { expect grid.load_on(id) <= line.rating }
+}
+
+fn lit_sites(night: Night) -> Int { night.grid.wiring.places.count(place => place.root == 0) }
+
+// Each tap is followed by five seconds of the helper's work, and the last by the rest of 70.
+type Taps = List<u8> where it.size <= 14
+
+test "whatever is tapped, at most two lines fall, and each darkens little" (seed: u32, taps: Taps) {
+  set_time_limit(2m)
+  var night = Night(Town(seed), seed), pilot = Pilot(), falls = 0
+  for tick in 0..=700 {
+    if tick % 50 == 0 and taps.get(tick / 50) is some(tap) {
+      _ = night.operate(Int(tap) % night.grid.lines.size)
+    }
+
+    lit_before = lit_sites(night)
+    if night.tick()?.event == :fell {
+      falls += 1
+      expect 2 <= lit_before - lit_sites(night) <= 4
+    }
+
+    _ = pilot.work(edit night)
+  }
+
+  expect falls <= 2
+}

@@ -56,3 +56,20 @@ test "resting on a switch tells what it would do, and traces the path in green" 
   point_at(tab, shading.vec2(-850, 0))
   expect tab.count(css(".switch-card")) == 0
 }
+
+test "the helper's button cuts the line that it names, and then the advice moves on" {
+  set_time_limit(8m)
+  tab = open_town()
+  var twin = World(viewer.seed)
+  while twin.night.advice is :close(suggestion) {
+    tab.click("Close it")
+    _ = twin.operate(copy suggestion.line)
+  }
+
+  :remedy(:cut(line)) = copy twin.night.advice else panic("with no room left, a fault comes next")
+  expect tab.texts(css(".hint")) == ["Cut the line from Fairground to Saddlers Row. It’s down."]
+  tab.click("Cut it")
+  expect not tab.has_text(css(".hint"), "Fairground to Saddlers Row")
+  point_at(tab, twin.town.layout.spans[line].switch)
+  expect tab.texts(css(".switch-card b")) == ["A crew is here"]
+}
