@@ -40,9 +40,12 @@ pub fn Night.new(town: Town, seed: u32) -> Night {
 
 // The page says "Every light is on" just when this is true.
 pub fn Night.is_over(self) -> Bool {
-  claim if result {
-    every site, neighborhood in @grid.homes { neighborhood.count == 0 or @grid.wiring.is_lit(site) }
+  // No home is dark, and the helper has no breaker left to close.
+  spec is_all_lit = every site, neighborhood in @grid.homes {
+    neighborhood.count == 0 or @grid.wiring.is_lit(site)
   }
+
+  claim result == (is_all_lit and @advice is not :close(_))
 
   @advice is :remedy(:finished)
 }

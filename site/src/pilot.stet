@@ -22,7 +22,8 @@ pub fn Pilot.work(edit self, edit night: Night) -> News? {
   // It acts as soon as it has paused for long enough, and never overloads a line.
   claim (result is not none)
     == (old night.advice.line() is not none and old @waited + 1 >= pause_ticks)
-  claim @waited == if result is none and night.advice.line() is not none { old @waited + 1 } else { 0 }
+  claim @waited
+    == if result is none and night.advice.line() is not none { old @waited + 1 } else { 0 }
   claim if is_within_ratings(old night.grid) { is_within_ratings(night.grid) }
 
   line = night.advice.line() else {
