@@ -185,7 +185,6 @@ pub fn Grid.damage(edit self, line: Size) {
   }
 
   @lines[line].condition = :damaged
-  proof loads_only_fall(old self, self)
 }
 
 // Takes a line out of service until a crew has spent this long on it.

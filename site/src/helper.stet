@@ -25,6 +25,7 @@ pub fn suggest(grid: Grid) -> Suggestion? {
       is_safe(grid, found.line) and found.homes == homes_relit(grid, found.line) and found.homes > 0
     }
 
+    // No safe switch that has been tried beats the best so far.
     invariant every tried in 0..line {
       if is_safe(grid, tried) { homes_relit(grid, tried) <= (best?.homes else 0) }
     }

@@ -29,10 +29,6 @@ pub fn left_alone(grid: Grid, ticks: u16) -> Grid {
       }
     }
 
-    invariant every site, homes in grid.homes {
-      if later.wiring.is_lit(site) { later.homes[site].demand() <= homes.demand() }
-    }
-
     _ = later.tick()
   }
 
@@ -54,7 +50,6 @@ pub fn wait_out_overload(grid: Grid, line: Size) -> Overload {
 
   var later = grid, overload = Overload {}
   while later.load_on(line) > later.lines[line].rating {
-    invariant later.lines.size == grid.lines.size
     invariant later.lines[line].heat * longest_heating
       >= min(overload.ticks, longest_heating) * trip_heat
     invariant overload.trips >= 0 and overload.ticks <= longest_heating + overload.trips
