@@ -12,8 +12,7 @@ pub type Status =
   | damaged
   | mending(ticks_left: Size)
 
-// Each status says what's so. No two of these can both hold, so a safe switch that has power is
-// always `ready`, and no other is.
+// What each status says of its line.
 pub spec fn is_true_of(status: Status, grid: Grid, line: Size) -> Bool {
   if line >= grid.lines.size { return false }
   (condition, ends) = (grid.lines[line].condition, grid.wiring.ends[line])
@@ -46,6 +45,15 @@ pub fn of_line(grid: Grid, line: Size) -> Status {
   if not grid.wiring.is_lit(ends.a) and not grid.wiring.is_lit(ends.b) { return :idle }
   outcome = forecast.of_closing(grid, line) else panic("a switch with no refusal closes")
   if outcome.is_safe() { :ready(outcome) } else { :too_heavy(outcome) }
+}
+
+// A safe switch that has power is always green, and no other is.
+pub proof fn green_is_safe(status: Status, grid: Grid, line: Size) {
+  require is_true_of(status, grid, line)
+
+  spec ends = grid.wiring.ends[line]
+  spec has_power = grid.wiring.is_lit(ends.a) or grid.wiring.is_lit(ends.b)
+  claim (status is :ready(_)) == (has_power and is_safe(grid, line))
 }
 
 // A player who only closes green switches never overloads a line, anywhere in town.

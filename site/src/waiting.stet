@@ -46,6 +46,7 @@ pub data Overload { ticks: Int = 0, trips: Int = 0 }
 pub fn wait_out_overload(grid: Grid, line: Size) -> Overload {
   require line < grid.lines.size
   claim terminates
+  claim (result.ticks > 0) == (load(grid, line) > grid.lines[line].rating)
   claim result.ticks <= longest_heating + result.trips and result.trips <= closed_count(grid)
 
   var later = grid, overload = Overload {}
