@@ -126,3 +126,14 @@ test "whatever is tapped, at most two lines fall, and each darkens little" (seed
 
   expect falls <= 2
 }
+
+test "a night that's won before the substation is repaired stays won" {
+  var night = Night(Town(479), 479)
+  while night.grid.dark_homes() > 0 {
+    _ = night.tick()
+    if night.ticks % 5 == 0 and night.advice.line() is some(line) { _ = night.operate(line) }
+  }
+
+  expect night.grid.lines[..4].any(breaker => breaker.condition is :mending(_))
+  for _ in 0..300 { expect night.tick() is none and night.is_over() }
+}
