@@ -243,10 +243,14 @@ pub proof fn only_live_lines_are_loaded(grid: Grid, line: Size) {
   }
 }
 
+pub spec fn Grid.is_all_lit(self) -> Bool {
+  every site, homes in @homes { homes.count == 0 or @wiring.is_lit(site) }
+}
+
 pub fn Grid.dark_homes(self) -> Int {
   claim result == range_list(0, @homes.size)
     .sum(site => if @wiring.is_lit(site) { 0 } else { Int(@homes[site].count) })
-  claim (result == 0) == every site, homes in @homes { homes.count == 0 or @wiring.is_lit(site) }
+  claim (result == 0) == @is_all_lit()
 
   var count = 0
   for site, neighborhood in @homes {

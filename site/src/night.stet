@@ -40,12 +40,7 @@ pub fn Night.new(town: Town, seed: u32) -> Night {
 
 // The page says "Every light is on" just when this is true.
 pub fn Night.is_over(self) -> Bool {
-  // No home is dark, and the helper has no breaker left to close.
-  spec is_all_lit = every site, neighborhood in @grid.homes {
-    neighborhood.count == 0 or @grid.wiring.is_lit(site)
-  }
-
-  claim result == (is_all_lit and @advice is not :close(_))
+  claim result == @grid.is_all_lit()
 
   @advice is :remedy(:finished)
 }
@@ -108,9 +103,11 @@ pub fn Night.tick(edit self) -> News? {
     @grid.wiring == old @grid.wiring and lines_have_aged(old @grid, @grid)
   }
 
-  // Neither time nor a gust overloads a line, and once every light is on, the storm is over.
+  // Neither time nor a gust overloads a line.
   claim if is_within_ratings(old @grid) { is_within_ratings(@grid) and @trips == old @trips }
-  claim if old @is_over() { result?.event != :fell }
+
+  // Once every light is on, only an overload can take that away.
+  claim if old @grid.is_all_lit() and result?.event != :tripped { result is none and @is_over() }
 
   // The helper thinks afresh after a trip or a gust, and otherwise every two seconds.
   claim if result is not none or @ticks % 20 == 0 { @advice == advise(@grid) }

@@ -19,14 +19,13 @@ const slack_ticks = 40
 
 // What each remedy's words take for granted. This doesn't say that following it will help.
 pub spec fn Remedy.is_true_of(self, grid: Grid) -> Bool {
-  is_all_lit = every site, homes in grid.homes { homes.count == 0 or grid.wiring.is_lit(site) }
   has_fault = any line in grid.lines { line.condition is :damaged }
   has_crew = any line in grid.lines { line.condition is :mending(_) }
   has_surge = any site, homes in grid.homes {
     grid.wiring.is_lit(site) and homes.count > 0 and homes.surge > 0
   }
 
-  is_all_lit == (self is :finished) and match self {
+  grid.is_all_lit() == (self is :finished) and match self {
     :cut(line) => is_closed(grid, line) and grid.lines[line].condition is :damaged
     :split(line) => not has_fault and is_closed(grid, line) and not has_power(grid, line)
     :shift(line) => not has_fault and is_closed(grid, line) and has_power(grid, line)
