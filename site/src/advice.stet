@@ -16,13 +16,15 @@ pub fn Advice.line(self) -> Size? {
   }
 }
 
-// A switch that it says to close is safe, and no safe switch would relight more homes. If it names
-// none, no safe switch would relight any, and its remedy is true of the grid.
+// It says to close a switch only while some home is dark. That switch is safe, and no safe switch
+// would relight more homes. If it names none, no safe switch would relight any, and its remedy is
+// true of the grid.
 pub spec fn is_sound(advice: Advice, grid: Grid) -> Bool {
   most = if advice is :close(chosen) { chosen.homes } else { 0 }
   is_true = match advice {
-    :close(suggestion) =>
-      is_safe(grid, suggestion.line) and homes_relit(grid, suggestion.line) == most
+    :close(suggestion) => not grid.is_all_lit()
+      and is_safe(grid, suggestion.line)
+      and homes_relit(grid, suggestion.line) == most
     :remedy(remedy) => remedy.is_true_of(grid)
   }
 
@@ -36,6 +38,7 @@ pub fn advise(grid: Grid, known: Remedy? = none) -> Advice {
   proved require known is not some(remedy) or remedy.is_true_of(grid)
   claim is_sound(result, grid)
 
+  if grid.dark_homes() == 0 { return :remedy(:finished) }
   if helper.suggest(grid) is some(suggestion) { return :close(suggestion) }
   if idle_breaker(grid) is some(line) {
     return :close(Suggestion { line, homes: 0, peak_percent: 0 })
