@@ -16,11 +16,31 @@ fn follow_helper(seed: u32) -> Night {
   night
 }
 
-// In towns 216 and 263, it has to even out the feeders before the last homes fit.
+// In towns 216, 263 and 443, it has to even out the feeders before the last homes fit.
 test "the helper lights every home, and never warms a line" {
   set_time_limit(2m)
-  night = follow_helper(each(1, 2, 6, 7, 216, 263))
+  night = follow_helper(each(1, 2, 6, 7, 216, 263, 443))
   expect night.is_over() and night.trips == 0 and night.grid.dark_homes() == 0
+}
+
+// Takes eight seconds over each piece of advice, which is longer than the helper plans for.
+fn follow_slowly(seed: u32) -> Night {
+  var night = Night(Town(seed), seed), waited = 0
+  while not night.is_over() and night.ticks < 8000 {
+    _ = night.tick()
+    waited = if night.advice.line() is none { 0 } else { waited + 1 }
+    if waited == 80 and night.advice.line() is some(line) {
+      _ = night.operate(line)
+      waited = 0
+    }
+  }
+
+  night
+}
+
+test "a slow player who follows the helper lights every home too" {
+  set_time_limit(4m)
+  expect follow_slowly(265).is_over()
 }
 
 test "a night begins mostly dark, with faults to cut and one substation out" {
