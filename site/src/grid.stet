@@ -18,10 +18,12 @@ pub const trip_heat = 300
 // What even the slightest overload adds to a line's heat in a tick.
 const least_heating = 5
 
+// `last_opened` is the line that was most recently opened, by hand or by an overload.
 pub type Grid {
   pub readonly wiring: Wiring,
   pub readonly lines: List<Line>,
   pub readonly homes: List<Homes>,
+  pub readonly last_opened: Size? = none,
 }
   claim @lines.size == @wiring.ends.size and @homes.size == @wiring.places.size
   // A damaged line never has power at either end.
@@ -143,6 +145,7 @@ pub fn Grid.open(edit self, line: Size) {
     }
 
   claim @lines[line].condition is not :damaged
+  claim if old @wiring.is_closed[line] { @last_opened == line }
   claim if is_within_ratings(old self) { is_within_ratings(self) }
 
   prove every site in 0..@homes.size { wiring.is_laid_in_order(@wiring, site) } by {
@@ -151,6 +154,7 @@ pub fn Grid.open(edit self, line: Size) {
 
   if not @wiring.is_closed[line] { return }
   @wiring.open(line)
+  @last_opened = line
   if @lines[line].condition is :damaged { @lines[line].condition = :mending(mending_ticks) }
   proof loads_only_fall(old self, self)
 }
@@ -366,7 +370,7 @@ pub fn Grid.settled(self) -> Grid {
     if @wiring.is_lit(site) { Homes { ..@homes[site], surge: 0 } } else { @homes[site] }
   })
 
-  Grid { wiring: @wiring, lines: @lines, homes: rested }
+  Grid { ..self, homes: rested }
 }
 
 // A copy to plan with, in which the dark sites have cooled for this much longer.
@@ -375,7 +379,7 @@ pub fn Grid.cooled(self, ticks: u16) -> Grid {
     if @wiring.is_lit(site) { @homes[site] } else { @homes[site].after_dark(ticks) }
   })
 
-  Grid { wiring: @wiring, lines: @lines, homes: colder }
+  Grid { ..self, homes: colder }
 }
 
 // Only one line trips at a time, since that may be enough to save the others.

@@ -19,6 +19,13 @@ pub fn suggest(grid: Grid) -> Suggestion? {
     if is_safe(grid, line) { homes_relit(grid, line) <= (result?.homes else 0) }
   }
 
+  // It undoes the last opening only if no other safe switch would relight as many.
+  claim if result is some(best) and grid.last_opened == best.line {
+    every line in 0..grid.lines.size {
+      if line != best.line and is_safe(grid, line) { homes_relit(grid, line) < best.homes }
+    }
+  }
+
   var best: Suggestion? = none
   for line in 0..grid.lines.size {
     invariant if best is some(found) {
@@ -28,6 +35,12 @@ pub fn suggest(grid: Grid) -> Suggestion? {
     // No safe switch that has been tried beats the best so far.
     invariant every tried in 0..line {
       if is_safe(grid, tried) { homes_relit(grid, tried) <= (best?.homes else 0) }
+    }
+
+    invariant if best is some(found) and grid.last_opened == found.line {
+      every tried in 0..line {
+        if tried != found.line and is_safe(grid, tried) { homes_relit(grid, tried) < found.homes }
+      }
     }
 
     outcome = forecast.of_closing(grid, line) else continue
