@@ -4,9 +4,11 @@ import ./grid { Grid }
 
 pub data Suggestion { line: Size, homes: Int, peak_percent: Int }
 
-// Of two switches that light as many homes, the better one leaves more room on its lines.
-fn Suggestion.beats(self, other: Suggestion) -> Bool {
-  @homes > other.homes or (@homes == other.homes and @peak_percent < other.peak_percent)
+// Of two switches that light as many homes, the worse is the one that has just been opened, since
+// that was done to feed them another way. Otherwise the better leaves more room on its lines.
+fn Suggestion.beats(self, other: Suggestion, last_opened: Size?) -> Bool {
+  if @homes != other.homes { return @homes > other.homes }
+  last_opened == other.line or (last_opened != @line and @peak_percent < other.peak_percent)
 }
 
 // The switch that would safely relight the most homes, or none if no switch would relight any.
@@ -46,7 +48,7 @@ pub fn suggest(grid: Grid) -> Suggestion? {
     outcome = forecast.of_closing(grid, line) else continue
     if outcome.homes <= 0 or not outcome.is_safe() { continue }
     candidate = Suggestion { line, homes: outcome.homes, peak_percent: outcome.peak_percent() }
-    if best is not some(rival) or candidate.beats(rival) { best = candidate }
+    if best is not some(rival) or candidate.beats(rival, grid.last_opened) { best = candidate }
   }
 
   best

@@ -47,3 +47,12 @@ test "nothing trips after a suggested switch" (minutes: u8, flips: List<SampleLi
     expect run_for(edit grid, Size(pause)).is_empty()
   }
 }
+
+test "homes that have just been dropped are fed another way, even by a fuller line" {
+  var grid = sample(0, [west_breaker, east_breaker, west_feeder, east_feeder])
+  expect suggest(grid)?.line == back_lane
+
+  expect grid.close(back_lane) is none
+  grid.open(back_lane)
+  expect suggest(grid)?.line == spur
+}

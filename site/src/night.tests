@@ -1,5 +1,5 @@
 import ./pilot { Pilot }
-import ./samples { sample, west_breaker, west_feeder }
+import ./samples { east_breaker, east_feeder, sample, tie, west_breaker, west_feeder }
 
 // Does as the helper says, and checks the grid after every tick.
 fn follow_helper(seed: u32) -> Night {
@@ -99,11 +99,17 @@ test "a gust brings down a live line, and darkens only a few neighborhoods" {
   expect falls == 2
 }
 
-// Here the helper once opened and closed the same switch for ever.
-test "in a town that it can't finish, the helper says so and leaves the switches alone" {
-  set_time_limit(2m)
-  night = follow_helper(443)
-  expect night.advice == :remedy(:stuck) and night.grid.dark_homes() == 177
+test "on a grid that it can't finish, the helper says so and leaves the switches alone" {
+  // Site 5 wakes at 250 kW, which is more than either of its lines can carry.
+  grid = sample(0, [east_breaker, east_feeder, tie]).cooled(5000)
+  var night = Night { grid, advice: advise(grid), gusts: Gusts(random.new(1)) }, pilot = Pilot()
+  for tick in 0..250 {
+    _ = night.tick()
+    moved = pilot.work(edit night)
+    if tick > 200 { expect moved is none and night.advice == :remedy(:stuck) }
+  }
+
+  expect night.grid.dark_homes() == 50
 }
 
 test "the average wait counts each home once, and only while it's dark" {
