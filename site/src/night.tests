@@ -40,7 +40,7 @@ fn follow_slowly(seed: u32) -> Night {
 
 test "a slow player who follows the helper lights every home too" {
   set_time_limit(4m)
-  expect follow_slowly(265).is_over()
+  expect follow_slowly(each(217, 265)).is_over()
 }
 
 test "a night begins mostly dark, with faults to cut and one substation out" {
