@@ -18,14 +18,17 @@ pub const trip_heat = 300
 // What even the slightest overload adds to a line's heat in a tick.
 const least_heating = 5
 
-// `last_opened` is the line that was most recently opened, by hand or by an overload.
+// `openings` counts the times that each line has been opened, by hand or by an overload, and
+// `last_opened` is the latest.
 pub type Grid {
   pub readonly wiring: Wiring,
   pub readonly lines: List<Line>,
   pub readonly homes: List<Homes>,
+  pub readonly openings: List<Size>,
   pub readonly last_opened: Size? = none,
 }
   claim @lines.size == @wiring.ends.size and @homes.size == @wiring.places.size
+  claim @openings.size == @lines.size
   // A damaged line never has power at either end.
   claim every id, line in @lines {
     if line.condition is :damaged {
@@ -42,7 +45,12 @@ pub type Grid {
 pub fn Grid.new(take wiring: Wiring, ratings: [Size], take homes: List<Homes>) -> Grid {
   require ratings.size == wiring.ends.size and homes.size == wiring.places.size
 
-  Grid { wiring, lines: ratings.map(rating => Line { rating }), homes }
+  Grid {
+    wiring,
+    lines: ratings.map(rating => Line { rating }),
+    homes,
+    openings: List.filled(ratings.size, 0),
+  }
 }
 
 // ## Switching
@@ -154,6 +162,7 @@ pub fn Grid.open(edit self, line: Size) {
 
   if not @wiring.is_closed[line] { return }
   @wiring.open(line)
+  @openings[line] += 1
   @last_opened = line
   if @lines[line].condition is :damaged { @lines[line].condition = :mending(mending_ticks) }
   proof loads_only_fall(old self, self)

@@ -11,6 +11,7 @@ import ./homes
 import ./outage
 import ./remedies { Remedy }
 import ./town { Town }
+import ./wiring
 
 // Something that happened to a line, for the page to show.
 pub type Event = closed | opened | cut | refused(Refusal) | tripped | fell
@@ -75,6 +76,22 @@ pub fn Night.operate(edit self, line: Size) -> News {
 
   claim if old @advice.line() == line and is_within_ratings(old @grid) { is_within_ratings(@grid) }
 
+  // Every opening is counted, so its advice can put lights out only three times by any one line.
+  claim every id, count in old @grid.openings {
+    @grid.openings[id]
+      == count + (if id == line and result.event is :opened | :cut { 1 } else { 0 })
+  }
+
+  claim if old @advice.line() == line and old @grid.openings[line] >= 3 {
+    every site, place in old @grid.wiring.places {
+      if place.root == wiring.source { @grid.wiring.is_lit(site) }
+    }
+  }
+
+  prove every site in 0..@grid.homes.size { wiring.is_laid_in_order(@grid.wiring, site) } by {
+    wiring.routes_are_laid_in_order(@grid.wiring, site)
+  }
+
   event: Event = if @grid.wiring.is_closed[line] {
     was_damaged = @grid.lines[line].condition is :damaged
     @grid.open(line)
@@ -92,6 +109,7 @@ pub fn Night.operate(edit self, line: Size) -> News {
 pub fn Night.tick(edit self) -> News? {
   claim @ticks == old @ticks + 1 and homes_have_aged(old @grid, @grid)
   claim @grid.lines.size == old @grid.lines.size
+  claim every line, count in old @grid.openings { @grid.openings[line] >= count }
   claim @trips == old @trips + (if result?.event == :tripped { 1 } else { 0 })
 
   // A hot, overloaded line always makes something trip. No switch moves without news of it.

@@ -17,6 +17,11 @@ pub type Remedy =
 // Plans allow for dark homes to cool for this much longer, since nobody acts at once.
 const slack_ticks = 40
 
+// A plan can go wrong in the time that it takes to follow, and then look just as good again. So
+// that it can't go round in circles, the helper drops no homes by a line that's been opened this
+// often.
+const most_openings = 3
+
 // What each remedy's words take for granted. This doesn't say that following it will help.
 pub spec fn Remedy.is_true_of(self, grid: Grid) -> Bool {
   has_fault = any line in grid.lines { line.condition is :damaged }
@@ -28,7 +33,10 @@ pub spec fn Remedy.is_true_of(self, grid: Grid) -> Bool {
   grid.is_all_lit() == (self is :finished) and match self {
     :cut(line) => is_closed(grid, line) and grid.lines[line].condition is :damaged
     :split(line) => not has_fault and is_closed(grid, line) and not has_power(grid, line)
-    :shift(line) => not has_fault and is_closed(grid, line) and has_power(grid, line)
+    :shift(line) => not has_fault
+      and is_closed(grid, line)
+      and has_power(grid, line)
+      and grid.openings[line] < most_openings
     :wait_for_surges => not has_fault and has_surge
     :wait_for_crews => not has_fault and has_crew
     :stuck => not has_fault and not has_surge and not has_crew
