@@ -130,10 +130,12 @@ fn closed_lines(grid: Grid, is_lit: Bool = false) -> List<Size> {
 // The opening that leads to the best outlook, if any is better than leaving things as they are.
 fn best_to_open(grid: Grid, is_lit: Bool = false, evens_out: Bool = false) -> Size? {
   claim if result is some(line) { is_closed(grid, line) and has_power(grid, line) == is_lit }
+  claim if result is some(line) and is_lit { grid.openings[line] < most_openings }
 
   outlook_at_once = outlook(grid, evens_out)
   var best: Size? = none, best_outlook = outlook(grid.cooled(slack_ticks), evens_out)
   for line in closed_lines(grid, is_lit: is_lit) {
+    if is_lit and grid.openings[line] >= most_openings { continue }
     var trial = copy grid
     trial.open(line)
     trial_outlook = outlook(trial.cooled(slack_ticks), evens_out)

@@ -51,3 +51,14 @@ test "a wait lapses in the tick that its surge or its repair ends" {
     expect Remedy.wait_for_crews.has_lapsed(grid) == (tick == 10)
   }
 }
+
+test "a line that has been opened three times isn't shifted again" {
+  var grid = sample(250, [west_breaker, east_breaker, west_feeder, tie]).settled().cooled(50)
+  for _ in 0..3 {
+    expect find(grid) == :shift(tie)
+    grid.open(tie)
+    expect grid.close(tie) is none
+  }
+
+  expect find(grid) != :shift(tie)
+}
