@@ -55,13 +55,29 @@ test "its button says what it will do, and there's none while it waits" {
   grid = sample(250, [west_breaker, east_breaker, west_feeder, tie]).settled().cooled(50)
   expect hint_for(grid)
     == (
-      "This feeder is full. Open the line from Ash to Birch, and feed those homes another way.",
+      "Nothing more fits as things are. Open the line from Ash to Birch, and feed those homes another way.",
       "Open it",
     )
 
   grid = sample(40, [west_breaker, west_feeder, spur])
   grid.take_out(east_breaker, 100)
   expect hint_for(grid) == ("Nothing more fits yet. Let the surges settle.", none)
+}
+
+test "with no switch to suggest, it says only what it knows" {
+  // The spur reaches Cedar, but can't carry it, and the crew's line is no use.
+  var grid = sample(0, [east_breaker, east_feeder, tie]).cooled(5000)
+  grid.take_out(west_breaker, 100)
+  expect status.of_line(grid, spur) is :too_heavy(_)
+  expect hint_for(grid)
+    == ("No switch can safely light any more yet. A crew is still at work.", none)
+
+  // It's only evening things out here, and the east feeder carries 240 kW of its 800.
+  grid = sample(0, [east_breaker, west_breaker, east_feeder, tie]).cooled(5000)
+  expect hint_for(grid).0.starts_with("Nothing more fits as things are. Open the line from Ash")
+
+  grid = sample(0, [east_breaker, west_breaker, east_feeder, west_feeder]).cooled(5000)
+  expect hint_for(grid).0.starts_with("The helper can’t find a way on.")
 }
 
 test "a switch's card gives the homes, the watts and the fullest line" {
