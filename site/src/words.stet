@@ -45,13 +45,15 @@ pub fn hint(advice: Advice, wires: Wiring, plan: Layout) -> Hint {
       button: "Open it",
     }
     :remedy(:shift(line)) => Hint {
-      text: "This feeder is full. Open {line_name(plan, line)}, and feed those homes another way.",
+      text: "Nothing more fits as things are. Open {line_name(plan, line)}, and feed those homes another way.",
       button: "Open it",
     }
     :remedy(:wait_for_surges) => Hint { text: "Nothing more fits yet. Let the surges settle." }
-    :remedy(:wait_for_crews) => Hint { text: "Nothing more can be reached until a crew is done." }
+    :remedy(:wait_for_crews) => Hint {
+      text: "No switch can safely light any more yet. A crew is still at work.",
+    }
     :remedy(:stuck) => Hint {
-      text: "No one move would help. Try opening a few switches, to share the homes more evenly among the substations.",
+      text: "The helper can’t find a way on. Try opening a few switches, to share the homes more evenly among the substations.",
     }
     :remedy(:finished) => Hint { text: "Every home has power." }
   }
