@@ -1,7 +1,8 @@
+import shading { vec2 }
 import test_tabs { becomes_true, css, wait }
 import ./draw/fireworks
 import ./town { Town }
-import ./viewer { brightness, color_of, draw_frame, open_town, window_color }
+import ./viewer { brightness, color_of, draw_frame, open_town, point_at, window_color }
 
 with test_tabs
 
@@ -32,6 +33,18 @@ test "left alone, the helper lights the whole town and goes on to another" {
     > 12
   wait(24s)
   expect not tab.is_visible("Every light is on") and not tab.has_text(css(".count"), "5,602")
+}
+
+test "the helper doesn't take over from a player who's looking around" {
+  set_time_limit(8m)
+  tab = open_town()
+  wait(1s)
+  point_at(tab, vec2(0, 0))
+  tab.pointer_down()
+  point_at(tab, vec2(100, 40))
+  tab.pointer_up()
+  wait(14s)
+  expect tab.texts(css(".count")) == at_first and not tab.is_checked("Let the helper work")
 }
 
 test "a move of the player's stops the helper, and the night can be started over" {
