@@ -1,8 +1,8 @@
 import shading { vec2 }
-import test_tabs { becomes_true, css, wait }
+import test_tabs { BrowserTab, becomes_true, css, wait }
 import ./draw/fireworks
 import ./town { Town }
-import ./viewer { brightness, color_of, draw_frame, open_town, point_at, window_color }
+import ./viewer { brightness, color_of, draw_frame, open_town, point_at, tap, window_color }
 
 with test_tabs
 
@@ -35,16 +35,40 @@ test "left alone, the helper lights the whole town and goes on to another" {
   expect not tab.is_visible("Every light is on") and not tab.has_text(css(".count"), "5,602")
 }
 
-test "the helper doesn't take over from a player who's looking around" {
+type Touch = drag | scroll | tap_on_snow | unused_key | read_help | new_town
+
+fn touch(tab: BrowserTab, how: Touch) {
+  match how {
+    :drag => {
+      point_at(tab, vec2(0, 0))
+      tab.pointer_down()
+      point_at(tab, vec2(100, 40))
+      tab.pointer_up()
+    }
+    :scroll => tab.scroll_by(css("canvas"), 0, -100)
+    :tap_on_snow => tap(tab, vec2(-850, -200))
+    :unused_key => tab.press("x")
+    :read_help => {
+      tab.click("How to play")
+      tab.click("Back to the town")
+    }
+    :new_town => tab.click("New town")
+  }
+}
+
+test "after a touch of any kind, the helper waits to be asked" {
   set_time_limit(8m)
   tab = open_town()
-  wait(1s)
-  point_at(tab, vec2(0, 0))
-  tab.pointer_down()
-  point_at(tab, vec2(100, 40))
-  tab.pointer_up()
-  wait(14s)
-  expect tab.texts(css(".count")) == at_first and not tab.is_checked("Let the helper work")
+  var ignored = List<Touch>()
+  for how in Touch.all {
+    tab.reload()
+    wait(1s)
+    touch(tab, how)
+    wait(13s)
+    if tab.is_checked("Let the helper work") { ignored.push(how) }
+  }
+
+  expect ignored == []
 }
 
 test "a move of the player's stops the helper, and the night can be started over" {
