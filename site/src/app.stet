@@ -47,7 +47,15 @@ task animate {
 }
 
 view Page() {
-  <main class="dark" on.keydown={controls.press(event)}>
+  <main
+    class="dark"
+    on.pointerdown={session.note_touch()}
+    on.wheel={session.note_touch()}
+    on.keydown={
+      session.note_touch()
+      controls.press(event)
+    }
+  >
     <canvas
       role="img"
       aria-label="A snowy town at night, seen from above."

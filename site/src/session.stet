@@ -60,6 +60,9 @@ task encore {
   new_town()
 }
 
+// Any press, scroll or key shows that someone is here, whatever it was aimed at.
+pub fn note_touch() { @is_untouched = false }
+
 pub fn let_helper_work(is_working: Bool) {
   @is_untouched = false
   @world.set_piloted(is_working)
