@@ -7,6 +7,7 @@ import ./viewer { brightness, color_of, draw_frame, open_town, point_at, tap, wi
 with test_tabs
 
 const at_first: List<Text> = ["896 of 5,602 homes lit"]
+const all_lit: List<Text> = ["5,602 of 5,602 homes lit"]
 
 test "left alone, the helper lights the whole town and goes on to another" {
   set_time_limit(8m)
@@ -17,7 +18,7 @@ test "left alone, the helper lights the whole town and goes on to another" {
   expect tab.texts(css(".count")) != at_first and tab.is_checked("Let the helper work")
 
   expect becomes_true(200s, () => tab.is_visible("Every light is on"))
-  expect tab.texts(css(".count")) == ["5,602 of 5,602 homes lit"]
+  expect tab.texts(css(".count")) == all_lit
   expect tab.has_text(css(".finale"), "and nothing tripped")
 
   // It set to work twelve seconds late here, so it does worse than it would have alone.
@@ -93,6 +94,29 @@ test "the night stands still while the help is open" {
   tab.click("Back to the town")
   wait(5s)
   expect tab.texts(css(".wait")) != before
+}
+
+test "the helper doesn't go on to another town while the help is open" {
+  set_time_limit(8m)
+  tab = open_town()
+  tab.press("a")
+  expect becomes_true(200s, () => tab.is_visible("Every light is on"))
+  tab.press("?")
+  wait(30s)
+  expect tab.texts(css(".count")) == all_lit
+
+  tab.click("Back to the town")
+  expect becomes_true(26s, () => tab.texts(css(".count")) != all_lit)
+}
+
+test "a night that the player had a hand in stays, even if the helper finished it" {
+  set_time_limit(8m)
+  tab = open_town()
+  tab.press("d")
+  tab.press("a")
+  expect becomes_true(200s, () => tab.is_visible("Every light is on"))
+  wait(30s)
+  expect tab.texts(css(".count")) == all_lit
 }
 
 test "the panels fit a phone, and don't cover one another" {
