@@ -54,7 +54,7 @@ pub fn advance(seconds: F32, window: Vec2) {
 }
 
 task encore {
-  run while @world.is_piloted() and @world.night.advice is :remedy(:finished | :stuck)
+  run while @world.is_ready_for_encore()
 
   await sleep(encore_pause)
   new_town()

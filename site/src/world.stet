@@ -15,7 +15,7 @@ pub const news_seconds: F32 = 1.6
 pub data Recent { news: News, time: F32 }
 
 // `time` is the seconds since the night began. `loads` has the watts on each line, and `statuses`
-// the state of each one's switch.
+// the state of each one's switch. `has_been_played` says that the player has made a move.
 pub type World {
   pub readonly seed: u32,
   pub readonly town: Frozen<Town>,
@@ -27,6 +27,7 @@ pub type World {
   pub readonly recent: List<Recent> = [],
   pub readonly time: F32 = 0,
   pub readonly seconds_all_lit: F32 = 0,
+  has_been_played: Bool = false,
   since_tick: F32 = 0,
   pilot: Pilot? = none,
 }
@@ -56,6 +57,8 @@ pub fn World.new(seed: u32) -> World {
 
 // Returns what happened meanwhile.
 pub fn World.advance(edit self, seconds: F32) -> List<News> {
+  claim @has_been_played == old @has_been_played
+
   @time += seconds
   @seconds_all_lit = if @night.is_over() { @seconds_all_lit + seconds } else { 0 }
   oldest = @time - news_seconds
@@ -83,10 +86,23 @@ fn World.tick(edit self, edit happened: List<News>) {
 pub fn World.is_piloted(self) -> Bool { @pilot is not none }
 
 pub fn World.set_piloted(edit self, is_piloted: Bool) {
+  claim @has_been_played == old @has_been_played
+
   @pilot = if is_piloted { Pilot() } else { none }
 }
 
+// Whether the helper has done all that it can, and the page may go on to another town unasked.
+pub fn World.is_ready_for_encore(self) -> Bool {
+  // Nothing of the player's is lost that way.
+  claim if result { not @has_been_played }
+
+  @is_piloted() and @night.advice is :remedy(:finished | :stuck)
+}
+
 pub fn World.operate(edit self, line: Size) -> News {
+  claim @has_been_played
+
+  @has_been_played = true
   news = @night.operate(line)
   @recent.push(Recent { news, time: @time })
   (@loads, @statuses) = readings(@night.grid)
