@@ -10,6 +10,9 @@ import ./draw/picture { Scenery }
 import ./panels
 import ./session
 
+// A helper that has finished lets the town be admired for this long, and then goes on to another.
+const encore_pause = 25s
+
 var screen: HTMLCanvasElement? = none
 var has_gpu: Bool? = none
 var pointers = gestures.Pointers.new()
@@ -44,6 +47,13 @@ task animate {
     last_frame = now
     picture.draw(canvas, scenery, session.world, session.lens, session.shown)
   }
+}
+
+task encore {
+  run while session.world.is_ready_for_encore() and not controls.is_reading_help
+
+  await sleep(encore_pause)
+  session.new_town()
 }
 
 view Page() {

@@ -15,9 +15,6 @@ const reach: F32 = 26
 // If nobody has touched anything by this many seconds, the helper sets to work.
 const idle_seconds: F32 = 12
 
-// A helper that has finished lets the town be admired for this long, and then goes on to another.
-const encore_pause = 25s
-
 var is_untouched = true
 
 // The camera keeps the helper's switch in sight, until the player goes their own way.
@@ -51,13 +48,6 @@ pub fn advance(seconds: F32, window: Vec2) {
     let_helper_work(true)
     toasts.show("The helper has set to work. Tap any switch to take over.")
   }
-}
-
-task encore {
-  run while @world.is_ready_for_encore()
-
-  await sleep(encore_pause)
-  new_town()
 }
 
 // Any press, scroll or key shows that someone is here, whatever it was aimed at.

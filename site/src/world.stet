@@ -96,7 +96,7 @@ pub fn World.is_ready_for_encore(self) -> Bool {
   // Nothing of the player's is lost that way.
   claim if result { not @has_been_played }
 
-  @is_piloted() and @night.advice is :remedy(:finished | :stuck)
+  @is_piloted() and not @has_been_played and @night.advice is :remedy(:finished | :stuck)
 }
 
 pub fn World.operate(edit self, line: Size) -> News {
