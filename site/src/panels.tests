@@ -73,3 +73,20 @@ test "the helper's button cuts the line that it names, and then the advice moves
   point_at(tab, twin.town.layout.spans[line].switch)
   expect tab.texts(css(".switch-card b")) == ["A crew is here"]
 }
+
+test "a player who keeps pressing the helper's button still gets to see their result" {
+  set_time_limit(8m)
+  tab = open_town()
+  tab.point_at(css(".helper button"), 40, 4)
+  tab.press("a")
+  wait(95s)
+  while not tab.is_visible("Every light is on") {
+    tab.pointer_down()
+    tab.pointer_up()
+    wait(400ms)
+  }
+
+  tab.pointer_down()
+  tab.pointer_up()
+  expect tab.texts(css(".count")) == ["5,602 of 5,602 homes lit"]
+}
