@@ -1,5 +1,5 @@
 import shading
-import test_tabs { css, wait }
+import test_tabs { becomes_true, css, wait }
 import ./grid
 import ./viewer { color_of, draw_frame, open_town, point_at, tap }
 import ./world { World }
@@ -89,4 +89,21 @@ test "a player who keeps pressing the helper's button still gets to see their re
   tab.pointer_down()
   tab.pointer_up()
   expect tab.texts(css(".count")) == ["5,602 of 5,602 homes lit"]
+}
+
+// This holds wherever the layout puts them, and for a key as well as a pointer.
+test "the result's buttons wait two seconds, and then do as they say" {
+  set_time_limit(8m)
+  tab = open_town()
+  for button in ["Play it again", "Next town"] {
+    tab.press("a")
+    expect becomes_true(200s, () => tab.is_visible("Every light is on"))
+    wait(1s)
+    expect tab.is_disabled("Play it again") and tab.is_disabled("Next town")
+
+    wait(1400ms)
+    tab.click(button)
+    expect not tab.is_visible("Every light is on")
+    expect (tab.texts(css(".count")) == ["896 of 5,602 homes lit"]) == (button == "Play it again")
+  }
 }
