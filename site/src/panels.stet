@@ -48,13 +48,16 @@ pub view Helper() {
 }
 
 pub view Finale() {
+  // These buttons appear where the helper's was, so a press that was meant for it mustn't count.
+  live is_new = session.world.seconds_all_lit < 2
+
   <section class="helper finale" aria-label="The night's result">
     <div class="hint">
       <h2>"Every light is on"</h2>
       <p>{words.verdict(session.world.night, session.world.rival.night)}</p>
     </div>
-    <button on.click={session.start_over()}>"Play it again"</button>
-    <button class="primary" on.click={session.new_town()}>"Next town"</button>
+    <button disabled={@is_new} on.click={session.start_over()}>"Play it again"</button>
+    <button class="primary" disabled={@is_new} on.click={session.new_town()}>"Next town"</button>
   </section>
 }
 
