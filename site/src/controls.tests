@@ -84,6 +84,15 @@ test "a move of the player's stops the helper, and the night can be started over
   expect tab.texts(css(".count")) == at_first
 }
 
+test "holding A a little too long still sets the helper to work" {
+  set_time_limit(8m)
+  tab = open_town()
+  tab.key_down("a")
+  tab.key_repeat("a")
+  tab.key_up("a")
+  expect tab.is_checked("Let the helper work")
+}
+
 test "the night stands still while the help is open" {
   set_time_limit(8m)
   tab = open_town()
