@@ -84,13 +84,22 @@ test "a move of the player's stops the helper, and the night can be started over
   expect tab.texts(css(".count")) == at_first
 }
 
-test "holding A a little too long still sets the helper to work" {
+test "holding a key does no more than pressing it, unless it's one that takes a step" {
   set_time_limit(8m)
   tab = open_town()
-  tab.key_down("a")
-  tab.key_repeat("a")
-  tab.key_up("a")
-  expect tab.is_checked("Let the helper work")
+  var repeated = List<Text>()
+  for command in commands {
+    tab.key_down(command.keys)
+    wait(1s)
+    before = (tab.screen(), tab.is_checked("Let the helper work"))
+    tab.key_repeat(command.keys)
+    tab.key_up(command.keys)
+    if (tab.screen(), tab.is_checked("Let the helper work")) != before {
+      repeated.push(command.keys)
+    }
+  }
+
+  expect repeated == ["d"]
 }
 
 test "the night stands still while the help is open" {
