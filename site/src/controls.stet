@@ -6,6 +6,9 @@ import ./session
 
 type Action = follow_advice | toggle_helper | new_town | start_over | help
 
+// Whether it goes on for as long as its key is held.
+fn Action.repeats(self) -> Bool { self is :follow_advice }
+
 const commands: List<Command<Action>> = [
   Command { id: :follow_advice, label: "Do as the helper says", keys: "d" },
   Command { id: :toggle_helper, label: "Let the helper work, or take over", keys: "a" },
@@ -20,7 +23,9 @@ var listener = shortcuts.Listener()
 pub var is_reading_help = false
 
 pub fn press(key: KeyEvent) {
-  match @listener.press(key, commands) else return {
+  action = @listener.press(key, commands) else return
+  if key.repeat and not action.repeats() { return }
+  match action {
     :follow_advice => session.follow_advice()
     :toggle_helper => session.let_helper_work(not session.world.is_piloted())
     :new_town => session.new_town()
