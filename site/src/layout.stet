@@ -167,3 +167,18 @@ pub fn Layout.switch_near(self, at: Vec2, reach: F32) -> Size? {
 
   nearest
 }
+
+// The nearest switch in the quarter of the compass that `heading` points to. Measuring by city
+// blocks makes it nearer to all the others in that quarter too, so such steps can reach any switch.
+pub fn Layout.switch_toward(self, from: Size, heading: Vec2) -> Size? {
+  var nearest: Size? = none, least = F32.infinity()
+  for line, span in @spans {
+    offset = span.switch - @spans[from].switch
+    (ahead, aside) = (offset.dot(heading), offset.cross(heading).abs())
+    if line != from and aside <= ahead and ahead + aside < least {
+      (nearest, least) = (line, ahead + aside)
+    }
+  }
+
+  nearest
+}

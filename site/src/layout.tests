@@ -30,3 +30,19 @@ test "sites are on dry land, and switches are far enough apart to tap" (seed: u3
     for other in layout.spans[..k] { expect (span.switch - other.switch).length() > 28 }
   }
 }
+
+test "steps up, down, left and right lead from any switch to every other" (seed: u32, start: u8) {
+  layout = layout_for(seed)
+  var reached: List<Size> = [Int(start) % layout.spans.size], waiting = copy reached
+  while waiting.pop() is some(line) {
+    for heading in [vec2(0, -1), vec2(0, 1), vec2(-1, 0), vec2(1, 0)] {
+      next = layout.switch_toward(line, heading) else continue
+      expect (layout.spans[next].switch - layout.spans[line].switch).dot(heading) > 0
+      if reached.has(next) { continue }
+      reached.push(next)
+      waiting.push(next)
+    }
+  }
+
+  expect reached.size == layout.spans.size
+}
