@@ -35,6 +35,7 @@ button.primary { background: #ffc266; border-color: #ffc266; color: #24180a; }
 .substation.over b { color: #ff6a5c; }
 
 .pointing { cursor: pointer; }
+.chosen { position: fixed; translate: -50% -50%; width: 2rem; height: 2rem; border: 2px solid #e6f1ff; border-radius: 0.5rem; pointer-events: none; }
 .switch-card {
   position: fixed;
   translate: -50% calc(-100% - 24px);
@@ -71,7 +72,10 @@ button.primary { background: #ffc266; border-color: #ffc266; color: #24180a; }
 
 .toolbar { position: fixed; top: 0.9rem; right: 1rem; display: flex; gap: 0.25rem; }
 
-.help { background: #0e172e; border-color: #2b3858; max-width: min(32rem, 100vw - 2rem); }
+.help { background: #0e172e; border-color: #2b3858; width: 44rem; max-width: calc(100vw - 2rem); }
+.help h2 { outline: none; }
+.help dl { columns: 17rem; column-gap: 2rem; }
+.help dl > * { break-inside: avoid; }
 .help p { color: #c3cee6; }
 .help > * + * { margin-top: 0.9rem; }
 .key { padding: 0; list-style: none; display: grid; gap: 0.4rem; }

@@ -49,13 +49,18 @@ pub fn Camera.follow(edit self, motion: Motion) {
   @look_at(held - (now_at - @window / 2) / @scale)
 }
 
-// Glides just far enough to bring a place into the middle half of the window. It stays still if the
-// whole town shows already.
 pub fn Camera.glide_toward(edit self, at: Vec2, seconds: F32) {
-  if @scale <= whole_town_scale(@window) { return }
+  @look_at(@center.mix(@center_showing(at), 1 - (-seconds * 3).exp()))
+}
+
+pub fn Camera.bring_into_view(edit self, at: Vec2) { @look_at(@center_showing(at)) }
+
+// The nearest center that puts a place in the middle half of the window. The camera needn't move if
+// the whole town shows already.
+fn Camera.center_showing(self, at: Vec2) -> Vec2 {
+  if @scale <= whole_town_scale(@window) { return @center }
   slack = @window / @scale / 4
-  goal = @center.min(at + slack).max(at - slack)
-  @look_at(@center.mix(goal, 1 - (-seconds * 3).exp()))
+  @center.min(at + slack).max(at - slack)
 }
 
 fn Camera.look_at(edit self, at: Vec2) {

@@ -1,20 +1,44 @@
 // The buttons in the corner, the keys, and the page of help.
 import icons { Icon }
+import shading { Vec2, vec2 }
 import widgets/dialog
 import widgets/shortcuts { Command }
 import ./session
 
-type Action = follow_advice | toggle_helper | new_town | start_over | help
+type Action =
+  | choose(heading: Vec2)
+  | throw_chosen
+  | clear_choice
+  | zoom(scale: F64)
+  | follow_advice
+  | toggle_helper
+  | new_town
+  | start_over
+  | help
 
 // Whether it goes on for as long as its key is held.
-fn Action.repeats(self) -> Bool { self is :follow_advice }
+fn Action.repeats(self) -> Bool { self is :choose(_) | :zoom(_) | :follow_advice }
 
 const commands: List<Command<Action>> = [
+  Command { id: :choose(vec2(0, -1)), label: "Choose the switch above", keys: "up" },
+  Command { id: :choose(vec2(0, 1)), label: "Choose the switch below", keys: "down" },
+  Command { id: :choose(vec2(-1, 0)), label: "Choose the switch to the left", keys: "left" },
+  Command { id: :choose(vec2(1, 0)), label: "Choose the switch to the right", keys: "right" },
+  Command { id: :throw_chosen, label: "Close, open or cut the chosen one", keys: "s" },
+  Command { id: :clear_choice, label: "Choose none", keys: "escape" },
+  Command { id: :zoom(1.5), label: "Zoom in", keys: "plus" },
+  Command { id: :zoom(1 / 1.5), label: "Zoom out", keys: "-" },
   Command { id: :follow_advice, label: "Do as the helper says", keys: "d" },
   Command { id: :toggle_helper, label: "Let the helper work, or take over", keys: "a" },
   Command { id: :new_town, label: "New town", keys: "n" },
   Command { id: :start_over, label: "Start this night over", keys: "r" },
   Command { id: :help, label: "How to play", keys: "?" },
+]
+
+// Many keyboards have their plus above the equals sign. The help needn't list that.
+const aliases: List<Command<Action>> = [
+  Command { id: :zoom(1.5), label: "Zoom in", keys: "shift+plus" },
+  Command { id: :zoom(1.5), label: "Zoom in", keys: "=" },
 ]
 
 var listener = shortcuts.Listener()
@@ -23,9 +47,13 @@ var listener = shortcuts.Listener()
 pub var is_reading_help = false
 
 pub fn press(key: KeyEvent) {
-  action = @listener.press(key, commands) else return
+  action = @listener.press(key, commands + aliases) else return
   if key.repeat and not action.repeats() { return }
   match action {
+    :choose(heading) => session.choose(heading)
+    :throw_chosen => session.throw_chosen()
+    :clear_choice => session.clear_choice()
+    :zoom(scale) => session.zoom(scale)
     :follow_advice => session.follow_advice()
     :toggle_helper => session.let_helper_work(not session.world.is_piloted())
     :new_town => session.new_town()
@@ -50,7 +78,7 @@ pub view Toolbar() {
 
 view Help() {
   <dialog.Dialog class="help" aria-label="How to play" on.close={@is_reading_help = false}>
-    <h2>"Bring the lights back"</h2>
+    <h2 tabindex="-1" autofocus>"Bring the lights back"</h2>
     <p>
       "An ice storm has blacked out the town. Tap switches to carry power outward from the "
       "substations. When a street wakes, all its heaters start at once, and the longer it was dark "

@@ -111,6 +111,8 @@ test "the keyboard alone can choose a switch, read its card, throw it and zoom i
 
   expect tab.texts(css(".switch-card b")) == ["A crew is here"]
   expect 0 < tab.bounding_box(label).x < 450
+  tab.press("escape")
+  expect tab.count(css(".switch-card")) == 0
 }
 
 test "holding a key does no more than pressing it, unless it's one that takes a step" {
@@ -118,17 +120,17 @@ test "holding a key does no more than pressing it, unless it's one that takes a 
   tab = open_town()
   var repeated = List<Text>()
   for command in commands {
-    tab.key_down(command.keys)
+    key = command.keys.replace("plus", "+")
+    tab.key_down(key)
     wait(1s)
     before = (tab.screen(), tab.is_checked("Let the helper work"))
-    tab.key_repeat(command.keys)
-    tab.key_up(command.keys)
-    if (tab.screen(), tab.is_checked("Let the helper work")) != before {
-      repeated.push(command.keys)
-    }
+    tab.key_repeat(key)
+    tab.key_up(key)
+    if (tab.screen(), tab.is_checked("Let the helper work")) != before { repeated.push(key) }
   }
 
-  expect repeated == ["d"]
+  steps = ["up", "down", "left", "right", "+", "-"]
+  expect repeated.filter(held => not steps.has(held)) == ["d"]
 }
 
 test "the night stands still while the help is open" {

@@ -61,12 +61,13 @@ pub view Finale() {
   </section>
 }
 
-// What a tap on this switch would do. It stays inside the window.
+// Frames a switch, and says what a tap on it would do. The card stays inside the window.
 pub view SwitchCard(line: Size) {
   live card = words.card(session.world.night.grid, line, session.world.statuses[line])
   live pixel = session.lens.to_window(session.world.town.layout.spans[line].switch)
   live left = max(min(@pixel.x, session.lens.window.x - 130), 130)
 
+  <div class="chosen" style.left="{F64(@pixel.x)}px" style.top="{F64(@pixel.y)}px"></div>
   <div
     class="switch-card"
     role="tooltip"

@@ -22,7 +22,7 @@ var follows_helper = true
 pub var world = World(first_seed())
 pub var lens = Camera(vec2(1280, 800))
 
-// The line whose switch the pointer is resting on.
+// The line whose switch the pointer is resting on, or the arrow keys have chosen.
 pub var hovered: Size? = none
 
 pub live shown = if @hovered is some(line) {
@@ -106,6 +106,34 @@ pub fn tap(event: PointerEvent) {
 
   // A finger can't hover, so a switch that has refused it shows why until the next touch.
   if @world.statuses[line] is :refuses(_) { @hovered = line }
+}
+
+// The first press chooses the helper's switch, or else the one nearest the middle of the window.
+pub fn choose(heading: Vec2) {
+  plan = @world.town.layout
+  line = if @hovered is some(from) {
+    plan.switch_toward(from, heading) else from
+  } else {
+    @world.night.advice.line()
+      else plan.switch_near(@lens.center, F32.infinity())
+      else panic("a town has switches")
+  }
+
+  (@hovered, @follows_helper) = (line, false)
+  @lens.bring_into_view(plan.spans[line].switch)
+}
+
+pub fn clear_choice() { @hovered = none }
+
+pub fn throw_chosen() {
+  if @hovered is some(line) { operate(line) }
+}
+
+// The chosen switch stays where it is, or else the middle of the window does.
+pub fn zoom(scale: F64) {
+  at = if @hovered is some(line) { @world.town.layout.spans[line].switch } else { @lens.center }
+  pixel = @lens.to_window(at)
+  @lens.follow(Motion { x: F64(pixel.x), y: F64(pixel.y), scale })
 }
 
 pub fn follow_advice() {
