@@ -1,5 +1,6 @@
 import shading { vec2 }
 import test_tabs { BrowserTab, becomes_true, css, wait }
+import ./camera { Camera }
 import ./draw/fireworks
 import ./town { Town }
 import ./viewer { brightness, color_of, draw_frame, open_town, point_at, tap, window_color }
@@ -177,6 +178,17 @@ test "the panels fit a phone, and don't cover one another" {
   for k, box in boxes {
     expect box.x >= 0 and box.x + box.width <= 390 and box.y + box.height <= 800
     expect not boxes[..k].any(other => other.overlaps(box))
+  }
+}
+
+test "the helper's panel covers no switch on a laptop, or on a phone that's on its side" {
+  set_time_limit(8m)
+  (tab, plan) = (open_town(), Town(viewer.seed).layout)
+  for (width, height) in [(1366, 650), (844, 390)] {
+    tab.resize(width, height)
+    wait(400ms)
+    (panel, lens) = (tab.bounding_box(css(".helper")), Camera(vec2(F32(width), F32(height))))
+    for span in plan.spans { expect F64(lens.to_window(span.switch).y) + 8 < panel.y }
   }
 }
 
