@@ -5,17 +5,25 @@ import ./layout
 
 const most_scale: F32 = 6
 
+// The helper's panel lies over this many CSS pixels at the bottom of the window.
+const panel_height: F32 = 72
+
+// The part of a window that the town is fitted to and centered in.
+fn stage(window: Vec2) -> Vec2 { vec2(window.x, max(window.y - panel_height, window.y / 2)) }
+
 // `window` is in CSS pixels, and `scale` is how many of those one of the town's units takes.
 pub type Camera { pub readonly window: Vec2, pub readonly center: Vec2, pub readonly scale: F32 }
 
 // Shows the whole town, unless the window is so narrow that its switches would be too small to tap.
 pub fn Camera.new(window: Vec2) -> Camera {
-  fits_height = window.y / layout.size.y
+  fits_height = stage(window).y / layout.size.y
   scale = if window.x < window.y { fits_height * 0.85 } else { whole_town_scale(window) }
   Camera { window, center: Vec2.zero(), scale }
 }
 
-fn whole_town_scale(window: Vec2) -> F32 { min(window.x / layout.size.x, window.y / layout.size.y) }
+fn whole_town_scale(window: Vec2) -> F32 {
+  min(window.x / layout.size.x, stage(window).y / layout.size.y)
+}
 
 pub fn Camera.resize(edit self, window: Vec2) {
   if window == @window { return }
@@ -29,9 +37,9 @@ pub fn Camera.resize(edit self, window: Vec2) {
   }
 }
 
-pub fn Camera.to_town(self, pixel: Vec2) -> Vec2 { @center + (pixel - @window / 2) / @scale }
+pub fn Camera.to_town(self, pixel: Vec2) -> Vec2 { @center + (pixel - stage(@window) / 2) / @scale }
 
-pub fn Camera.to_window(self, at: Vec2) -> Vec2 { (at - @center) * @scale + @window / 2 }
+pub fn Camera.to_window(self, at: Vec2) -> Vec2 { (at - @center) * @scale + stage(@window) / 2 }
 
 // How many of the town's units a symbol's unit takes. Symbols grow more slowly than the town does.
 pub fn Camera.symbol_size(self) -> F32 { @scale.pow(-0.65) }
@@ -46,7 +54,7 @@ pub fn Camera.follow(edit self, motion: Motion) {
   held = @to_town(now_at - vec2(F32(motion.dx), F32(motion.dy)))
   @scale =
     (@scale * F32(motion.scale)).clamp(min(whole_town_scale(@window), most_scale), most_scale)
-  @look_at(held - (now_at - @window / 2) / @scale)
+  @look_at(held - (now_at - stage(@window) / 2) / @scale)
 }
 
 pub fn Camera.glide_toward(edit self, at: Vec2, seconds: F32) {
@@ -55,16 +63,16 @@ pub fn Camera.glide_toward(edit self, at: Vec2, seconds: F32) {
 
 pub fn Camera.bring_into_view(edit self, at: Vec2) { @look_at(@center_showing(at)) }
 
-// The nearest center that puts a place in the middle half of the window. The camera needn't move if
-// the whole town shows already.
+// The nearest center that puts a place in the middle half of the stage, or the town's own if all of
+// it fits.
 fn Camera.center_showing(self, at: Vec2) -> Vec2 {
-  if @scale <= whole_town_scale(@window) { return @center }
-  slack = @window / @scale / 4
+  if @scale <= whole_town_scale(@window) { return Vec2.zero() }
+  slack = stage(@window) / @scale / 4
   @center.min(at + slack).max(at - slack)
 }
 
 fn Camera.look_at(edit self, at: Vec2) {
-  reach = (layout.size / 2 - @window / @scale / 2).max(Vec2.zero()) + 120 / @scale
+  reach = (layout.size / 2 - stage(@window) / @scale / 2).max(Vec2.zero()) + 120 / @scale
   @center = at.min(reach).max(-reach)
 }
 
@@ -78,7 +86,7 @@ test "zooming keeps the place under the pointer still" {
 test "the town can't be dragged out of sight" {
   var camera = Camera(vec2(1200, 800))
   camera.follow(Motion { x: 0, y: 0, dx: -90_000, dy: 90_000, scale: 0.01 })
-  expect (camera.to_window(Vec2.zero()) - vec2(480, 520)).length() < 0.01
+  expect (camera.to_window(Vec2.zero()) - vec2(480, 484)).length() < 0.01
 }
 
 test "a phone glides to a switch that's out of sight, and a wide window doesn't need to" {

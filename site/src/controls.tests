@@ -107,7 +107,7 @@ test "the keyboard alone can choose a switch, read its card, throw it and zoom i
   for _ in 0..25 {
     tab.press("left")
     card = tab.bounding_box(css(".switch-card"))
-    expect card.y > 0 and card.y + card.height < 500
+    expect card.y > 0 and card.y + card.height < 572
   }
 
   expect tab.texts(css(".switch-card b")) == ["A crew is here"]

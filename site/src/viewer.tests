@@ -6,7 +6,7 @@ import ./town { Town }
 
 pub const seed = 1
 const width = 900
-const height = 500
+const height = 572
 
 // The GPU is drawn in software, which is slow, so it draws only when a test wants to look.
 pub fn open_town() -> BrowserTab {
