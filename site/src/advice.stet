@@ -37,6 +37,7 @@ pub spec fn is_sound(advice: Advice, grid: Grid) -> Bool {
 pub fn advise(grid: Grid, known: Remedy? = none) -> Advice {
   proved require known is not some(remedy) or remedy.is_true_of(grid)
   claim is_sound(result, grid)
+  claim if result is :close(chosen) and chosen.homes > 0 { helper.suggest(grid) == chosen }
 
   if grid.dark_homes() == 0 { return :remedy(:finished) }
   if helper.suggest(grid) is some(suggestion) { return :close(suggestion) }
