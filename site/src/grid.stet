@@ -165,6 +165,8 @@ pub fn Grid.open(edit self, line: Size) {
   @openings[line] += 1
   @last_opened = line
   if @lines[line].condition is :damaged { @lines[line].condition = :mending(mending_ticks) }
+
+  // Nobody has woken, so no line that was within its rating is now over it.
   proof loads_only_fall(old self, self)
 }
 
@@ -346,7 +348,7 @@ pub fn Grid.tick(edit self) -> Size? {
       and is_cut_off_at(old @wiring, @wiring, line)
   }
 
-  claim if result is none { @wiring == old @wiring }
+  claim if result is none { @wiring == old @wiring and @openings == old @openings }
 
   // Left alone, a grid that's within its ratings stays so, and nothing trips.
   claim if is_within_ratings(old self) { result is none and is_within_ratings(self) }

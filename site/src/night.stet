@@ -130,6 +130,7 @@ pub fn Night.tick(edit self) -> News? {
   // The helper thinks afresh after a trip or a gust, and otherwise every two seconds.
   claim if result is not none or @ticks % 20 == 0 { @advice == advise(@grid) }
 
+  prove @grid.is_all_lit() == (@advice is :remedy(:finished))
   @ticks += 1
   var news: News? = none
   if @grid.tick() is some(line) {
@@ -139,6 +140,8 @@ pub fn Night.tick(edit self) -> News? {
     news = News { line, event: :fell }
   }
 
+  prove if news is none { @grid.is_all_lit() == old @grid.is_all_lit() }
+  prove if news is none { @grid.openings == old @grid.openings }
   is_due = news is not none or @ticks % ticks_between_remedies == 0
   known: Remedy? = if not is_due and @advice is :remedy(remedy) and not remedy.has_lapsed(@grid) {
     remedy
