@@ -99,6 +99,12 @@ test "a gust brings down a live line, and darkens only a few neighborhoods" {
   expect falls == 2
 }
 
+test "in a town that it can't finish, the helper says so" {
+  set_time_limit(2m)
+  night = follow_helper(2283)
+  expect night.advice == :remedy(:stuck) and night.grid.dark_homes() == 174
+}
+
 test "on a grid that it can't finish, the helper says so and leaves the switches alone" {
   // Site 5 wakes at 250 kW, which is more than either of its lines can carry.
   grid = sample(0, [east_breaker, east_feeder, tie]).cooled(5000)
