@@ -1,5 +1,6 @@
 import ./pilot { Pilot }
 import ./samples { east_breaker, east_feeder, sample, tie, west_breaker, west_feeder }
+import ./viewer
 
 // Does as the helper says, and checks the grid after every tick.
 fn follow_helper(seed: u32) -> Night {
@@ -168,4 +169,39 @@ test "a night that's won before the substation is repaired stays won" {
 
   expect night.grid.lines[..4].any(breaker => breaker.condition is :mending(_))
   for _ in 0..300 { expect night.tick() is none and night.is_over() }
+}
+
+// The helper works in town 1 for this many seconds, and then the player closes the named switch.
+fn close_after_helper(seconds: Int, name: Str) -> Night {
+  town = Town(1)
+  var night = Night(town, 1), pilot = Pilot()
+  for _ in 0..seconds * 10 {
+    _ = night.tick()
+    _ = pilot.work(edit night)
+  }
+
+  expect night.operate(viewer.line_named(name)).event == :closed
+  night
+}
+
+test "a night isn't won by an overload that goes on to trip" {
+  var night = close_after_helper(90, "the line from Fennel Court to Cherry Walk")
+  for _ in 0..13 {
+    expect night.grid.dark_homes() == 0 and not night.is_over()
+    expect night.tick() is none
+  }
+
+  expect not night.is_over() and night.tick()?.event == :tripped
+  expect night.grid.dark_homes() == 5602 - 4496 and not night.is_over()
+}
+
+test "a night is won in the tick that its last overload eases, and stays won" {
+  var night = close_after_helper(94, "the line from Rookery to Fennel Court")
+  for _ in 0..13 {
+    expect night.grid.dark_homes() == 0 and not night.is_over()
+    expect night.tick() is none
+  }
+
+  for _ in 0..600 { expect night.is_over() and night.tick() is none }
+  expect night.average_wait() == 4 * 60 + 11 and night.trips == 0
 }

@@ -1,6 +1,7 @@
 import shading
-import test_tabs { becomes_true, css, wait }
+import test_tabs { BrowserTab, becomes_true, css, wait }
 import ./grid
+import ./town { Town }
 import ./viewer { color_of, draw_frame, open_town, point_at, tap }
 import ./world { World }
 
@@ -105,5 +106,41 @@ test "the result's buttons wait two seconds, and then do as they say" {
     tab.click(button)
     expect not tab.is_visible("Every light is on")
     expect (tab.texts(css(".count")) == ["896 of 5,602 homes lit"]) == (button == "Play it again")
+  }
+}
+
+// The helper works from the first tick, and then the player taps the named switch.
+fn tap_after_helper(tab: BrowserTab, time: Duration, name: Str) {
+  tab.press("a")
+  wait(time)
+  tap(tab, Town(viewer.seed).layout.spans[viewer.line_named(name)].switch)
+  expect tab.texts(css(".count")) == ["5,602 of 5,602 homes lit"]
+}
+
+test "with every home lit and a line about to trip, the helper names it, and there's no result" {
+  set_time_limit(8m)
+  tab = open_town()
+  always(() => tab.count(css(".finale")) == 0, () => {
+    tap_after_helper(tab, 90s, "the line from Fennel Court to Cherry Walk")
+    expect tab.texts(css(".hint"))
+      == ["Every home has power, but the line from Cherry Walk to Oak Hollow is overloaded."]
+    expect tab.is_disabled("Wait")
+
+    wait(1600ms)
+    expect tab.texts(css(".count")) == ["4,496 of 5,602 homes lit"]
+    expect not tab.has_text(css(".hint"), "Every home has power")
+  })
+}
+
+test "the result appears once the last overload has eased, and stays" {
+  set_time_limit(8m)
+  tab = open_town()
+  tap_after_helper(tab, 94s, "the line from Rookery to Fennel Court")
+  wait(1s)
+  expect tab.count(css(".finale")) == 0 and tab.has_text(css(".hint"), "is overloaded")
+
+  for pause in [600ms, 1m] {
+    wait(pause)
+    expect tab.has_text(css(".finale"), "The average home waited 4 h 11 min, and nothing tripped.")
   }
 }

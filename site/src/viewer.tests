@@ -3,6 +3,7 @@ import shading { Vec2, vec2 }
 import test_tabs { BrowserTab, TestColor, css, open_blank_tab, wait }
 import ./camera { Camera }
 import ./town { Town }
+import ./words
 
 pub const seed = 1
 const width = 900
@@ -23,6 +24,12 @@ pub fn draw_frame(tab: BrowserTab) {
   tab.set_gpu_drawing(true)
   wait(200ms)
   tab.set_gpu_drawing(false)
+}
+
+pub fn line_named(name: Str) -> Size {
+  plan = Town(seed).layout
+  List.filled_by(plan.spans.size, line => words.line_name(plan, line)).find(name)
+    else panic("the town has that line")
 }
 
 pub fn camera() -> Camera { Camera(vec2(width, height)) }
