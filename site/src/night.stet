@@ -127,6 +127,9 @@ pub fn Night.tick(edit self) -> News? {
   // Once every light is on, only an overload can take that away.
   claim if old @grid.is_all_lit() and result?.event != :tripped { result is none and @is_over() }
 
+  // Time never takes a win away.
+  claim if old @is_over() { result is none and @is_over() }
+
   // The helper thinks afresh after a trip or a gust, and otherwise every two seconds.
   claim if result is not none or @ticks % 20 == 0 { @advice == advise(@grid) }
 

@@ -59,6 +59,10 @@ pub fn World.new(seed: u32) -> World {
 pub fn World.advance(edit self, seconds: F32) -> List<News> {
   claim @has_been_played == old @has_been_played
 
+  // Neither time nor the helper takes a win away, and there are no fireworks without one.
+  claim if old @night.is_over() { @night.is_over() }
+  claim @night.is_over() or @seconds_all_lit == 0
+
   @time += seconds
   @seconds_all_lit = if @night.is_over() { @seconds_all_lit + seconds } else { 0 }
   oldest = @time - news_seconds
