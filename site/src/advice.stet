@@ -39,7 +39,7 @@ pub fn advise(grid: Grid, known: Remedy? = none) -> Advice {
   claim is_sound(result, grid)
   claim if result is :close(chosen) and chosen.homes > 0 { helper.suggest(grid) == chosen }
 
-  if grid.dark_homes() == 0 { return :remedy(:finished) }
+  if grid.dark_homes() == 0 { return :remedy(remedies.find(grid)) }
   if helper.suggest(grid) is some(suggestion) { return :close(suggestion) }
   if idle_breaker(grid) is some(line) {
     return :close(Suggestion { line, homes: 0, peak_percent: 0 })

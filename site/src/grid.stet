@@ -300,6 +300,40 @@ pub fn Grid.load_on(self, line: Size) -> Int {
   watts
 }
 
+// Of the lines that are over their ratings, the one that's fullest for its size.
+pub fn Grid.worst_overload(self) -> Size? {
+  claim (result is none) == is_within_ratings(self)
+  claim if result is some(line) { is_worst_overload(self, line) }
+
+  var worst: Size? = none
+  for id, line in @lines {
+    invariant if worst is some(found) {
+      found < id and load(self, found) > @lines[found].rating and every tried in 0..id {
+        load(self, tried) * @lines[found].rating <= load(self, found) * @lines[tried].rating
+      }
+    } else {
+      every tried in 0..id { load(self, tried) <= @lines[tried].rating }
+    }
+
+    watts = @load_on(id)
+    if watts <= line.rating { continue }
+    if worst is not some(other) or watts * @lines[other].rating > @load_on(other) * line.rating {
+      worst = id
+    }
+  }
+
+  worst
+}
+
+// The line is over its rating, and no line carries a greater share of its own.
+pub spec fn is_worst_overload(grid: Grid, line: Size) -> Bool {
+  line < grid.lines.size
+    and load(grid, line) > grid.lines[line].rating
+    and every id, other in grid.lines {
+      load(grid, id) * grid.lines[line].rating <= load(grid, line) * other.rating
+    }
+}
+
 // ## Time
 
 // In one tick, every dark neighborhood grows colder, and every lit one's surge eases.

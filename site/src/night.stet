@@ -30,6 +30,8 @@ pub type Night {
 }
   // The advice is never stale, though surges change at every tick.
   claim is_sound(@advice, @grid)
+  // While every home is lit, the helper offers no move.
+  claim if @grid.is_all_lit() { @advice.line() is none }
 
 pub fn Night.new(town: Town, seed: u32) -> Night {
   claim result.ticks == 0 and result.trips == 0
@@ -39,9 +41,9 @@ pub fn Night.new(town: Town, seed: u32) -> Night {
   Night { advice: advise(grid), grid, gusts: Gusts(rng) }
 }
 
-// The page says "Every light is on" just when this is true.
+// Whether the night is won. The page says "Every light is on" just when this is true.
 pub fn Night.is_over(self) -> Bool {
-  claim result == @grid.is_all_lit()
+  claim result == (@grid.is_all_lit() and is_within_ratings(@grid))
 
   @advice is :remedy(:finished)
 }
@@ -124,8 +126,10 @@ pub fn Night.tick(edit self) -> News? {
   // Neither time nor a gust overloads a line.
   claim if is_within_ratings(old @grid) { is_within_ratings(@grid) and @trips == old @trips }
 
-  // Once every light is on, only an overload can take that away.
-  claim if old @grid.is_all_lit() and result?.event != :tripped { result is none and @is_over() }
+  // While every home is lit no line falls, so only an overload can put a light out.
+  claim if old @grid.is_all_lit() and result?.event != :tripped {
+    result is none and @grid.is_all_lit()
+  }
 
   // Time never takes a win away.
   claim if old @is_over() { result is none and @is_over() }
@@ -133,13 +137,13 @@ pub fn Night.tick(edit self) -> News? {
   // The helper thinks afresh after a trip or a gust, and otherwise every two seconds.
   claim if result is not none or @ticks % 20 == 0 { @advice == advise(@grid) }
 
-  prove @grid.is_all_lit() == (@advice is :remedy(:finished))
+  is_any_dark = @grid.dark_homes() > 0
   @ticks += 1
   var news: News? = none
   if @grid.tick() is some(line) {
     @trips += 1
     news = News { line, event: :tripped }
-  } else if @advice is not :remedy(:finished) and @gusts.blow(edit @grid, @ticks) is some(line) {
+  } else if is_any_dark and @gusts.blow(edit @grid, @ticks) is some(line) {
     news = News { line, event: :fell }
   }
 

@@ -49,7 +49,7 @@ pub view Helper() {
 
 pub view Finale() {
   // These buttons appear where the helper's was, so a press that was meant for it mustn't count.
-  live is_new = session.world.seconds_all_lit < 2
+  live is_new = session.world.seconds_won < 2
 
   <section class="helper finale" aria-label="The night's result">
     <div class="hint">

@@ -120,16 +120,19 @@ fn tap_after_helper(tab: BrowserTab, time: Duration, name: Str) {
 test "with every home lit and a line about to trip, the helper names it, and there's no result" {
   set_time_limit(8m)
   tab = open_town()
-  always(() => tab.count(css(".finale")) == 0, () => {
-    tap_after_helper(tab, 90s, "the line from Fennel Court to Cherry Walk")
-    expect tab.texts(css(".hint"))
-      == ["Every home has power, but the line from Cherry Walk to Oak Hollow is overloaded."]
-    expect tab.is_disabled("Wait")
+  always(
+    () => tab.count(css(".finale")) == 0,
+    () => {
+      tap_after_helper(tab, 90s, "the line from Fennel Court to Cherry Walk")
+      expect tab.texts(css(".hint"))
+        == ["Every home has power, but the line from Cherry Walk to Oak Hollow is overloaded."]
+      expect tab.is_disabled("Wait")
 
-    wait(1600ms)
-    expect tab.texts(css(".count")) == ["4,496 of 5,602 homes lit"]
-    expect not tab.has_text(css(".hint"), "Every home has power")
-  })
+      wait(1600ms)
+      expect tab.texts(css(".count")) == ["4,496 of 5,602 homes lit"]
+      expect not tab.has_text(css(".hint"), "Every home has power")
+    },
+  )
 }
 
 test "the result appears once the last overload has eased, and stays" {

@@ -1,16 +1,18 @@
 // What the helper says when no switch is safe to close. It looks for whatever is in the way.
 import ./forecast
-import ./grid { Grid }
+import ./grid { Grid, is_within_ratings, is_worst_overload }
 import ./helper
 
 // A `split` opens a switch in a dark island that's too large to wake at once. A `shift` opens a
-// live one, so that its homes can be fed another way and leave room for others.
+// live one, so that its homes can be fed another way and leave room for others. Once every home is
+// lit, all that's left is to wait for any overload to ease or trip.
 pub type Remedy =
   | cut(line: Size)
   | split(line: Size)
   | shift(line: Size)
   | wait_for_surges
   | wait_for_crews
+  | wait_for_overload(line: Size)
   | stuck
   | finished
 
@@ -30,7 +32,7 @@ pub spec fn Remedy.is_true_of(self, grid: Grid) -> Bool {
     grid.wiring.is_lit(site) and homes.count > 0 and homes.surge > 0
   }
 
-  grid.is_all_lit() == (self is :finished) and match self {
+  grid.is_all_lit() == (self is :wait_for_overload(_) | :finished) and match self {
     :cut(line) => is_closed(grid, line) and grid.lines[line].condition is :damaged
     :split(line) => not has_fault and is_closed(grid, line) and not has_power(grid, line)
     :shift(line) => not has_fault
@@ -39,8 +41,9 @@ pub spec fn Remedy.is_true_of(self, grid: Grid) -> Bool {
       and grid.openings[line] < most_openings
     :wait_for_surges => not has_fault and has_surge
     :wait_for_crews => not has_fault and has_crew
+    :wait_for_overload(line) => is_worst_overload(grid, line)
     :stuck => not has_fault and not has_surge and not has_crew
-    :finished => true
+    :finished => is_within_ratings(grid)
   }
 }
 
@@ -57,6 +60,7 @@ pub fn Remedy.has_lapsed(self, grid: Grid) -> Bool {
   match self {
     :wait_for_surges => not is_surging(grid)
     :wait_for_crews => not has_crews(grid)
+    :wait_for_overload(line) => grid.worst_overload() != line
     else => false
   }
 }
@@ -64,7 +68,10 @@ pub fn Remedy.has_lapsed(self, grid: Grid) -> Bool {
 pub fn find(grid: Grid) -> Remedy {
   claim result.is_true_of(grid)
 
-  if grid.dark_homes() == 0 { return :finished }
+  if grid.dark_homes() == 0 {
+    return :wait_for_overload(grid.worst_overload() else return :finished)
+  }
+
   if worst_fault(grid) is some(line) { return :cut(line) }
 
   settled = grid.settled()

@@ -62,3 +62,14 @@ test "a line that has been opened three times isn't shifted again" {
 
   expect find(grid) != :shift(tie)
 }
+
+test "with every home lit, it names the line that's fullest for its size, until none is over" {
+  // The west breaker carries 490 kW of its 400, and the spur 350 kW of its 200.
+  var grid = sample(60, [west_breaker, west_feeder, spur, back_lane])
+  expect (grid.load_on(west_breaker), grid.load_on(spur)) == (490_000, 350_000)
+  expect find(grid) == :wait_for_overload(spur)
+
+  grid.open(back_lane)
+  expect grid.close(tie) is none and find(grid) == :wait_for_overload(west_breaker)
+  expect find(grid.settled()) == :finished
+}

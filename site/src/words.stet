@@ -52,6 +52,9 @@ pub fn hint(advice: Advice, wires: Wiring, plan: Layout) -> Hint {
     :remedy(:wait_for_crews) => Hint {
       text: "No switch can safely light any more yet. A crew is still at work.",
     }
+    :remedy(:wait_for_overload(line)) => Hint {
+      text: "Every home has power, but {line_name(plan, line)} is overloaded.",
+    }
     :remedy(:stuck) => Hint {
       text: "The helper can’t find a way on. Try opening a few switches, to share the homes more evenly among the substations.",
     }

@@ -26,7 +26,7 @@ pub type World {
   pub readonly statuses: List<Status>,
   pub readonly recent: List<Recent> = [],
   pub readonly time: F32 = 0,
-  pub readonly seconds_all_lit: F32 = 0,
+  pub readonly seconds_won: F32 = 0,
   has_been_played: Bool = false,
   since_tick: F32 = 0,
   pilot: Pilot? = none,
@@ -61,10 +61,10 @@ pub fn World.advance(edit self, seconds: F32) -> List<News> {
 
   // Neither time nor the helper takes a win away, and there are no fireworks without one.
   claim if old @night.is_over() { @night.is_over() }
-  claim @night.is_over() or @seconds_all_lit == 0
+  claim @night.is_over() or @seconds_won == 0
 
   @time += seconds
-  @seconds_all_lit = if @night.is_over() { @seconds_all_lit + seconds } else { 0 }
+  @seconds_won = if @night.is_over() { @seconds_won + seconds } else { 0 }
   oldest = @time - news_seconds
   @recent.retain(item => item.time > oldest)
 

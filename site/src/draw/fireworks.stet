@@ -1,5 +1,5 @@
-// Fireworks over the river, once every light is on. They have no state, since the time since the
-// last home was lit says where each star is.
+// Fireworks over the river, once the night is won. They have no state, since the time since the
+// win says where each star is.
 import math { tau }
 import shading { Vec2, direction, exp, random, rgb, smoothstep, sqrt, vec2 }
 import ../river { River }
@@ -12,7 +12,7 @@ const burn_seconds: F32 = 2.4
 const star_count = 110
 const shell_count = 40
 
-// `seconds` is how long the town has been lit.
+// `seconds` is how long ago the night was won.
 pub fn stars(seconds: F32, river: River) -> List<Spark> {
   var all = List<Spark>()
   for shell in 0..shell_count {

@@ -154,7 +154,7 @@ fn draw_grid(edit pass: RenderPass, world: World, scene: Scene) {
 }
 
 fn draw_sparks(edit pass: RenderPass, world: World, scene: Scene) {
-  stars = fireworks.stars(world.seconds_all_lit, world.town.layout.river)
+  stars = fireworks.stars(world.seconds_won, world.town.layout.river)
   pass.draw_quads(
     gpu.Buffer.of(sparks.flashes(world)),
     :add,
