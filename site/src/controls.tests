@@ -167,6 +167,7 @@ test "a night that the player had a hand in stays, even if the helper finished i
   expect becomes_true(200s, () => tab.is_visible("Every light is on"))
   wait(30s)
   expect tab.texts(css(".count")) == all_lit
+  expect tab.has_text(css(".finale p"), "The helper alone made it 4 h 12 min.")
 }
 
 test "the panels fit a phone, and don't cover one another" {

@@ -147,3 +147,11 @@ test "the result appears once the last overload has eased, and stays" {
     expect tab.has_text(css(".finale"), "The average home waited 4 h 11 min, and nothing tripped.")
   }
 }
+
+test "someone who only watches is told that the helper lit the town, with no comparison" {
+  set_time_limit(8m)
+  tab = open_town(address: "/?town=12")
+  expect becomes_true(200s, () => tab.is_visible("Every light is on"))
+  expect tab.texts(css(".finale p"))
+    == ["The helper lit the town. The average home waited 4 h 31 min, and nothing tripped."]
+}

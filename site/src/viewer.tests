@@ -10,12 +10,12 @@ const width = 900
 const height = 572
 
 // The GPU is drawn in software, which is slow, so it draws only when a test wants to look.
-pub fn open_town() -> BrowserTab {
+pub fn open_town(address: Str = "/?town={seed}") -> BrowserTab {
   tab = open_blank_tab()
   tab.add_gpu()
   tab.resize(width, height)
   tab.set_frame_rate(5)
-  tab.visit("/?town={seed}")
+  tab.visit(address)
   tab.set_gpu_drawing(false)
   tab
 }
