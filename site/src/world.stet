@@ -20,13 +20,13 @@ pub type World {
   pub readonly seed: u32,
   pub readonly town: Frozen<Town>,
   pub readonly night: Night,
-  pub readonly rival: Rival,
   pub readonly wave: Wave,
   pub readonly loads: List<Int>,
   pub readonly statuses: List<Status>,
   pub readonly recent: List<Recent> = [],
   pub readonly time: F32 = 0,
   pub readonly seconds_won: F32 = 0,
+  rival: Rival,
   has_been_played: Bool = false,
   since_tick: F32 = 0,
   pilot: Pilot? = none,
@@ -85,6 +85,14 @@ fn World.tick(edit self, edit happened: List<News>) {
   (@loads, @statuses) = readings(@night.grid)
   @wave.follow(@night.grid.wiring, @town.layout, @time)
   @rival.tick()
+}
+
+// The helper's own night, to set beside the player's. There's none until the player has made a
+// move, since the helper would only be compared with itself.
+pub fn World.rival_night(self) -> read Night? {
+  claim if @has_been_played { result == @rival.night } else { result is none }
+
+  if @has_been_played { @rival.night } else { none }
 }
 
 pub fn World.is_piloted(self) -> Bool { @pilot is not none }
