@@ -22,9 +22,9 @@ test "left alone, the helper lights the whole town and goes on to another" {
   expect tab.texts(css(".count")) == all_lit
   expect tab.has_text(css(".finale"), "and nothing tripped")
 
-  // It set to work twelve seconds late here, so it does worse than it would have alone.
+  // It set to work twelve seconds late here, so it does worse than its best of 4 h 12 min.
   expect tab.texts(css(".finale p")) == [
-    "The average home waited 4 h 35 min, and nothing tripped. The helper alone made it 4 h 12 min.",
+    "The helper lit the town. The average home waited 4 h 35 min, and nothing tripped.",
   ]
 
   // The first rocket has burst, and its stars are brighter than the settled town.

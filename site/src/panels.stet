@@ -54,7 +54,7 @@ pub view Finale() {
   <section class="helper finale" aria-label="The night's result">
     <div class="hint">
       <h2>"Every light is on"</h2>
-      <p>{words.verdict(session.world.night, session.world.rival.night)}</p>
+      <p>{words.verdict(session.world.night, session.world.rival_night())}</p>
     </div>
     <button disabled={@is_new} on.click={session.start_over()}>"Play it again"</button>
     <button class="primary" disabled={@is_new} on.click={session.new_town()}>"Next town"</button>

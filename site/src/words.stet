@@ -110,16 +110,17 @@ pub fn warning(news: News, plan: Layout) -> Text? {
   }
 }
 
-// How a finished night went, beside the same night as the helper played it.
-pub fn verdict(night: Night, rival: Night) -> Text {
+// How a finished night went, beside the same night as the helper played it. There's no rival if the
+// player made no move.
+pub fn verdict(night: Night, rival: read Night?) -> Text {
   trips = if night.trips == 0 { "nothing" } else { night.trips.with_noun("line", "lines") }
-  comparison = if rival.is_over() {
-    "The helper alone made it {duration(rival.average_wait())}."
+  score = "The average home waited {duration(night.average_wait())}, and {trips} tripped."
+  alone = rival else return "The helper lit the town. {score}"
+  if alone.is_over() {
+    "{score} The helper alone made it {duration(alone.average_wait())}."
   } else {
-    "The helper alone would still have {home_count(rival.grid.dark_homes())} in the dark."
+    "{score} The helper alone would still have {home_count(alone.grid.dark_homes())} in the dark."
   }
-
-  "The average home waited {duration(night.average_wait())}, and {trips} tripped. {comparison}"
 }
 
 expect duration(65) == "1 h 05 min" and duration(600) == "10 h 00 min"

@@ -31,13 +31,13 @@ fn play_out(edit world: World) {
   }
 }
 
-test "a player who leaves it all to the helper ties with it" {
+test "a player who leaves it all to the helper ties with it, and isn't compared with it" {
   set_time_limit(2m)
   var world = World(1)
   play_out(edit world)
-  expect world.rival.night.is_over()
-  expect words.verdict(world.night, world.rival.night)
-    == "The average home waited 4 h 12 min, and nothing tripped. The helper alone made it 4 h 12 min."
+  expect world.rival.night.is_over() and world.rival.night.average_wait() == 4 * 60 + 12
+  expect words.verdict(world.night, world.rival_night())
+    == "The helper lit the town. The average home waited 4 h 12 min, and nothing tripped."
 }
 
 test "the helper's score doesn't depend on what the player does" {
@@ -49,7 +49,7 @@ test "the helper's score doesn't depend on what the player does" {
 
   _ = world.advance(10)
   play_out(edit world)
-  expect words.verdict(world.night, world.rival.night)
+  expect words.verdict(world.night, world.rival_night())
     == "The average home waited 5 h 08 min, and 1 line tripped. The helper alone made it 4 h 12 min."
 }
 
@@ -62,6 +62,6 @@ test "a player who beats the helper is told how many homes it has left" {
     _ = world.advance(0.1)
   }
 
-  expect words.verdict(world.night, world.rival.night)
+  expect words.verdict(world.night, world.rival_night())
     == "The average home waited 3 h 37 min, and nothing tripped. The helper alone would still have 1,509 homes in the dark."
 }
