@@ -1,0 +1,78 @@
+import test_tabs { BrowserTab, becomes_true, css, wait }
+import ./viewer { open_town }
+
+with test_tabs
+
+const at_first: List<Text> = ["896 of 5,602 homes lit"]
+const after_one_move: List<Text> = ["1,092 of 5,602 homes lit"]
+
+fn is_asking(tab: BrowserTab) -> Bool { tab.is_visible("Keep playing") }
+
+test "N asks before it drops a move, and the night stands still until Escape keeps it" {
+  set_time_limit(8m)
+  tab = open_town()
+  tab.press("d")
+  tab.press("n")
+  expect is_asking(tab)
+
+  before = tab.texts(css(".wait"))
+  wait(5s)
+  for key in ["d", "up", "s", "a", "n", "r", "?"] { tab.press(key) }
+  expect tab.texts(css(".wait")) == before and tab.texts(css(".count")) == after_one_move
+
+  tab.press("escape")
+  expect tab.count(css("dialog")) == 0 and not tab.is_checked("Let the helper work")
+  wait(5s)
+  expect tab.texts(css(".wait")) != before and tab.texts(css(".count")) == after_one_move
+
+  tab.press("r")
+  tab.click("Start over")
+  expect tab.texts(css(".count")) == at_first
+  tab.press("n")
+  expect not is_asking(tab) and not tab.has_text(css(".count"), "5,602")
+}
+
+test "each way to drop a night asks, and Enter keeps it with the helper still at work" {
+  set_time_limit(8m)
+  tab = open_town()
+  tab.press("d")
+  tab.press("a")
+  for way in ["n", "r", "New town"] {
+    if way.size == 1 { tab.press(way) } else { tab.click(way) }
+    expect is_asking(tab) and tab.is_focused("Keep playing")
+    tab.press("enter")
+    expect not is_asking(tab) and tab.is_checked("Let the helper work")
+    expect tab.texts(css(".count")) == after_one_move
+  }
+
+  tab.click("New town")
+  tab.click("Leave this town")
+  expect not tab.has_text(css(".count"), "5,602")
+}
+
+test "the browser asks before a reload just when there's a move to lose" {
+  set_time_limit(8m)
+  tab = open_town()
+  tab.press("a")
+  wait(5s)
+  tab.reload()
+  expect tab.browser_messages() == []
+
+  tab.press("d")
+  tab.reload()
+  expect tab.browser_messages() == ["Leave site?"] and tab.texts(css(".count")) == at_first
+}
+
+test "nothing asks once the night is won" {
+  set_time_limit(8m)
+  tab = open_town()
+  for way in ["reload", "Play it again", "Next town"] {
+    tab.press("d")
+    tab.press("a")
+    expect becomes_true(200s, () => tab.is_visible("Every light is on"))
+    wait(3s)
+    if way == "reload" { tab.reload() } else { tab.click(way) }
+    expect not is_asking(tab) and tab.browser_messages() == []
+    expect not tab.is_visible("Every light is on")
+  }
+}
