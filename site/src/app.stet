@@ -4,11 +4,20 @@ import gpu
 import graphics
 import shading { vec2 }
 import extra/gestures
+import widgets/dialog
 import widgets/toasts
 import ./controls
 import ./draw/picture { Scenery }
 import ./panels
 import ./session
+import ./world { World }
+
+// No handler or task drops a night with work to lose, unless the player has agreed.
+claim never uses World.new except [session.first_world, session.begin]
+
+claim before session.begin(_) {
+  World.has_work_to_lose returned false or dialog.confirm returned true
+}
 
 // A helper that has finished lets the town be admired for this long, and then goes on to another.
 const encore_pause = 25s

@@ -19,27 +19,32 @@ type Action =
 // Whether it goes on for as long as its key is held.
 fn Action.repeats(self) -> Bool { self is :choose(_) | :zoom(_) | :follow_advice }
 
-const commands: List<Command<Action>> = [
-  Command { id: :choose(vec2(0, -1)), label: "Choose the switch above", keys: "up" },
-  Command { id: :choose(vec2(0, 1)), label: "Choose the switch below", keys: "down" },
-  Command { id: :choose(vec2(-1, 0)), label: "Choose the switch to the left", keys: "left" },
-  Command { id: :choose(vec2(1, 0)), label: "Choose the switch to the right", keys: "right" },
-  Command { id: :throw_chosen, label: "Close, open or cut the chosen one", keys: "s" },
-  Command { id: :clear_choice, label: "Choose none", keys: "escape" },
-  Command { id: :zoom(1.5), label: "Zoom in", keys: "plus" },
-  Command { id: :zoom(1 / 1.5), label: "Zoom out", keys: "-" },
-  Command { id: :follow_advice, label: "Do as the helper says", keys: "d" },
-  Command { id: :toggle_helper, label: "Let the helper work, or take over", keys: "a" },
-  Command { id: :new_town, label: "New town", keys: "n" },
-  Command { id: :start_over, label: "Start this night over", keys: "r" },
-  Command { id: :help, label: "How to play", keys: "?" },
-]
+// This and `aliases` aren't constants, since the prover can't follow a constant's `Keys`.
+fn commands() -> List<Command<Action>> {
+  [
+    Command { id: :choose(vec2(0, -1)), label: "Choose the switch above", keys: "up" },
+    Command { id: :choose(vec2(0, 1)), label: "Choose the switch below", keys: "down" },
+    Command { id: :choose(vec2(-1, 0)), label: "Choose the switch to the left", keys: "left" },
+    Command { id: :choose(vec2(1, 0)), label: "Choose the switch to the right", keys: "right" },
+    Command { id: :throw_chosen, label: "Close, open or cut the chosen one", keys: "s" },
+    Command { id: :clear_choice, label: "Choose none", keys: "escape" },
+    Command { id: :zoom(1.5), label: "Zoom in", keys: "plus" },
+    Command { id: :zoom(1 / 1.5), label: "Zoom out", keys: "-" },
+    Command { id: :follow_advice, label: "Do as the helper says", keys: "d" },
+    Command { id: :toggle_helper, label: "Let the helper work, or take over", keys: "a" },
+    Command { id: :new_town, label: "New town", keys: "n" },
+    Command { id: :start_over, label: "Start this night over", keys: "r" },
+    Command { id: :help, label: "How to play", keys: "?" },
+  ]
+}
 
 // Many keyboards have their plus above the equals sign. The help needn't list that.
-const aliases: List<Command<Action>> = [
-  Command { id: :zoom(1.5), label: "Zoom in", keys: "shift+plus" },
-  Command { id: :zoom(1.5), label: "Zoom in", keys: "=" },
-]
+fn aliases() -> List<Command<Action>> {
+  [
+    Command { id: :zoom(1.5), label: "Zoom in", keys: "shift+plus" },
+    Command { id: :zoom(1.5), label: "Zoom in", keys: "=" },
+  ]
+}
 
 var listener = shortcuts.Listener()
 
@@ -47,7 +52,7 @@ var listener = shortcuts.Listener()
 pub var is_reading_help = false
 
 pub fn press(key: KeyEvent) {
-  action = @listener.press(key, commands + aliases) else return
+  action = @listener.press(key, commands() + aliases()) else return
   if key.repeat and not action.repeats() { return }
   match action {
     :choose(heading) => session.choose(heading)
@@ -92,7 +97,7 @@ view Help() {
       <li><i></i>"No power yet, or closing it would form a loop."</li>
     </ul>
     <p>"Drag to look around, and scroll or pinch to zoom."</p>
-    <shortcuts.Sheet class="wide-only" commands={commands}/>
+    <shortcuts.Sheet class="wide-only" commands={commands()}/>
     <button class="primary" on.click={@is_reading_help = false}>"Back to the town"</button>
   </dialog.Dialog>
 }

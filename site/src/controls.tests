@@ -23,9 +23,8 @@ test "left alone, the helper lights the whole town and goes on to another" {
   expect tab.has_text(css(".finale"), "and nothing tripped")
 
   // It set to work twelve seconds late here, so it does worse than its best of 4 h 12 min.
-  expect tab.texts(css(".finale p")) == [
-    "The helper lit the town. The average home waited 4 h 35 min, and nothing tripped.",
-  ]
+  expect tab.texts(css(".finale p"))
+    == ["The helper lit the town. The average home waited 4 h 35 min, and nothing tripped."]
 
   // The first rocket has burst, and its stars are brighter than the settled town.
   wait(2200ms)
@@ -120,7 +119,7 @@ test "holding a key does no more than pressing it, unless it's one that takes a 
   set_time_limit(8m)
   tab = open_town()
   var repeated = List<Text>()
-  for command in commands {
+  for command in commands() {
     key = command.keys.replace("plus", "+")
     tab.key_down(key)
     wait(1s)

@@ -19,7 +19,7 @@ var is_untouched = true
 
 // The camera keeps the helper's switch in sight, until the player goes their own way.
 var follows_helper = true
-pub var world = World(first_seed())
+pub var world = first_world()
 pub var lens = Camera(vec2(1280, 800))
 
 // The line whose switch the pointer is resting on, or the arrow keys have chosen.
@@ -32,9 +32,9 @@ pub live shown = if @hovered is some(line) {
 }
 
 // An address such as /?town=7 always gives the same town and the same storm.
-fn first_seed() -> u32 {
+fn first_world() -> World {
   asked = (router.query("town") else "").to_int() else Random.below(100_000)
-  u32.wrap(asked)
+  World(u32.wrap(asked))
 }
 
 pub fn advance(seconds: F32, window: Vec2) {

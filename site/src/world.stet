@@ -1,5 +1,5 @@
 // A town, its night, and what the eye needs besides. The page passes it time and taps.
-import ./grid { Grid, load }
+import ./grid { Grid, is_within_ratings, load }
 import ./night { News, Night }
 import ./pilot { Pilot }
 import ./rival { Rival }
@@ -101,6 +101,13 @@ pub fn World.set_piloted(edit self, is_piloted: Bool) {
   claim @has_been_played == old @has_been_played
 
   @pilot = if is_piloted { Pilot() } else { none }
+}
+
+pub fn World.has_work_to_lose(self) -> Bool {
+  spec is_won = @night.grid.is_all_lit() and is_within_ratings(@night.grid)
+  claim result == (@has_been_played and not is_won)
+
+  @has_been_played and not @night.is_over()
 }
 
 // Whether the helper has done all that it can, and the page may go on to another town unasked.
