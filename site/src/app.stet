@@ -52,7 +52,8 @@ task animate {
 
     // A hidden tab gets no frames, so the gap is limited.
     seconds = F32(min(now - last_frame, 250.0) / 1000)
-    session.advance(if controls.is_reading_help { 0 } else { seconds }, window_size)
+    is_paused = controls.is_reading_help or session.is_asking
+    session.advance(if is_paused { 0 } else { seconds }, window_size)
     last_frame = now
     picture.draw(canvas, scenery, session.world, session.lens, session.shown)
   }
@@ -103,6 +104,7 @@ view Page() {
       <controls.Toolbar/>
       if session.world.night.is_over() { <panels.Finale/> } else { <panels.Helper/> }
     }
+    <dialog.ConfirmDialog/>
     <toasts.ToastList/>
   </main>
 }

@@ -81,6 +81,7 @@ test "a move of the player's stops the helper, and the night can be started over
   wait(15s)
   expect tab.texts(css(".count")) == ["1,092 of 5,602 homes lit"]
   tab.press("r")
+  tab.click("Start over")
   expect tab.texts(css(".count")) == at_first
 }
 
@@ -120,6 +121,8 @@ test "holding a key does no more than pressing it, unless it's one that takes a 
   tab = open_town()
   var repeated = List<Text>()
   for command in commands() {
+    // With no move to lose, N and R act at once, so a repeat of either would show.
+    if command.id is :new_town { tab.reload() }
     key = command.keys.replace("plus", "+")
     tab.key_down(key)
     wait(1s)

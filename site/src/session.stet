@@ -2,6 +2,7 @@
 import router
 import shading { Vec2, vec2 }
 import extra/gestures { Motion }
+import widgets/dialog
 import widgets/toasts
 import ./camera { Camera }
 import ./night { News }
@@ -59,11 +60,46 @@ pub fn let_helper_work(is_working: Bool) {
   if is_working { @follows_helper = true }
 }
 
-pub fn new_town() { begin(u32(Random.below(100_000))) }
+// The ways to drop a night, and what the page asks first if there's work to lose.
+table Exit   | question: Str            | agreement: Str {
+  new_town   | "Go to a new town?"      | "Leave this town"
+  start_over | "Start this night over?" | "Start over"
+}
 
-pub fn start_over() {
-  let_helper_work(false)
-  begin(@world.seed)
+// The night stands still while this is true.
+pub live is_asking = drop_night.running
+
+pub fn new_town() { drop_night(:new_town) }
+
+pub fn start_over() { drop_night(:start_over) }
+
+action drop_night(exit: Exit) {
+  skip if running
+
+  if @world.has_work_to_lose() {
+    has_agreed = await dialog.confirm(
+      exit.question,
+      detail: "Your work on this night will be lost.",
+      accept: exit.agreement,
+      decline: "Keep playing",
+      is_destructive: true,
+    )
+    if not has_agreed { return }
+  }
+
+  match exit {
+    :new_town => begin(u32(Random.below(100_000)))
+    :start_over => {
+      let_helper_work(false)
+      begin(@world.seed)
+    }
+  }
+}
+
+task ask_before_leaving {
+  run while @world.has_work_to_lose()
+
+  await router.ask_before_leaving("Leave, and lose your work on this night?")
 }
 
 fn begin(seed: u32) {

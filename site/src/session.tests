@@ -6,14 +6,14 @@ with test_tabs
 const at_first: List<Text> = ["896 of 5,602 homes lit"]
 const after_one_move: List<Text> = ["1,092 of 5,602 homes lit"]
 
-fn is_asking(tab: BrowserTab) -> Bool { tab.is_visible("Keep playing") }
+fn shows_question(tab: BrowserTab) -> Bool { tab.is_visible("Keep playing") }
 
 test "N asks before it drops a move, and the night stands still until Escape keeps it" {
   set_time_limit(8m)
   tab = open_town()
   tab.press("d")
   tab.press("n")
-  expect is_asking(tab)
+  expect shows_question(tab)
 
   before = tab.texts(css(".wait"))
   wait(5s)
@@ -29,7 +29,7 @@ test "N asks before it drops a move, and the night stands still until Escape kee
   tab.click("Start over")
   expect tab.texts(css(".count")) == at_first
   tab.press("n")
-  expect not is_asking(tab) and not tab.has_text(css(".count"), "5,602")
+  expect not shows_question(tab) and not tab.has_text(css(".count"), "5,602")
 }
 
 test "each way to drop a night asks, and Enter keeps it with the helper still at work" {
@@ -39,9 +39,9 @@ test "each way to drop a night asks, and Enter keeps it with the helper still at
   tab.press("a")
   for way in ["n", "r", "New town"] {
     if way.size == 1 { tab.press(way) } else { tab.click(way) }
-    expect is_asking(tab) and tab.is_focused("Keep playing")
+    expect shows_question(tab) and tab.is_focused("Keep playing")
     tab.press("enter")
-    expect not is_asking(tab) and tab.is_checked("Let the helper work")
+    expect not shows_question(tab) and tab.is_checked("Let the helper work")
     expect tab.texts(css(".count")) == after_one_move
   }
 
@@ -72,7 +72,22 @@ test "nothing asks once the night is won" {
     expect becomes_true(200s, () => tab.is_visible("Every light is on"))
     wait(3s)
     if way == "reload" { tab.reload() } else { tab.click(way) }
-    expect not is_asking(tab) and tab.browser_messages() == []
+    expect not shows_question(tab) and tab.browser_messages() == []
     expect not tab.is_visible("Every light is on")
+  }
+}
+
+test "keys make no moves during the question, wherever the focus has gone" {
+  set_time_limit(8m)
+  tab = open_town()
+  tab.point_at(css("canvas"), 20, 300)
+  tab.press("d")
+  tab.press("r")
+  tab.pointer_down()
+  tab.pointer_up()
+  for _ in 0..4 {
+    tab.press("d")
+    expect shows_question(tab) and tab.texts(css(".count")) == after_one_move
+    tab.press("tab")
   }
 }
