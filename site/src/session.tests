@@ -91,3 +91,30 @@ test "keys make no moves during the question, wherever the focus has gone" {
     tab.press("tab")
   }
 }
+
+// The number in the address, which has to be the one beside the title.
+fn town_number(tab: BrowserTab) -> Text {
+  number = tab.address().strip_prefix("/?town=") else "missing"
+  expect tab.texts(css(".town")) == ["Town {number}"]
+  number
+}
+
+test "a town that N leads to can be found again by its address" {
+  set_time_limit(8m)
+  for address in ["/", "/?town=abc"] {
+    tab = open_town(address: "/?town=7")
+    tab.visit(address)
+    first = town_number(tab)
+    tab.press("n")
+    (second, homes) = (town_number(tab), tab.texts(css(".count")))
+    expect second != first
+
+    tab.reload()
+    expect town_number(tab) == second and tab.texts(css(".count")) == homes
+
+    // Neither town added an entry to the history.
+    tab.back()
+    expect town_number(tab) == "7"
+    tab.close()
+  }
+}
