@@ -23,7 +23,7 @@ button.primary { background: #ffc266; border-color: #ffc266; color: #24180a; }
 .progress progress { width: 100%; height: 3px; accent-color: #ffc266; }
 .progress progress::-webkit-progress-value { background: #ffc266; }
 .progress progress::-webkit-progress-bar { background: #2b3858; }
-.wait, .legend { font-size: 0.8rem; color: #a5b3d1; }
+.town, .wait, .legend { font-size: 0.8rem; color: #a5b3d1; }
 
 .legend { bottom: 1.1rem; left: 1.25rem; width: 11rem; }
 .legend figcaption { font-size: inherit; color: inherit; }
@@ -97,6 +97,6 @@ button.primary { background: #ffc266; border-color: #ffc266; color: #24180a; }
   .toolbar span { position: absolute; clip-path: inset(50%); width: 1px; overflow: hidden; }
   .helper { flex-wrap: wrap; justify-content: space-between; gap: 0.5rem; }
   .hint { flex-basis: 100%; }
-  .legend { top: 6.4rem; bottom: auto; }
+  .legend { top: 7.8rem; bottom: auto; }
   .toasts { --toasts-inset: auto 0.75rem 8rem auto; }
 }

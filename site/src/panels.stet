@@ -11,6 +11,7 @@ pub view Progress() {
 
   <header class="progress">
     <h1>"Street by Street, the Lights"</h1>
+    <p class="town">"Town {session.world.seed}"</p>
     <p class="count"><strong>{@lit.with_commas()}</strong>" of {@total.with_commas()} homes lit"</p>
     <progress aria-label="Homes lit" max={@total} value={@lit}></progress>
     <p class="wait">"Average wait {words.duration(@average_wait)}"</p>

@@ -38,6 +38,13 @@ fn first_world() -> World {
   World(u32.wrap(asked))
 }
 
+// The address follows the town, and is put right if Back or Forward brings an earlier one's.
+task name_town_in_address {
+  restart on @world.seed, router.query("town")
+
+  router.replace(router.with_current_query("/?town={@world.seed}"))
+}
+
 pub fn advance(seconds: F32, window: Vec2) {
   @lens.resize(window)
   for news in @world.advance(seconds) { announce(news) }
