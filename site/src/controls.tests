@@ -209,3 +209,29 @@ test "the night goes on where it was after the GPU is lost" {
     town.layout.sites.find_where(site => site.name == "Weavers Court") else panic("it's in town")
   expect window_color(tab, town, relit).r > 130
 }
+
+// The color and the inner sign of the key's entry that has these words.
+fn key_entry(tab: BrowserTab, words: Str) -> (Text?, Text?) {
+  at = tab.texts(css(".key li")).find_where(text => text.contains(words)) else return (none, none)
+  badge = css(".key li:nth-child({at + 1}) svg")
+  (tab.attribute(badge, "stroke"), tab.attribute(badge, "data-sign"))
+}
+
+test "on a phone, the help's key shows all seven marks as the map does" {
+  set_time_limit(8m)
+  tab = open_town()
+  tab.resize(390, 800)
+  tab.click("How to play")
+  expect tab.count(css(".key li")) == 7
+  help = tab.bounding_box(css(".help"))
+  expect help.x >= 0 and help.x + help.width <= 390 and help.y >= 0 and help.y + help.height <= 800
+  for entry in tab.bounding_boxes(css(".key li")) {
+    expect entry.x + entry.width <= help.x + help.width
+    expect entry.y >= help.y and entry.y + entry.height <= help.y + help.height
+  }
+
+  expect key_entry(tab, "A line is down") == ("rgb(255 75 63)", "cross")
+  expect key_entry(tab, "won’t close") == ("rgb(188 52 44)", "open_blade")
+  expect key_entry(tab, "overload") == ("rgb(255 184 48)", "open_blade")
+  expect key_entry(tab, "A crew is") == ("rgb(255 184 48)", "beacon")
+}
