@@ -2,6 +2,7 @@ import shading { vec2 }
 import test_tabs { BrowserTab, becomes_true, css, wait }
 import ./camera { Camera }
 import ./draw/fireworks
+import ./draw/switches { Mark }
 import ./town { Town }
 import ./viewer { brightness, color_of, draw_frame, open_town, point_at, tap, window_color }
 
@@ -234,4 +235,22 @@ test "on a phone, the help's key shows all seven marks as the map does" {
   expect key_entry(tab, "won’t close") == ("rgb(188 52 44)", "open_blade")
   expect key_entry(tab, "overload") == ("rgb(255 184 48)", "open_blade")
   expect key_entry(tab, "A crew is") == ("rgb(255 184 48)", "beacon")
+}
+
+test "the key has one entry for each mark that the map can draw, with its color and its sign" {
+  set_time_limit(8m)
+  tab = open_town()
+  tab.click("How to play")
+  on_map = Mark.all.map(mark => {
+    color = mark.color.to_srgb() * 255
+    ("rgb({color.r.round()} {color.g.round()} {color.b.round()})", mark.icon.name)
+  })
+
+  entries = tab.texts(css(".key li"))
+  expect entries.size == on_map.size
+  for words in entries {
+    (color, sign) = key_entry(tab, words)
+    expect on_map.count(look => look.0 == color and look.1 == sign) == 1
+    expect entries.count(other => key_entry(tab, other) == (color, sign)) == 1
+  }
 }

@@ -16,6 +16,17 @@ const white = rgb(0.6, 0.8, 1.0)
 
 pub type Icon = open_blade | closed_blade | cross | beacon
 
+// Every way that a switch can look. Those that matter now are the largest.
+pub table Mark | icon: Icon | color: Rgb | radius: F32 {
+  safe | :open_blade | green | 10
+  too_heavy | :open_blade | amber | 10
+  refusing | :open_blade | red * 0.5 | 7
+  fallen | :cross | red | 10
+  crew | :beacon | amber | 7
+  closed | :closed_blade | white | 5
+  idle | :open_blade | slate | 5.5
+}
+
 // `along` is the direction of its line. The ring is drawn in full for `filled` of the way around.
 pub data Badge { at: Vec2, along: Vec2, icon: Icon, color: Rgb, radius: F32, filled: F32 }
 
@@ -27,21 +38,21 @@ pub fn badges(world: World) -> List<Badge> {
 
   List.filled_by(world.statuses.size, line => {
     span = world.town.layout.spans[line]
-    (icon, color, radius) = look_of(world.statuses[line])
+    mark = mark_of(world.statuses[line])
+    (icon, color, radius) = (mark.icon, mark.color, mark.radius)
     along = (span.to - span.from).normalize_or_zero()
     Badge { at: span.switch, along, icon, color, radius, filled: progress(world.statuses[line]) }
   })
 }
 
-// The switches that matter now are the largest.
-table look_of(status: Status) -> (Icon, Rgb, F32) {
-  :closed                    => (:closed_blade, white, 5)
-  :ready(_)                  => (:open_blade, green, 10)
-  :too_heavy(_)              => (:open_blade, amber, 10)
-  :refuses(:energizes_fault) => (:open_blade, red * 0.5, 7)
-  :idle or :refuses(_)       => (:open_blade, slate, 5.5)
-  :damaged                   => (:cross, red, 10)
-  :mending(_)                => (:beacon, amber, 7)
+table mark_of(status: Status) -> Mark {
+  :closed                    => :closed
+  :ready(_)                  => :safe
+  :too_heavy(_)              => :too_heavy
+  :refuses(:energizes_fault) => :refusing
+  :idle or :refuses(_)       => :idle
+  :damaged                   => :fallen
+  :mending(_)                => :crew
 }
 
 // A ring fills as a crew gets on, or as the surge ahead of a heavy switch settles.
