@@ -72,7 +72,8 @@ button.primary { background: #ffc266; border-color: #ffc266; color: #24180a; }
 
 .toolbar { position: fixed; top: 0.9rem; right: 1rem; display: flex; gap: 0.25rem; }
 
-.help { background: #0e172e; border-color: #2b3858; width: 44rem; max-width: calc(100vw - 2rem); }
+dialog { background: #0e172e; border-color: #2b3858; }
+.help { width: 44rem; max-width: calc(100vw - 2rem); }
 .help h2 { outline: none; }
 .help dl { columns: 17rem; column-gap: 2rem; }
 .help dl > * { break-inside: avoid; }
@@ -80,11 +81,7 @@ button.primary { background: #ffc266; border-color: #ffc266; color: #24180a; }
 .help > * + * { margin-top: 0.9rem; }
 .key { padding: 0; list-style: none; display: grid; gap: 0.4rem; }
 .key li { display: flex; align-items: center; gap: 0.7rem; margin: 0; }
-.key i { flex: none; width: 1.05rem; height: 1.05rem; border: 2px solid #657999; border-radius: 50%; }
-.key .ready { border-color: #61f9a0; }
-.key .heavy { border-color: #ffb830; }
-.key .damaged { border-color: #ff4b3f; }
-.key .closed { border-color: #cbe7ff; }
+.key svg { flex: none; width: 1.4rem; height: 1.4rem; border-radius: 50%; background: #0a1222; }
 
 .toasts { --toasts-inset: 3.5rem 1rem auto auto; }
 

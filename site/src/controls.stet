@@ -3,7 +3,9 @@ import icons { Icon }
 import shading { Vec2, vec2 }
 import widgets/dialog
 import widgets/shortcuts { Command }
+import ./draw/switches { Mark }
 import ./session
+import ./words
 
 type Action =
   | choose(heading: Vec2)
@@ -90,14 +92,37 @@ view Help() {
       "the harder they pull. Give each surge time to settle, or a line will trip."
     </p>
     <ul class="key">
-      <li><i class="ready"></i>"Safe to close."</li>
-      <li><i class="heavy"></i>"It will close, but the surge would overload a line."</li>
-      <li><i class="damaged"></i>"A line is down. Tap to cut it, and a crew will mend it."</li>
-      <li><i class="closed"></i>"Closed. Tap to open it, and split a load or move it."</li>
-      <li><i></i>"No power yet, or closing it would form a loop."</li>
+      for mark in Mark.all {
+        <li><MarkPicture mark={mark}/>{words.meaning(mark)}</li>
+      }
     </ul>
     <p>"Drag to look around, and scroll or pinch to zoom."</p>
     <shortcuts.Sheet class="wide-only" commands={commands()}/>
     <button class="primary" on.click={@is_reading_help = false}>"Back to the town"</button>
   </dialog.Dialog>
+}
+
+// A mark as the map draws it, measured in its ring's radii.
+view MarkPicture(mark: Mark) {
+  color = mark.color.to_srgb() * 255
+
+  <svg
+    viewBox="-1 -1 2 2"
+    aria-hidden="true"
+    data-sign={mark.icon.name}
+    fill="none"
+    stroke="rgb({F64(color.r.round())} {F64(color.g.round())} {F64(color.b.round())})"
+    stroke-linecap="round"
+  >
+    <circle r="0.88" stroke-width="0.24"/>
+    match mark.icon {
+      :open_blade => {
+        <path d="M-0.44 0 L0.2 -0.48" stroke-width="0.18"/>
+        <path d="M-0.44 0 h0 M0.44 0 h0" stroke-width="0.32"/>
+      }
+      :closed_blade => <path d="M-0.44 0 H0.44" stroke-width="0.34"/>
+      :cross => <path d="M-0.32 -0.32 L0.32 0.32 M-0.32 0.32 L0.32 -0.32" stroke-width="0.22"/>
+      :beacon => <path d="M0.14 -0.14 h0" stroke-width="0.52"/>
+    }
+  </svg>
 }

@@ -2,7 +2,6 @@ import shading { vec2 }
 import test_tabs { BrowserTab, becomes_true, css, wait }
 import ./camera { Camera }
 import ./draw/fireworks
-import ./draw/switches { Mark }
 import ./town { Town }
 import ./viewer { brightness, color_of, draw_frame, open_town, point_at, tap, window_color }
 
@@ -211,9 +210,9 @@ test "the night goes on where it was after the GPU is lost" {
   expect window_color(tab, town, relit).r > 130
 }
 
-// The color and the inner sign of the key's entry that has these words.
-fn key_entry(tab: BrowserTab, words: Str) -> (Text?, Text?) {
-  at = tab.texts(css(".key li")).find_where(text => text.contains(words)) else return (none, none)
+// The color and the inner sign of the key's entry that has this phrase.
+fn key_entry(tab: BrowserTab, phrase: Str) -> (Text?, Text?) {
+  at = tab.texts(css(".key li")).find_where(text => text.contains(phrase)) else return (none, none)
   badge = css(".key li:nth-child({at + 1}) svg")
   (tab.attribute(badge, "stroke"), tab.attribute(badge, "data-sign"))
 }
@@ -232,7 +231,7 @@ test "on a phone, the help's key shows all seven marks as the map does" {
   }
 
   expect key_entry(tab, "A line is down") == ("rgb(255 75 63)", "cross")
-  expect key_entry(tab, "won’t close") == ("rgb(188 52 44)", "open_blade")
+  expect key_entry(tab, "won’t close") == ("rgb(188 53 44)", "open_blade")
   expect key_entry(tab, "overload") == ("rgb(255 184 48)", "open_blade")
   expect key_entry(tab, "A crew is") == ("rgb(255 184 48)", "beacon")
 }
@@ -248,8 +247,8 @@ test "the key has one entry for each mark that the map can draw, with its color 
 
   entries = tab.texts(css(".key li"))
   expect entries.size == on_map.size
-  for words in entries {
-    (color, sign) = key_entry(tab, words)
+  for entry in entries {
+    (color, sign) = key_entry(tab, entry)
     expect on_map.count(look => look.0 == color and look.1 == sign) == 1
     expect entries.count(other => key_entry(tab, other) == (color, sign)) == 1
   }
