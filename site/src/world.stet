@@ -98,7 +98,7 @@ pub fn World.rival_night(self) -> read Night? {
 pub fn World.is_piloted(self) -> Bool { @pilot is not none }
 
 pub fn World.set_piloted(edit self, is_piloted: Bool) {
-  claim @has_been_played == old @has_been_played
+  claim @has_been_played == old @has_been_played and identical(@night, old @night)
 
   @pilot = if is_piloted { Pilot() } else { none }
 }
