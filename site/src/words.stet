@@ -72,13 +72,13 @@ pub table refusal(reason: Refusal) -> Str {
 
 // What the help's key says of each mark on the map.
 pub table meaning(mark: Mark) -> Str {
-  :safe => "Safe to close."
+  :safe      => "Safe to close."
   :too_heavy => "Too heavy. It will close, but the surge would overload a line."
-  :refusing => "It won’t close, since it would energize a fallen line."
-  :fallen => "A line is down. Tap to cut it, and a crew will mend it."
-  :crew => "A crew is at work. The ring fills as they get on."
-  :closed => "Closed. Tap to open it, and split a load or move it."
-  :idle => "No power yet, or closing it would form a loop."
+  :refusing  => "It won’t close, since it would energize a fallen line."
+  :fallen    => "A line is down. Tap to cut it, and a crew will mend it."
+  :crew      => "A crew is at work. The ring fills as they get on."
+  :closed    => "Closed. Tap to open it, and split a load or move it."
+  :idle      => "No power yet, or closing it would form a loop."
 }
 
 pub data Card { title: Text, detail: Text }

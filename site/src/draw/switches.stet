@@ -17,14 +17,14 @@ const white = rgb(0.6, 0.8, 1.0)
 pub type Icon = open_blade | closed_blade | cross | beacon
 
 // Every way that a switch can look. Those that matter now are the largest.
-pub table Mark | icon: Icon | color: Rgb | radius: F32 {
-  safe | :open_blade | green | 10
-  too_heavy | :open_blade | amber | 10
-  refusing | :open_blade | red * 0.5 | 7
-  fallen | :cross | red | 10
-  crew | :beacon | amber | 7
-  closed | :closed_blade | white | 5
-  idle | :open_blade | slate | 5.5
+pub table Mark | icon: Icon    | color: Rgb | radius: F32 {
+  safe         | :open_blade   | green      | 10
+  too_heavy    | :open_blade   | amber      | 10
+  refusing     | :open_blade   | red * 0.5  | 7
+  fallen       | :cross        | red        | 10
+  crew         | :beacon       | amber      | 7
+  closed       | :closed_blade | white      | 5
+  idle         | :open_blade   | slate      | 5.5
 }
 
 // `along` is the direction of its line. The ring is drawn in full for `filled` of the way around.
