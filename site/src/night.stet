@@ -1,6 +1,7 @@
 // One night's work: a grid, the clock, and the helper's advice about it.
 import random
 import ./advice { Advice, advise, is_sound }
+import ./facilities { Facility }
 import ./forecast { after_closing }
 import ./grid {
   Grid, Refusal, homes_have_aged, is_cut_off_at, is_within_ratings, lines_have_aged, load,
@@ -26,19 +27,37 @@ pub type Night {
   pub readonly advice: Advice,
   pub readonly ticks: Int = 0,
   pub readonly trips: Int = 0,
+  pub readonly facilities: List<Facility> = [],
   gusts: Gusts,
 }
   // The advice is never stale, though surges change at every tick.
   claim is_sound(@advice, @grid)
   // While every home is lit, the helper offers no move.
   claim if @grid.is_all_lit() { @advice.line() is none }
+  claim every facility in @facilities {
+    facility.site < @grid.homes.size and @grid.homes[facility.site].count > 0
+  }
+  // A place's fuel burned and its time without power add up to its neighborhood's time in the dark,
+  // and it has never been without power if it still has fuel.
+  claim every facility in @facilities {
+    (fuel, without) = (facility.fuel_ticks(@grid), facility.ticks_without_power(@grid))
+    burned = facility.tank_ticks() - fuel
+    burned >= 0
+      and burned + without == @grid.homes[facility.site].waited - facility.waited_before
+      and (fuel == 0 or without == 0)
+  }
 
 pub fn Night.new(town: Town, seed: u32) -> Night {
   claim result.ticks == 0 and result.trips == 0
+  claim result.facilities.size == 3 and every facility in result.facilities {
+    facility.supply(result.grid) is :on_generator
+      and facility.fuel_ticks(result.grid) == facility.tank_ticks()
+  }
 
   var rng = random.stream(seed, 1)
   grid = outage.after_storm(town, edit rng)
-  Night { advice: advise(grid), grid, gusts: Gusts(rng) }
+  placed = facilities.place(grid, town.layout.sites.map(site => site.name))
+  Night { advice: advise(grid), grid, facilities: placed, gusts: Gusts(rng) }
 }
 
 // Whether the night is won. The page says "Every light is on" just when this is true.
@@ -54,6 +73,7 @@ pub fn Night.operate(edit self, line: Size) -> News {
   claim @advice == advise(@grid)
   claim result.line == line and @ticks == old @ticks and @trips == old @trips
   claim @grid.homes == old @grid.homes and @grid.lines.size == old @grid.lines.size
+  claim @facilities == old @facilities
 
   // The news says what happened.
   claim match result.event {
@@ -133,6 +153,16 @@ pub fn Night.tick(edit self) -> News? {
 
   // Time never takes a win away.
   claim if old @is_over() { result is none and @is_over() }
+
+  // A tick costs a place a tick's fuel just if it's on its generator, and counts against it just if
+  // it's without power.
+  claim @facilities == old @facilities and every facility in @facilities {
+    supply = facility.supply(old @grid)
+    facility.fuel_ticks(old @grid) - facility.fuel_ticks(@grid)
+      == (if supply is :on_generator { 1 } else { 0 })
+      and facility.ticks_without_power(@grid) - facility.ticks_without_power(old @grid)
+        == (if supply is :without_power { 1 } else { 0 })
+  }
 
   // The helper thinks afresh after a trip or a gust, and otherwise every two seconds.
   claim if result is not none or @ticks % 20 == 0 { @advice == advise(@grid) }
