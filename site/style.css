@@ -70,6 +70,36 @@ button.primary { background: #ffc266; border-color: #ffc266; color: #24180a; }
 .finale h2 { margin: 0 0 0.15rem; font: italic 400 1.4rem/1.2 var(--font-heading); color: #ffe3b3; }
 .notice { top: 40%; padding: 1rem 1.5rem; }
 
+.sign { --side: 1.5rem; display: grid; place-items: center; flex: none; box-sizing: border-box; width: var(--side); height: var(--side); border-radius: 22%; }
+.sign svg { width: calc(var(--side) * 0.64); height: calc(var(--side) * 0.64); margin: 0; fill: currentColor; }
+.sign[data-supply=on_grid] { background: #e6f1ff; color: #1553b8; }
+.sign[data-supply=on_generator] { border: calc(var(--side) / 12) dashed; background: #241a05; color: #ffd84d; }
+.sign[data-supply=without_power] { background: linear-gradient(135deg, #c4201a 46%, #fff 47% 53%, #c4201a 54%); color: #fff; }
+.sign[data-supply=without_power] svg { fill: none; }
+
+.facilities { position: fixed; right: 0.75rem; bottom: 1rem; width: 14rem; margin: 0; padding: 0; list-style: none; display: grid; gap: 0.2rem; }
+.facilities li { display: grid; margin: 0; }
+.facility {
+  display: grid;
+  grid-template-columns: auto 1fr;
+  align-items: center;
+  gap: 0 0.45rem;
+  padding: 0.2rem 0.4rem;
+  border: 1px solid #2b3858;
+  border-radius: 0.6rem;
+  background: #0a1122e6;
+  color: #a5b3d1;
+  font-size: 0.75rem;
+  font-variant-numeric: tabular-nums;
+  line-height: 1.2;
+  text-align: left;
+}
+.facility .sign { grid-row: span 2; }
+.facility b { color: #e6f1ff; font-weight: 600; }
+.state > :last-child { font-weight: 600; }
+.facility[data-supply=on_generator] .state { color: #ffd84d; }
+.facility[data-supply=without_power] .state { color: #ff8a7d; }
+
 .toolbar { position: fixed; top: 0.9rem; right: 1rem; display: flex; gap: 0.25rem; }
 
 dialog { background: #0e172e; border-color: #2b3858; }
@@ -85,15 +115,26 @@ dialog { background: #0e172e; border-color: #2b3858; }
 
 .toasts { --toasts-inset: 3.5rem 1rem auto auto; }
 
-@media (max-width: 1120px) {
+/* The helper moves aside for the list of places. */
+@media (640px < width < 1200px) {
+  .helper { left: auto; right: 15.25rem; translate: none; width: min(44rem, 100vw - 16rem); }
   .legend { bottom: 6.5rem; }
+}
+
+@media (max-width: 800px) {
+  .helper { flex-wrap: wrap; justify-content: space-between; gap: 0.5rem; }
+  .hint { flex-basis: 100%; }
 }
 
 @media (max-width: 640px) {
   .progress h1 { font-size: 1.2rem; }
   .toolbar span { position: absolute; clip-path: inset(50%); width: 1px; overflow: hidden; }
-  .helper { flex-wrap: wrap; justify-content: space-between; gap: 0.5rem; }
-  .hint { flex-basis: 100%; }
   .legend { top: 7.8rem; bottom: auto; }
-  .toasts { --toasts-inset: auto 0.75rem 8rem auto; }
+  .dock { position: fixed; inset: auto 0.75rem 1rem; display: grid; gap: 0.2rem; }
+  .dock > * { position: static; translate: none; width: auto; }
+  .facilities { grid-template-columns: repeat(3, 1fr); }
+  .facility { grid-template-columns: 1fr; position: relative; }
+  .facility .sign { --side: 1rem; position: absolute; top: 0.2rem; right: 0.3rem; }
+  .where > *, .state > * { display: block; }
+  .toasts { --toasts-inset: auto 0.75rem 14rem auto; }
 }

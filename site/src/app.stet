@@ -10,6 +10,7 @@ import ./controls
 import ./draw/picture { Scenery }
 import ./panels
 import ./session
+import ./signs
 import ./world { World }
 
 // No handler or task drops a night with work to lose, unless the player has agreed.
@@ -102,7 +103,10 @@ view Page() {
       <panels.Legend/>
       <panels.Progress/>
       <controls.Toolbar/>
-      if session.world.night.is_over() { <panels.Finale/> } else { <panels.Helper/> }
+      <div class="dock">
+        <signs.FacilityList/>
+        if session.world.night.is_over() { <panels.Finale/> } else { <panels.Helper/> }
+      </div>
     }
     <dialog.ConfirmDialog/>
     <toasts.ToastList/>

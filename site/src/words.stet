@@ -1,6 +1,7 @@
 // The sentences that the page shows.
 import ./advice { Advice }
 import ./draw/switches { Mark }
+import ./facilities { Facility, Supply }
 import ./forecast { Forecast }
 import ./grid { Grid, Refusal }
 import ./homes { ticks_per_minute }
@@ -12,6 +13,26 @@ import ./wiring { Wiring }
 pub fn duration(minutes: Int) -> Text { "{minutes / 60} h {(minutes % 60).zero_pad(2)} min" }
 
 pub fn home_count(count: Int) -> Text { count.with_noun("home", "homes") }
+
+// A place's minutes are rounded up.
+fn outage_time(ticks: Int) -> Text {
+  minutes = ticks.ceil_div(ticks_per_minute)
+  if minutes < 60 { "{minutes} min" } else { duration(minutes) }
+}
+
+pub table state(supply: Supply) -> Str {
+  :on_grid       => "On the grid"
+  :on_generator  => "On generator"
+  :without_power => "Without power"
+}
+
+// What follows a place's state in the list: its fuel, or else its time without power.
+pub fn reading(facility: Facility, grid: Grid) -> Text {
+  (fuel, outage) = (facility.fuel_ticks(grid), facility.ticks_without_power(grid))
+  if facility.supply(grid) is :without_power { return "for {outage_time(outage)}" }
+  if outage > 0 { return "after {outage_time(outage)} out" }
+  "{fuel.ceil_div(ticks_per_minute)} min of fuel"
+}
 
 // A breaker is named for its substation, and any other line for both of its ends.
 pub fn line_name(plan: Layout, line: Size) -> Text {

@@ -94,3 +94,18 @@ test "a switch's card gives the homes, the watts and the fullest line" {
   grid.take_out(back_lane, 11)
   expect card_for(grid, back_lane) == "A crew is here: They need another 3 min."
 }
+
+// A place in a sample grid whose neighborhood has been on its generator from the first minute.
+fn facility_at(kind: facilities.Kind, site: Size) -> Facility {
+  Facility { kind, site, waited_before: 0 }
+}
+
+test "a place's minutes are rounded up" {
+  (hospital, grid) = (facility_at(:hospital, 3), sample(0, []))
+  ticks: List<u16> = [4, 5, 299, 300, 301, 596]
+  expect ticks.map(dark => reading(hospital, grid.cooled(dark))) == [
+    "60 min of fuel", "59 min of fuel", "1 min of fuel", "for 0 min", "for 1 min", "for 1 h 00 min",
+  ]
+  expect reading(hospital, sample(60, [west_breaker, west_feeder])) == "0 min of fuel"
+  expect reading(hospital, sample(93, [west_breaker, west_feeder])) == "after 33 min out"
+}
