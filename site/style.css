@@ -70,10 +70,12 @@ button.primary { background: #ffc266; border-color: #ffc266; color: #24180a; }
 .finale h2 { margin: 0 0 0.15rem; font: italic 400 1.4rem/1.2 var(--font-heading); color: #ffe3b3; }
 .notice { top: 40%; padding: 1rem 1.5rem; }
 
-.sign { --side: 1.5rem; display: grid; place-items: center; flex: none; box-sizing: border-box; width: var(--side); height: var(--side); border-radius: 22%; }
-.sign svg { width: calc(var(--side) * 0.64); height: calc(var(--side) * 0.64); margin: 0; fill: currentColor; }
+main { --sign-side: 1.5rem; }
+.map-sign { position: fixed; translate: -50% -50%; border-radius: 22%; box-shadow: 0 0 3px #050914; pointer-events: none; }
+.sign { display: grid; place-items: center; flex: none; box-sizing: border-box; width: var(--sign-side); height: var(--sign-side); border-radius: 22%; }
+.sign svg { width: calc(var(--sign-side) * 0.64); height: calc(var(--sign-side) * 0.64); margin: 0; fill: currentColor; }
 .sign[data-supply=on_grid] { background: #e6f1ff; color: #1553b8; }
-.sign[data-supply=on_generator] { border: calc(var(--side) / 12) dashed; background: #241a05; color: #ffd84d; }
+.sign[data-supply=on_generator] { border: calc(var(--sign-side) / 12) dashed; background: #241a05; color: #ffd84d; }
 .sign[data-supply=without_power] { background: linear-gradient(135deg, #c4201a 46%, #fff 47% 53%, #c4201a 54%); color: #fff; }
 .sign[data-supply=without_power] svg { fill: none; }
 
@@ -134,7 +136,7 @@ dialog { background: #0e172e; border-color: #2b3858; }
   .dock > * { position: static; translate: none; width: auto; }
   .facilities { grid-template-columns: repeat(3, 1fr); }
   .facility { grid-template-columns: 1fr; position: relative; }
-  .facility .sign { --side: 1rem; position: absolute; top: 0.2rem; right: 0.3rem; }
+  .facility .sign { --sign-side: 1rem; position: absolute; top: 0.2rem; right: 0.3rem; }
   .where > *, .state > * { display: block; }
   .toasts { --toasts-inset: auto 0.75rem 14rem auto; }
 }

@@ -99,6 +99,7 @@ view Page() {
       <p class="notice">"This page needs WebGPU."</p>
     } else {
       <panels.SubstationLabels/>
+      <signs.MapSigns/>
       if session.hovered is some(line) { <panels.SwitchCard line={line}/> }
       <panels.Legend/>
       <panels.Progress/>

@@ -1,8 +1,14 @@
-// The three places as the page shows them.
+// The three places as the page shows them: a sign on the map for each, and a list.
 import icons { Icon }
+import ./camera { Camera }
+import ./draw/switches { Mark }
 import ./facilities { Facility, Kind, Supply }
+import ./layout { Layout }
 import ./session
 import ./words
+
+// The side of a sign that has room, in the same units as a badge's radius.
+const full_side: F32 = 32
 
 // Its picture says which place it is, and its style where the power comes from.
 pub view Sign(kind: Kind, supply: Supply) {
@@ -13,6 +19,33 @@ pub view Sign(kind: Kind, supply: Supply) {
       :care_home => <Icon name={icons.heart}/>
     }
   </span>
+}
+
+pub view MapSigns() {
+  for facility in session.world.night.facilities { <MapSign facility={facility}/> }
+}
+
+view MapSign(facility: Facility) {
+  live pixel = session.lens.to_window(session.world.town.layout.sites[facility.site].at)
+  live side = side_at(facility.site, session.world.town.layout, session.lens)
+
+  <div
+    class="map-sign"
+    style.left="{F64(@pixel.x)}px"
+    style.top="{F64(@pixel.y)}px"
+    style.--sign-side="{F64(@side)}px"
+  >
+    <Sign kind={facility.kind} supply={facility.supply(session.world.night.grid)}/>
+  </div>
+}
+
+// A sign's side in CSS pixels. It shrinks until its corners are clear of the nearest switch's
+// badge.
+fn side_at(site: Size, plan: Layout, lens: Camera) -> F32 {
+  at = plan.sites[site].at
+  nearest = plan.switch_near(at, F32.infinity()) else panic("a town has switches")
+  room = (plan.spans[nearest].switch - at).length() - Mark.safe.radius * lens.symbol_size()
+  min(full_side * lens.symbol_size(), room * 1.4) * lens.scale
 }
 
 pub view FacilityList() {
