@@ -178,7 +178,9 @@ test "the panels fit a phone, and don't cover one another" {
   tab.resize(390, 800)
   wait(1s)
   expect tab.is_visible("Town 1")
-  boxes = [".progress", ".toolbar", ".legend", ".helper", ".facilities"].map(name => tab.bounding_box(css(name)))
+  boxes = [".progress", ".toolbar", ".legend", ".helper", ".facilities"].map(
+    name => tab.bounding_box(css(name))
+  )
   for k, box in boxes {
     expect box.x >= 0 and box.x + box.width <= 390 and box.y + box.height <= 800
     expect not boxes[..k].any(other => other.overlaps(box))

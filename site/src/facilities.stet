@@ -39,6 +39,18 @@ pub fn Facility.supply(self, grid: Grid) -> Supply {
   if @fuel_ticks(grid) > 0 { :on_generator } else { :without_power }
 }
 
+// ## Warnings
+
+pub table Alarm | minutes_left: Int {
+  low           | 15
+  empty         | 0
+}
+
+// Whether a tank has fallen to this alarm's mark between two readings, in ticks.
+pub fn Alarm.sounds(self, before: Int, after: Int) -> Bool {
+  after <= @minutes_left * ticks_per_minute < before
+}
+
 // ## Where they are
 
 // The hospital, the waterworks and the care home, for a night that begins with this grid. `names`

@@ -53,3 +53,14 @@ test "a generator rests while its neighborhood is lit, and restarts with what's 
   _ = run_for(edit grid, 5)
   expect reading(hospital, grid) == (:without_power, 0, 35)
 }
+
+test "each alarm sounds once, however the tank is read and wherever it rests" (burns: List<u8>) {
+  var fuel = 300, sounded = List<Alarm>()
+  for burn in burns.map(ticks => Int(ticks) % 4 * 25) + [300, 0] {
+    left = max(fuel - burn, 0)
+    sounded += Alarm.all.filter(alarm => alarm.sounds(fuel, left))
+    fuel = left
+  }
+
+  expect sounded == [:low, :empty]
+}

@@ -159,7 +159,7 @@ pub fn Night.tick(edit self) -> News? {
   claim @facilities == old @facilities and every facility in @facilities {
     supply = facility.supply(old @grid)
     facility.fuel_ticks(old @grid) - facility.fuel_ticks(@grid)
-      == (if supply is :on_generator { 1 } else { 0 })
+        == (if supply is :on_generator { 1 } else { 0 })
       and facility.ticks_without_power(@grid) - facility.ticks_without_power(old @grid)
         == (if supply is :without_power { 1 } else { 0 })
   }

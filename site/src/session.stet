@@ -5,6 +5,7 @@ import extra/gestures { Motion }
 import widgets/dialog
 import widgets/toasts
 import ./camera { Camera }
+import ./facilities { Alarm }
 import ./night { News }
 import ./preview { Preview }
 import ./words
@@ -47,7 +48,9 @@ task name_town_in_address {
 
 pub fn advance(seconds: F32, window: Vec2) {
   @lens.resize(window)
+  fuel_before = @world.night.facilities.map(facility => facility.fuel_ticks(@world.night.grid))
   for news in @world.advance(seconds) { announce(news) }
+  warn_of_fuel(fuel_before)
   if @follows_helper and @world.night.advice.line() is some(line) {
     @lens.glide_toward(@world.town.layout.spans[line].switch, seconds)
   }
@@ -120,6 +123,16 @@ fn begin(seed: u32) {
 fn announce(news: News) {
   if words.warning(news, @world.town.layout) is some(text) {
     toasts.show(text, kind: :warning, duration: 4s)
+  }
+}
+
+fn warn_of_fuel(fuel_before: [Int]) {
+  for at, facility in @world.night.facilities {
+    for alarm in Alarm.all {
+      if alarm.sounds(fuel_before[at], facility.fuel_ticks(@world.night.grid)) {
+        toasts.show(words.fuel_warning(facility.kind, alarm), kind: :warning, duration: 4s)
+      }
+    }
   }
 }
 

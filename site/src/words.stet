@@ -1,7 +1,7 @@
 // The sentences that the page shows.
 import ./advice { Advice }
 import ./draw/switches { Mark }
-import ./facilities { Facility, Supply }
+import ./facilities { Alarm, Facility, Kind, Supply }
 import ./forecast { Forecast }
 import ./grid { Grid, Refusal }
 import ./homes { ticks_per_minute }
@@ -140,6 +140,13 @@ pub fn warning(news: News, plan: Layout) -> Text? {
     :tripped => "An overload tripped {line_name(plan, news.line)}."
     :fell => "A gust has brought down {line_name(plan, news.line)}."
     :closed | :opened | :cut => none
+  }
+}
+
+pub fn fuel_warning(kind: Kind, alarm: Alarm) -> Text {
+  match alarm {
+    :low => "The {kind.noun} is down to {alarm.minutes_left} minutes of fuel."
+    :empty => "The {kind.noun} has run out of fuel."
   }
 }
 

@@ -96,9 +96,7 @@ test "a switch's card gives the homes, the watts and the fullest line" {
 }
 
 // A place in a sample grid whose neighborhood has been on its generator from the first minute.
-fn facility_at(kind: facilities.Kind, site: Size) -> Facility {
-  Facility { kind, site, waited_before: 0 }
-}
+fn facility_at(kind: Kind, site: Size) -> Facility { Facility { kind, site, waited_before: 0 } }
 
 test "a place's minutes are rounded up" {
   (hospital, grid) = (facility_at(:hospital, 3), sample(0, []))
