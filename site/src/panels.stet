@@ -28,7 +28,8 @@ pub view Legend() {
 
 pub view Helper() {
   live hint = words.hint(
-    session.world.night.advice, session.world.night.grid.wiring, session.world.town.layout,
+    session.world.night.advice, session.world.night.grid, session.world.night.facilities,
+    session.world.town.layout,
   )
 
   <section class="helper" aria-label="The helper">
@@ -64,7 +65,12 @@ pub view Finale() {
 
 // Frames a switch, and says what a tap on it would do. The card stays inside the window.
 pub view SwitchCard(line: Size) {
-  live card = words.card(session.world.night.grid, line, session.world.statuses[line])
+  live card = words.card(
+    session.world.night.grid,
+    session.world.night.facilities,
+    line,
+    session.world.statuses[line],
+  )
   live pixel = session.lens.to_window(session.world.town.layout.spans[line].switch)
   live left = max(min(@pixel.x, session.lens.window.x - 130), 130)
 

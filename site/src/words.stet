@@ -8,11 +8,26 @@ import ./homes { ticks_per_minute }
 import ./layout { Layout }
 import ./night { News, Night }
 import ./status { Status }
-import ./wiring { Wiring }
 
 pub fn duration(minutes: Int) -> Text { "{minutes / 60} h {(minutes % 60).zero_pad(2)} min" }
 
 pub fn home_count(count: Int) -> Text { count.with_noun("home", "homes") }
+
+// As in "a, b and c".
+fn series(items: [Text]) -> Text {
+  if items.size < 2 { return items.join("") }
+  "{items[..items.size - 1].join(", ")} and {items[items.size - 1]}"
+}
+
+fn facilities_among(sites: [Size], placed: [Facility]) -> List<Text> {
+  placed.filter(facility => sites.has(facility.site)).map(facility => "the {facility.kind.noun}")
+}
+
+// As in "149 homes and the hospital".
+fn customers(sites: [Size], grid: Grid, placed: [Facility]) -> Text {
+  count = sites.sum(site => Int(grid.homes[site].count))
+  series([home_count(count)] + facilities_among(sites, placed))
+}
 
 // A place's minutes are rounded up.
 fn outage_time(ticks: Int) -> Text {
@@ -44,15 +59,15 @@ pub fn line_name(plan: Layout, line: Size) -> Text {
 // What the helper says, and the label of the button that does it.
 pub data Hint { text: Text, button: Text? = none }
 
-pub fn hint(advice: Advice, wires: Wiring, plan: Layout) -> Hint {
+pub fn hint(advice: Advice, grid: Grid, placed: [Facility], plan: Layout) -> Hint {
   match advice {
     :close(best) if best.homes == 0 => Hint {
       text: "{line_name(plan, best.line)} is ready to close.",
       button: "Close it",
     }
     :close(best) => {
-      ends = wires.ends[best.line]
-      place = plan.sites[if wires.is_lit(ends.a) { ends.b } else { ends.a }].name
+      ends = grid.wiring.ends[best.line]
+      place = plan.sites[if grid.wiring.is_lit(ends.a) { ends.b } else { ends.a }].name
       Hint {
         text: "The switch into {place} would safely relight {home_count(best.homes)}.",
         button: "Close it",
@@ -66,9 +81,12 @@ pub fn hint(advice: Advice, wires: Wiring, plan: Layout) -> Hint {
       text: "Too many cold homes are joined together. Open {line_name(plan, line)}.",
       button: "Open it",
     }
-    :remedy(:shift(line)) => Hint {
-      text: "Nothing more fits as things are. Open {line_name(plan, line)}, and feed those homes another way.",
-      button: "Open it",
+    :remedy(:shift(line)) => {
+      dropped = series(["those homes"] + facilities_among(grid.sites_fed_by(line), placed))
+      Hint {
+        text: "Nothing more fits as things are. Open {line_name(plan, line)}, and feed {dropped} another way.",
+        button: "Open it",
+      }
     }
     :remedy(:wait_for_surges) => Hint { text: "Nothing more fits yet. Let the surges settle." }
     :remedy(:wait_for_crews) => Hint {
@@ -107,14 +125,15 @@ pub data Card { title: Text, detail: Text }
 fn kilowatts(watts: Int) -> Text { "{(watts / 1000).with_commas()} kW" }
 
 // What a tap on a switch would do.
-pub fn card(grid: Grid, line: Size, state: Status) -> Card {
+pub fn card(grid: Grid, placed: [Facility], line: Size, state: Status) -> Card {
   (title, detail): (Text, Text) = match state {
     :ready(outcome) if outcome.homes == 0 => ("Close", "It carries power, but lights no homes yet.")
-    :ready(outcome) => ("Close to light {home_count(outcome.homes)}", surge(grid, outcome))
+    :ready(outcome) =>
+      ("Close to light {customers(outcome.sites, grid, placed)}", surge(grid, outcome))
     :too_heavy(outcome) =>
-      ("Too heavy for now", "{home_count(outcome.homes)}. {surge(grid, outcome)}")
+      ("Too heavy for now", "{customers(outcome.sites, grid, placed)}. {surge(grid, outcome)}")
     :closed if grid.wiring.is_lit(grid.wiring.ends[line].a) => (
-      "Open to drop {home_count(grid.sites_fed_by(line).sum(site => Int(grid.homes[site].count)))}",
+      "Open to drop {customers(grid.sites_fed_by(line), grid, placed)}",
       "It carries {kilowatts(grid.load_on(line))} of its {kilowatts(grid.lines[line].rating)}.",
     )
     :closed => ("Open", "These streets will wake together unless you do.")

@@ -25,13 +25,13 @@ fn sample_plan() -> Layout {
   }
 }
 
-fn hint_for(grid: Grid) -> (Text, Text?) {
-  Hint { text, button } = hint(advise(grid), grid.wiring, sample_plan())
+fn hint_for(grid: Grid, placed: [Facility] = []) -> (Text, Text?) {
+  Hint { text, button } = hint(advise(grid), grid, placed, sample_plan())
   (text, button)
 }
 
-fn card_for(grid: Grid, line: Size) -> Text {
-  Card { title, detail } = card(grid, line, status.of_line(grid, line))
+fn card_for(grid: Grid, line: Size, placed: [Facility] = []) -> Text {
+  Card { title, detail } = card(grid, placed, line, status.of_line(grid, line))
   "{title}: {detail}"
 }
 
@@ -106,4 +106,30 @@ test "a place's minutes are rounded up" {
   ]
   expect reading(hospital, sample(60, [west_breaker, west_feeder])) == "0 min of fuel"
   expect reading(hospital, sample(93, [west_breaker, west_feeder])) == "after 33 min out"
+}
+
+const in_ash_birch_and_cedar: List<Facility> = [
+  facility_at(:hospital, 3), facility_at(:waterworks, 4), facility_at(:care_home, 5),
+]
+
+test "a card names just the places that its switch would light or drop" {
+  placed = in_ash_birch_and_cedar
+  var grid = sample(60, [west_breaker, west_feeder])
+  expect card_for(grid, spur, placed: placed)
+    .starts_with("Close to light 50 homes and the care home:")
+  expect card_for(grid, tie, placed: placed)
+    .starts_with("Too heavy for now: 200 homes and the waterworks.")
+
+  grid = sample(0, [west_breaker, west_feeder, tie, spur])
+  expect card_for(grid, tie, placed: placed)
+    .starts_with("Open to drop 200 homes and the waterworks:")
+  expect card_for(grid, west_feeder, placed: placed)
+    .starts_with("Open to drop 350 homes, the hospital, the waterworks and the care home:")
+}
+
+test "the advice to open a live line names the place that it would drop" {
+  grid = sample(250, [west_breaker, east_breaker, west_feeder, tie]).settled().cooled(50)
+  expect hint_for(grid, placed: in_ash_birch_and_cedar).0.ends_with(
+    "Open the line from Ash to Birch, and feed those homes and the waterworks another way."
+  )
 }
