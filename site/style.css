@@ -68,6 +68,7 @@ button.primary { background: #ffc266; border-color: #ffc266; color: #24180a; }
 .auto { display: flex; align-items: center; gap: 0.5rem; font-size: 0.8rem; font-weight: 400; color: #a5b3d1; white-space: nowrap; }
 .finale { padding-block: 0.8rem; border-color: #8a6a3a; }
 .finale h2 { margin: 0 0 0.15rem; font: italic 400 1.4rem/1.2 var(--font-heading); color: #ffe3b3; }
+.finale p + p { margin-top: 0.3rem; }
 .notice { top: 40%; padding: 1rem 1.5rem; }
 
 main { --sign-side: 1.5rem; }

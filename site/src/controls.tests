@@ -23,8 +23,10 @@ test "left alone, the helper lights the whole town and goes on to another" {
   expect tab.has_text(css(".finale"), "and nothing tripped")
 
   // It set to work twelve seconds late here, so it does worse than its best of 4 h 12 min.
-  expect tab.texts(css(".finale p"))
-    == ["The helper lit the town. The average home waited 4 h 35 min, and nothing tripped."]
+  expect tab.texts(css(".finale p")) == [
+    "The helper lit the town. The average home waited 4 h 35 min, and nothing tripped.",
+    "The hospital was without power for 2 h 30 min and the waterworks for 1 h 04 min, but the care home kept going.",
+  ]
 
   // The first rocket has burst, and its stars are brighter than the settled town.
   wait(2200ms)

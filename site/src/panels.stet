@@ -57,6 +57,7 @@ pub view Finale() {
     <div class="hint">
       <h2>"Every light is on"</h2>
       <p>{words.verdict(session.world.night, session.world.rival_night())}</p>
+      <p>{words.facilities_verdict(session.world.night, session.world.rival_night())}</p>
     </div>
     <button disabled={@is_new} on.click={session.start_over()}>"Play it again"</button>
     <button class="primary" disabled={@is_new} on.click={session.new_town()}>"Next town"</button>

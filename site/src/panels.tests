@@ -152,6 +152,8 @@ test "someone who only watches is told that the helper lit the town, with no com
   set_time_limit(8m)
   tab = open_town(address: "/?town=12")
   expect becomes_true(200s, () => tab.is_visible("Every light is on"))
-  expect tab.texts(css(".finale p"))
-    == ["The helper lit the town. The average home waited 4 h 31 min, and nothing tripped."]
+  expect tab.texts(css(".finale p")) == [
+    "The helper lit the town. The average home waited 4 h 31 min, and nothing tripped.",
+    "The waterworks was without power for 2 min and the care home for 25 min, but the hospital kept going.",
+  ]
 }

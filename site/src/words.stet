@@ -182,4 +182,41 @@ pub fn verdict(night: Night, rival: read Night?) -> Text {
   }
 }
 
+// How the three places fared, and how they have so far with the helper alone.
+pub fn facilities_verdict(night: Night, rival: read Night?) -> Text {
+  own = match fates(night, "was without power") {
+    (none, _) => "All three places kept going."
+    (some(lost), none) => "The {lost}."
+    (some(lost), some(kept)) => "The {lost}, but the {kept} kept going."
+  }
+
+  alone = rival else return own
+  helper = if alone.is_over() { "The helper alone" } else { "So far, the helper alone has" }
+  match fates(alone, "without power") {
+    (none, _) => "{own} {helper} kept all three going."
+    (some(lost), none) => "{own} {helper} left the {lost}."
+    (some(lost), some(kept)) => "{own} {helper} left the {lost}, but kept the {kept} going."
+  }
+}
+
+// The places that lost power, with their times, and those that didn't. Each phrase is to follow
+// "the". Only the first place to have lost power is given the `verb`.
+fn fates(night: Night, verb: Str) -> (Text?, Text?) {
+  var lost = List<Text>(), kept = List<Text>()
+  for facility in night.facilities {
+    (noun, ticks) = (facility.kind.noun, facility.ticks_without_power(night.grid))
+    if ticks == 0 {
+      kept.push(if kept.is_empty() { "{noun}" } else { "the {noun}" })
+    } else {
+      subject = if lost.is_empty() { "{noun} {verb}" } else { "the {noun}" }
+      lost.push("{subject} for {outage_time(ticks)}")
+    }
+  }
+
+  (
+    if lost.is_empty() { none } else { series(lost) },
+    if kept.is_empty() { none } else { series(kept) },
+  )
+}
+
 expect duration(65) == "1 h 05 min" and duration(600) == "10 h 00 min"

@@ -65,3 +65,24 @@ test "a player who beats the helper is told how many homes it has left" {
   expect words.verdict(world.night, world.rival_night())
     == "The average home waited 3 h 37 min, and nothing tripped. The helper alone would still have 1,509 homes in the dark."
 }
+
+test "the result gives each place's time without power, and no comparison for a watcher" {
+  set_time_limit(2m)
+  var world = World(1)
+  play_out(edit world)
+  expect world.night.ticks == 1032
+  expect words.facilities_verdict(world.night, world.rival_night())
+    == "The hospital was without power for 2 h 27 min and the waterworks for 33 min, but the care home kept going."
+}
+
+test "the result has words for all three kept going, all three lost, and a rival that isn't done" {
+  fresh = World(1).night
+  var idle = copy fresh
+  for _ in 0..301 { _ = idle.tick() }
+  expect words.facilities_verdict(fresh, idle)
+    == "All three places kept going. So far, the helper alone has left the hospital without power for 1 min, but kept the waterworks and the care home going."
+
+  for _ in 0..300 { _ = idle.tick() }
+  expect words.facilities_verdict(idle, fresh)
+    == "The hospital was without power for 1 h 01 min, the waterworks for 31 min and the care home for 1 min. So far, the helper alone has kept all three going."
+}
