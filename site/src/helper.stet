@@ -6,7 +6,7 @@ pub data Suggestion { line: Size, homes: Int, peak_percent: Int }
 
 // Of two switches that light as many homes, the worse is the one that has just been opened, since
 // that was done to feed them another way. Otherwise the better leaves more room on its lines.
-fn Suggestion.beats(self, other: Suggestion, last_opened: Size?) -> Bool {
+pub fn Suggestion.beats(self, other: Suggestion, last_opened: Size?) -> Bool {
   if @homes != other.homes { return @homes > other.homes }
   last_opened == other.line or (last_opened != @line and @peak_percent < other.peak_percent)
 }

@@ -1,6 +1,7 @@
 // A slow, plain model of the sample grid, which keeps no routes and shares no code with the real
 // one. It finds who's lit by flooding, and a line's load by seeing who'd go dark without it. So it
 // also checks what the claims take as given, such as `load`, `demand` and the game's numbers.
+import ./aiming
 import ./grid { Condition, Grid, Refusal }
 import ./samples { SampleLine, sample }
 import ./status
@@ -133,12 +134,12 @@ fn expect_agreement(real: Grid, model: Model) {
   }
 }
 
-// A switch that brings power is green if no line that feeds what it wakes would be over its rating,
-// and amber if one would.
-fn expect_true_color(shown: status.Status, model: Model, line: Size) {
-  var after = copy model
+// The sites that closing a switch would wake, and whether a line that feeds them would be
+// overloaded.
+fn Model.try_closing(self, line: Size) -> (List<Int>, Bool) {
+  var after = copy self
   _ = after.close(line)
-  (was_lit, is_lit) = (model.flood(0), after.flood(0))
+  (was_lit, is_lit) = (@flood(0), after.flood(0))
   woken =
     List.filled_by(is_lit.size, site => site).filter(site => is_lit[site] and not was_lit[site])
   var overloads = false
@@ -148,8 +149,86 @@ fn expect_true_color(shown: status.Status, model: Model, line: Size) {
     if is_upstream and after.load(id) > other.rating { overloads = true }
   }
 
+  (woken, overloads)
+}
+
+// A switch that brings power is green if no line that feeds what it wakes would be over its rating,
+// and amber if one would.
+fn expect_true_color(shown: status.Status, model: Model, line: Size) {
+  (woken, overloads) = model.try_closing(line)
   expect (shown is :ready(_)) == (woken.size > 0 and not overloads)
   expect (shown is :too_heavy(_)) == overloads
+}
+
+// Every chain from a site to the goal that doesn't go through the sites `behind` it.
+fn Model.chains(self, site: Size, goal: Size, behind: [Size]) -> List<List<Size>> {
+  if site == goal { return [[]] }
+  var found = List<List<Size>>()
+  for id, line in @lines {
+    next = if line.ends.a == site { line.ends.b } else { line.ends.a }
+    if not line.ends.has(site) or line.is_damaged or line.crew_ticks > 0 or behind.has(next) {
+      continue
+    }
+
+    for rest in @chains(next, goal, behind + [site]) { found.push([Size(id)] + rest) }
+  }
+
+  found
+}
+
+fn Model.homes_joined_to(self, site: Size, without: Size? = none) -> Int {
+  var count = 0
+  for id, is_joined in @flood(site, without: without) {
+    if is_joined { count += @sites[id].homes }
+  }
+
+  count
+}
+
+// A line that one of an aimed helper's three rules could name. A lower rank is better.
+data Choice { rule: Int, rank: Int, line: Size }
+
+fn Model.choices(self, goal: Size) -> List<Choice> {
+  is_lit = @flood(0)
+  var chains = List<List<Size>>(), choices = List<Choice>()
+  for site in 0..@sites.size {
+    if is_lit[site] { chains += @chains(site, goal, []) }
+  }
+
+  for chain in chains.filter(one => chains.all(other => one.size <= other.size)) {
+    Ends { a, b } = @lines[chain[0]].ends
+    (dark_end, is_heavy) = (if is_lit[a] { b } else { a }, @try_closing(chain[0]).1)
+    var after = copy self
+    if after.close(chain[0]) is none and not is_heavy {
+      choices.push(Choice { rule: 1, rank: -@homes_joined_to(dark_end), line: chain[0] })
+    }
+
+    for line, other in @lines {
+      if other.is_damaged and @flood(dark_end)[other.ends.a] {
+        choices.push(Choice { rule: 2, rank: 0, line })
+      }
+
+      if is_heavy and other.is_closed and other.ends.has(dark_end) {
+        choices.push(Choice { rule: 3, rank: @homes_joined_to(dark_end, without: line), line })
+      }
+    }
+  }
+
+  choices
+}
+
+fn expect_best_step(step: aiming.Step?, choices: [Choice]) {
+  expect (step is none) == choices.is_empty()
+  (rule, line) = match step {
+    some(:close(suggestion)) => (1, suggestion.line)
+    some(:cut(fallen)) => (2, fallen)
+    some(:split(joined)) => (3, joined)
+    none => return
+  }
+
+  best =
+    choices.filter(one => choices.all(other => (one.rule, one.rank) <= (other.rule, other.rank)))
+  expect best.any(choice => choice.rule == rule and choice.line == line)
 }
 
 type Move = close(SampleLine) | open(SampleLine) | fall(SampleLine) | wait(u8)
@@ -173,5 +252,10 @@ test "the grid agrees with a plain model" (minutes: u8, at_first: [SampleLine; 8
     }
 
     expect_agreement(real, model)
+    for goal, is_lit in model.flood(0) {
+      if not is_lit {
+        expect_best_step(aiming.next_step(real, goal), model.choices(goal))
+      }
+    }
   }
 }

@@ -112,7 +112,7 @@ fn worst_fault(grid: Grid) -> Size? {
   damaged.max_by(line => homes_on(grid, grid.wiring.island(grid.wiring.ends[line].a)))
 }
 
-fn homes_on(grid: Grid, island: Size) -> Int {
+pub fn homes_on(grid: Grid, island: Size) -> Int {
   var count = 0
   for site, homes in grid.homes {
     if grid.wiring.island(site) == island { count += homes.count }

@@ -1,0 +1,127 @@
+// What the helper does to bring power nearer to one site, when it's aimed there.
+import ./chains { leading_to, leads_to }
+import ./forecast { homes_relit, is_safe }
+import ./grid { Grid }
+import ./helper { Suggestion }
+import ./remedies { homes_on }
+
+// A `split` opens a dark line, so that a switch that's too heavy has fewer homes to wake.
+pub type Step = close(Suggestion) | cut(line: Size) | split(line: Size)
+
+// What each step's words take for granted.
+pub spec fn Step.is_true_of(self, grid: Grid) -> Bool {
+  match self {
+    :close(chosen) => is_safe(grid, chosen.line) and chosen.homes == homes_relit(grid, chosen.line)
+    :cut(line) => line < grid.lines.size and grid.lines[line].condition is :damaged
+    :split(line) => line < grid.lines.size
+      and grid.lines[line].condition is :sound
+      and grid.wiring.is_closed[line]
+      and not grid.wiring.is_lit(grid.wiring.ends[line].a)
+  }
+}
+
+// It's none if nothing can be done about any switch that leads there.
+pub fn next_step(grid: Grid, goal: Size) -> Step? {
+  claim if result is some(step) { step.is_true_of(grid) }
+
+  // If a safe switch leads there, it closes the one that relights most homes. It undoes the last
+  // opening only if no other would relight as many.
+  claim every line in 0..grid.lines.size {
+    if leads_to(grid, line, goal) and is_safe(grid, line) {
+      result is some(:close(chosen)) and is_no_worse(chosen, line, grid)
+    }
+  }
+
+  // Failing that, if one refuses because of a fallen line, it cuts.
+  claim every line in 0..grid.lines.size {
+    if leads_to(grid, line, goal) and grid.refusal(line) == :energizes_fault {
+      result is some(:close(_) | :cut(_))
+    }
+  }
+
+  // Whatever it does is for a switch that leads there, and it gives up only if none can be
+  // lightened.
+  claim match result {
+    some(:close(chosen)) => leads_to(grid, chosen.line, goal)
+    some(:cut(fallen)) => any line in 0..grid.lines.size {
+      leads_to(grid, line, goal) and is_blocked_by(grid, line, fallen)
+    }
+    some(:split(joined)) => any line in 0..grid.lines.size {
+      leads_to(grid, line, goal) and can_lighten(grid, line, joined)
+    }
+    none => every line in 0..grid.lines.size {
+      every joined in 0..grid.lines.size {
+        not (leads_to(grid, line, goal) and can_lighten(grid, line, joined))
+      }
+    }
+  }
+
+  leading = leading_to(grid, goal)
+  if best_to_close(grid, leading) is some(suggestion) { return :close(suggestion) }
+  if first_to_cut(grid, leading) is some(line) { return :cut(line) }
+  :split(try best_to_open(grid, leading))
+}
+
+spec fn is_no_worse(chosen: Suggestion, other: Size, grid: Grid) -> Bool {
+  if grid.last_opened == chosen.line and other != chosen.line {
+    homes_relit(grid, other) < chosen.homes
+  } else {
+    homes_relit(grid, other) <= chosen.homes
+  }
+}
+
+fn best_to_close(grid: Grid, leading: [Size]) -> Suggestion? {
+  var best: Suggestion? = none
+  for line in leading {
+    outcome = forecast.of_closing(grid, line) else continue
+    if not outcome.is_safe() { continue }
+    candidate = Suggestion { line, homes: outcome.homes, peak_percent: outcome.peak_percent() }
+    if best is not some(rival) or candidate.beats(rival, grid.last_opened) { best = candidate }
+  }
+
+  best
+}
+
+fn dark_end(grid: Grid, line: Size) -> Size {
+  ends = grid.wiring.ends[line]
+  if grid.wiring.is_lit(ends.a) { ends.b } else { ends.a }
+}
+
+fn is_blocked_by(grid: Grid, line: Size, fallen: Size) -> Bool {
+  grid.lines[fallen].condition is :damaged
+    and grid.wiring.island(grid.wiring.ends[fallen].a) == grid.wiring.island(dark_end(grid, line))
+}
+
+fn first_to_cut(grid: Grid, leading: [Size]) -> Size? {
+  for line in leading {
+    for fallen in 0..grid.lines.size {
+      if is_blocked_by(grid, line, fallen) { return fallen }
+    }
+  }
+
+  none
+}
+
+// Whether `joined` is a closed line at the switch's dark end.
+fn can_lighten(grid: Grid, line: Size, joined: Size) -> Bool {
+  site = dark_end(grid, line)
+  not grid.wiring.is_lit(site)
+    and grid.wiring.is_closed[joined]
+    and grid.wiring.ends[joined].has(site)
+}
+
+// The opening that leaves one of these switches the fewest homes to wake.
+fn best_to_open(grid: Grid, too_heavy: [Size]) -> Size? {
+  var best: Size? = none, fewest = 0
+  for line in too_heavy {
+    for joined in 0..grid.lines.size {
+      if not can_lighten(grid, line, joined) { continue }
+      var trial = copy grid
+      trial.open(joined)
+      left = homes_on(trial, trial.wiring.island(dark_end(grid, line)))
+      if best is none or left < fewest { (best, fewest) = (joined, left) }
+    }
+  }
+
+  best
+}
