@@ -1,16 +1,19 @@
-// All that the helper has to say: a switch to close if there is one, and otherwise a remedy.
+// All that the helper has to say: a switch to close if there is one, and otherwise a remedy. If
+// it's aimed, a step toward its goal comes before either.
+import ./aiming { Step }
 import ./forecast { homes_relit, is_safe }
 import ./grid { Grid }
 import ./helper { Suggestion }
 import ./remedies { Remedy }
 import ./wiring { source }
 
-pub type Advice = close(Suggestion) | remedy(Remedy)
+pub type Advice = close(Suggestion) | remedy(Remedy) | aimed(Step)
 
 // The switch or the damaged line that it points at.
 pub fn Advice.line(self) -> Size? {
   match self {
-    :close(suggestion) => suggestion.line
+    :close(suggestion) | :aimed(:close(suggestion)) => suggestion.line
+    :aimed(:cut(line) | :split(line)) => line
     :remedy(:cut(line) | :split(line) | :shift(line)) => line
     :remedy(_) => none
   }
@@ -18,7 +21,7 @@ pub fn Advice.line(self) -> Size? {
 
 // It says to close a switch only while some home is dark. That switch is safe, and no safe switch
 // would relight more homes. If it names none, no safe switch would relight any, and its remedy is
-// true of the grid.
+// true of the grid. An aimed step has to be as safe and as true, but may pass over more homes.
 pub spec fn is_sound(advice: Advice, grid: Grid) -> Bool {
   most = if advice is :close(chosen) { chosen.homes } else { 0 }
   is_true = match advice {
@@ -26,20 +29,33 @@ pub spec fn is_sound(advice: Advice, grid: Grid) -> Bool {
       and is_safe(grid, suggestion.line)
       and homes_relit(grid, suggestion.line) == most
     :remedy(remedy) => remedy.is_true_of(grid)
+    :aimed(step) => not grid.is_all_lit() and step.is_true_of(grid)
   }
 
   is_true and every line in 0..grid.lines.size {
-    if is_safe(grid, line) { homes_relit(grid, line) <= most }
+    if advice is not :aimed(_) and is_safe(grid, line) { homes_relit(grid, line) <= most }
+  }
+}
+
+// With a goal, it takes the next step there whenever there is one. With no goal, it takes none.
+pub spec fn heeds(advice: Advice, grid: Grid, goal: Size?) -> Bool {
+  site = goal else return advice is not :aimed(_)
+  if advice is :aimed(step) {
+    aiming.next_step(grid, site) == step
+  } else {
+    aiming.next_step(grid, site) is none
   }
 }
 
 // Remedies are slow to find, so the caller may pass one that it knows still applies.
-pub fn advise(grid: Grid, known: Remedy? = none) -> Advice {
+pub fn advise(grid: Grid, goal: Size? = none, known: Remedy? = none) -> Advice {
   proved require known is not some(remedy) or remedy.is_true_of(grid)
   claim is_sound(result, grid)
+  claim if goal is none or not grid.is_all_lit() { heeds(result, grid, goal) }
   claim if result is :close(chosen) and chosen.homes > 0 { helper.suggest(grid) == chosen }
 
   if grid.dark_homes() == 0 { return :remedy(remedies.find(grid)) }
+  if goal is some(site) and aiming.next_step(grid, site) is some(step) { return :aimed(step) }
   if helper.suggest(grid) is some(suggestion) { return :close(suggestion) }
   if idle_breaker(grid) is some(line) {
     return :close(Suggestion { line, homes: 0, peak_percent: 0 })

@@ -1,7 +1,7 @@
 // One night's work: a grid, the clock, and the helper's advice about it.
 import random
-import ./advice { Advice, advise, is_sound }
-import ./facilities { Facility }
+import ./advice { Advice, advise, heeds, is_sound }
+import ./facilities { Facility, Kind }
 import ./forecast { after_closing }
 import ./grid {
   Grid, Refusal, homes_have_aged, is_cut_off_at, is_within_ratings, lines_have_aged, load,
@@ -22,16 +22,20 @@ pub data News { line: Size, event: Event }
 // The helper looks for a new remedy this often, after anything happens, and when a wait is over.
 const ticks_between_remedies = 20
 
+// `goal` is the site of the place that the helper is aimed at.
 pub type Night {
   pub readonly grid: Grid,
   pub readonly advice: Advice,
   pub readonly ticks: Int = 0,
   pub readonly trips: Int = 0,
   pub readonly facilities: List<Facility> = [],
+  pub readonly goal: Size? = none,
   gusts: Gusts,
 }
   // The advice is never stale, though surges change at every tick.
   claim is_sound(@advice, @grid)
+  claim heeds(@advice, @grid, @goal)
+  claim if @goal is some(site) { facilities.is_waiting(@grid, site) }
   // While every home is lit, the helper offers no move.
   claim if @grid.is_all_lit() { @advice.line() is none }
   claim every facility in @facilities {
@@ -48,7 +52,7 @@ pub type Night {
   }
 
 pub fn Night.new(town: Town, seed: u32) -> Night {
-  claim result.ticks == 0 and result.trips == 0
+  claim result.ticks == 0 and result.trips == 0 and result.goal is none
   claim result.facilities.size == 3 and every facility in result.facilities {
     facility.supply(result.grid) is :on_generator
       and facility.fuel_ticks(result.grid) == facility.tank_ticks()
@@ -67,13 +71,42 @@ pub fn Night.is_over(self) -> Bool {
   @advice is :remedy(:finished)
 }
 
+pub fn Night.facility(self, kind: Kind) -> Facility { @facilities[Int(kind)] }
+
+// Aims the helper at a place, or ends the aim if it's there already. It returns false for a place
+// that's on the grid.
+pub fn Night.toggle_aim(edit self, kind: Kind) -> Bool {
+  spec chosen = old @facility(kind).site
+  claim result == not @grid.wiring.is_lit(chosen)
+  claim if not result { identical(self, old self) }
+  claim if result {
+    if old @goal == chosen { @goal is none } else { @goal == chosen }
+  }
+
+  claim identical(@grid, old @grid) and identical(@gusts, old @gusts)
+  claim @facilities == old @facilities and @ticks == old @ticks and @trips == old @trips
+
+  site = @facility(kind).site
+  if @grid.wiring.is_lit(site) { return false }
+  @goal = if @goal == site { none } else { site }
+  @advice = advise(@grid, goal: @goal)
+  true
+}
+
 // Cuts the line if it's damaged, and otherwise throws its switch.
 pub fn Night.operate(edit self, line: Size) -> News {
   require line < @grid.lines.size
-  claim @advice == advise(@grid)
+  claim @advice == advise(@grid, goal: @goal)
   claim result.line == line and @ticks == old @ticks and @trips == old @trips
   claim @grid.homes == old @grid.homes and @grid.lines.size == old @grid.lines.size
   claim @facilities == old @facilities
+
+  // An aim ends just when its neighborhood is lit.
+  claim if old @goal is some(site) and @grid.wiring.is_lit(site) {
+    @goal is none
+  } else {
+    @goal == old @goal
+  }
 
   // The news says what happened.
   claim match result.event {
@@ -93,6 +126,9 @@ pub fn Night.operate(edit self, line: Size) -> News {
     :close(suggestion) if suggestion.line == line => result.event is :closed
     :remedy(:cut(named)) if named == line => result.event is :cut
     :remedy(:split(named) | :shift(named)) if named == line => result.event is :opened
+    :aimed(:close(suggestion)) if suggestion.line == line => result.event is :closed
+    :aimed(:cut(named)) if named == line => result.event is :cut
+    :aimed(:split(named)) if named == line => result.event is :opened
     else => true
   }
 
@@ -124,12 +160,14 @@ pub fn Night.operate(edit self, line: Size) -> News {
     :closed
   }
 
-  @advice = advise(@grid)
+  if @goal is some(site) and @grid.wiring.is_lit(site) { @goal = none }
+  @advice = advise(@grid, goal: @goal)
   News { line, event }
 }
 
 pub fn Night.tick(edit self) -> News? {
   claim @ticks == old @ticks + 1 and homes_have_aged(old @grid, @grid)
+  claim @goal == old @goal
   claim @grid.lines.size == old @grid.lines.size
   claim every line, count in old @grid.openings { @grid.openings[line] >= count }
   claim @trips == old @trips + (if result?.event == :tripped { 1 } else { 0 })
@@ -165,7 +203,7 @@ pub fn Night.tick(edit self) -> News? {
   }
 
   // The helper thinks afresh after a trip or a gust, and otherwise every two seconds.
-  claim if result is not none or @ticks % 20 == 0 { @advice == advise(@grid) }
+  claim if result is not none or @ticks % 20 == 0 { @advice == advise(@grid, goal: @goal) }
 
   is_any_dark = @grid.dark_homes() > 0
   @ticks += 1
@@ -186,7 +224,7 @@ pub fn Night.tick(edit self) -> News? {
     none
   }
 
-  @advice = advise(@grid, known: known)
+  @advice = advise(@grid, goal: @goal, known: known)
   news
 }
 

@@ -205,3 +205,31 @@ test "a night is won in the tick that its last overload eases, and stays won" {
   for _ in 0..600 { expect night.is_over() and night.tick() is none }
   expect night.average_wait() == 4 * 60 + 11 and night.trips == 0
 }
+
+// The helper wins a night, and this says whether all three places kept going. If it `is_aimed`,
+// that's always at the first of them that's off the grid.
+fn keeps_all_going(seed: u32, is_aimed: Bool) -> Bool {
+  var night = Night(Town(seed), seed), pilot = Pilot()
+  while not night.is_over() {
+    first = night.facilities.first_where(facility => facility.supply(night.grid) is not :on_grid)
+    if is_aimed and first is some(facility) and night.goal != facility.site {
+      expect night.toggle_aim(facility.kind)
+    }
+
+    _ = night.tick()
+    _ = pilot.work(edit night)
+    expect night.ticks < 3000 and night.trips == 0
+  }
+
+  night.facilities.all(facility => facility.ticks_without_power(night.grid) == 0)
+}
+
+test "unaimed, the helper keeps all three places going in just 4 of 40 towns" {
+  set_time_limit(8m)
+  expect List.filled_by(40, seed => u32(seed)).count(seed => keeps_all_going(seed, false)) == 4
+}
+
+test "aimed, it wins all 40 with no trip, and keeps all three going in at least 30" {
+  set_time_limit(8m)
+  expect List.filled_by(40, seed => u32(seed)).count(seed => keeps_all_going(seed, true)) >= 30
+}

@@ -27,10 +27,7 @@ pub view Legend() {
 }
 
 pub view Helper() {
-  live hint = words.hint(
-    session.world.night.advice, session.world.night.grid, session.world.night.facilities,
-    session.world.town.layout,
-  )
+  live hint = words.helper_says(session.world.night, session.world.town.layout)
 
   <section class="helper" aria-label="The helper">
     <p class="hint">{@hint.text}</p>

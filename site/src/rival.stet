@@ -11,6 +11,8 @@ pub type Rival {
   pub readonly ticks: Size = 0,
 }
   claim helper_alone(@start, @ticks) == some((@night, @pilot))
+  // It never aims itself.
+  claim if @start.goal is none { @night.goal is none }
   // The helper alone never overloads or trips a line, all night long.
   claim if is_within_ratings(@start.grid) {
     is_within_ratings(@night.grid) and @night.trips == @start.trips

@@ -59,13 +59,23 @@ pub fn line_name(plan: Layout, line: Size) -> Text {
 // What the helper says, and the label of the button that does it.
 pub data Hint { text: Text, button: Text? = none }
 
-pub fn hint(advice: Advice, grid: Grid, placed: [Facility], plan: Layout) -> Hint {
+pub fn helper_says(night: Night, plan: Layout) -> Hint {
+  said = hint(night.advice, night.grid, night.facilities, plan)
+  aim = night.facilities.first_where(facility => night.goal == facility.site) else return said
+  Hint { ..said, text: "Aiming for the {aim.kind.noun}. {said.text}" }
+}
+
+fn hint(advice: Advice, grid: Grid, placed: [Facility], plan: Layout) -> Hint {
   match advice {
     :close(best) if best.homes == 0 => Hint {
       text: "{line_name(plan, best.line)} is ready to close.",
       button: "Close it",
     }
-    :close(best) => {
+    :aimed(:close(best)) if best.homes == 0 => Hint {
+      text: "Close {line_name(plan, best.line)}, to bring power nearer.",
+      button: "Close it",
+    }
+    :close(best) | :aimed(:close(best)) => {
       ends = grid.wiring.ends[best.line]
       place = plan.sites[if grid.wiring.is_lit(ends.a) { ends.b } else { ends.a }].name
       Hint {
@@ -73,11 +83,11 @@ pub fn hint(advice: Advice, grid: Grid, placed: [Facility], plan: Layout) -> Hin
         button: "Close it",
       }
     }
-    :remedy(:cut(line)) => Hint {
+    :remedy(:cut(line)) | :aimed(:cut(line)) => Hint {
       text: "Cut {line_name(plan, line)}. It’s down.",
       button: "Cut it",
     }
-    :remedy(:split(line)) => Hint {
+    :remedy(:split(line)) | :aimed(:split(line)) => Hint {
       text: "Too many cold homes are joined together. Open {line_name(plan, line)}.",
       button: "Open it",
     }

@@ -1,4 +1,5 @@
 // A town, its night, and what the eye needs besides. The page passes it time and taps.
+import ./facilities { Kind }
 import ./grid { Grid, is_within_ratings, load }
 import ./night { News, Night }
 import ./pilot { Pilot }
@@ -127,6 +128,15 @@ pub fn World.operate(edit self, line: Size) -> News {
   (@loads, @statuses) = readings(@night.grid)
   @wave.follow(@night.grid.wiring, @town.layout, @time)
   news
+}
+
+// Aiming is a move, but leaves a working helper at work. For a place on the grid, nothing happens.
+pub fn World.toggle_aim(edit self, kind: Kind) {
+  spec is_on_grid = old @night.grid.wiring.is_lit(@night.facility(kind).site)
+  claim if is_on_grid { identical(self, old self) } else { @has_been_played }
+  claim @pilot == old @pilot
+
+  if @night.toggle_aim(kind) { @has_been_played = true }
 }
 
 fn readings(grid: Grid) -> (List<Int>, List<Status>) {

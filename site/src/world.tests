@@ -86,3 +86,108 @@ test "the result has words for all three kept going, all three lost, and a rival
   expect words.facilities_verdict(idle, fresh)
     == "The hospital was without power for 1 h 01 min, the waterworks for 31 min and the care home for 1 min. So far, the helper alone has kept all three going."
 }
+
+fn at_work(seed: u32, presses: [Kind]) -> World {
+  var world = World(seed)
+  world.set_piloted(true)
+  for kind in presses { world.toggle_aim(kind) }
+  world
+}
+
+// Returns what happened to which line on the way.
+fn run_to(edit world: World, tick: Int) -> List<Text> {
+  var happened = List<News>()
+  while world.night.ticks < tick { world.tick(edit happened) }
+  happened.map(news => {
+    verb = match news.event {
+      :closed => "closed"
+      :opened => "opened"
+      :cut => "cut"
+      :refused(_) | :tripped | :fell => "lost"
+    }
+
+    "{verb} {words.line_name(world.town.layout, news.line)}"
+  })
+}
+
+fn listed(world: World, kind: Kind) -> Text {
+  (facility, grid) = (world.night.facility(kind), world.night.grid)
+  "{words.state(facility.supply(grid))} {words.reading(facility, grid)}"
+}
+
+fn said(world: World) -> Text { words.helper_says(world.night, world.town.layout).text }
+
+test "unaimed, the helper lets the hospital run dry, and a gust restarts the care home's generator" {
+  set_time_limit(2m)
+  var world = at_work(1, []), warned = List<Int>()
+  hospital = world.night.facility(:hospital)
+  for tick in 1..=400 {
+    before = hospital.fuel_ticks(world.night.grid)
+    _ = run_to(edit world, tick)
+    after = hospital.fuel_ticks(world.night.grid)
+    if facilities.Alarm.all.any(alarm => alarm.sounds(before, after)) { warned.push(tick) }
+  }
+
+  expect warned == [225, 300]
+  expect Kind.all.map(kind => listed(world, kind))
+    == ["Without power for 20 min", "On generator 10 min of fuel", "On the grid 53 min of fuel"]
+  for (tick, state) in [
+    (625, "On the grid 53 min of fuel"),
+    (626, "On generator 53 min of fuel"),
+    (652, "On generator 48 min of fuel"),
+    (653, "On the grid 48 min of fuel"),
+  ] {
+    _ = run_to(edit world, tick)
+    expect listed(world, :care_home) == state
+  }
+}
+
+test "aimed at the hospital, the helper lights it in four moves, and its rival isn't aimed" {
+  set_time_limit(2m)
+  var world = at_work(1, [:hospital])
+  expect said(world)
+    == "Aiming for the hospital. The switch into Oak Hollow would safely relight 143 homes."
+  expect run_to(edit world, 55) == [
+    "closed the line from Weir substation to Oak Hollow",
+    "closed the line from Cherry Walk to Oak Hollow",
+    "opened the line from Beacon Rise to Fennel Court",
+  ]
+  expect world.night.goal is not none and run_to(edit world, 56).size == 1
+  expect world.night.goal is none and world.night.grid.dark_homes() == 5602 - 1456
+  expect listed(world, :hospital) == "On the grid 49 min of fuel" and world.has_work_to_lose()
+
+  _ = run_to(edit world, 1200)
+  expect world.night.is_over()
+  expect words.facilities_verdict(world.night, world.rival_night()).ends_with(
+    "The helper alone left the hospital without power for 2 h 27 min and the waterworks for 33 min, but kept the care home going."
+  )
+}
+
+test "aimed at the waterworks, it cuts the line in the way, and then goes back to its usual work" {
+  var world = at_work(1, [:hospital, :waterworks])
+  expect said(world)
+    == "Aiming for the waterworks. Cut the line from Nightingale to School Lane. It’s down."
+  expect run_to(edit world, 28) == [
+    "cut the line from Nightingale to School Lane",
+    "closed the line from School Lane to Wren Park",
+  ]
+  expect world.night.grid.dark_homes() == 5602 - 972
+  expect listed(world, :waterworks) == "On the grid 85 min of fuel"
+
+  usual = "The switch into Weavers Court would safely relight 196 homes."
+  world.toggle_aim(:waterworks)
+  expect said(world) == usual and said(at_work(1, [:waterworks, :waterworks])) == usual
+
+  // Nor does a place on the grid end the aim at another.
+  world.toggle_aim(:hospital)
+  world.toggle_aim(:waterworks)
+  expect said(world).starts_with("Aiming for the hospital.")
+}
+
+test "choosing a place that's on the grid isn't a move" {
+  set_time_limit(2m)
+  var world = at_work(1, [])
+  _ = run_to(edit world, 400)
+  world.toggle_aim(:care_home)
+  expect not world.has_work_to_lose() and world.rival_night() is none
+}
