@@ -97,6 +97,8 @@ main { --sign-side: 1.5rem; }
   line-height: 1.2;
   text-align: left;
 }
+.facility[aria-pressed=true] { border-color: #ffc266; background: #3a2c12; box-shadow: inset 0 0 0 1px #ffc266; }
+.facility[data-supply=on_grid] { cursor: default; }
 .facility .sign { grid-row: span 2; }
 .facility b { color: #e6f1ff; font-weight: 600; }
 .state > :last-child { font-weight: 600; }
@@ -122,17 +124,22 @@ dialog { background: #0e172e; border-color: #2b3858; }
 @media (640px < width < 1200px) {
   .helper { left: auto; right: 15.25rem; translate: none; width: min(44rem, 100vw - 16rem); }
   .legend { bottom: 6.5rem; }
+  main:has(.finale) .legend { top: 7.8rem; bottom: auto; }
+}
+
+@media (max-height: 500px) {
+  .hint { font-size: 0.8rem; }
 }
 
 @media (max-width: 800px) {
   .helper { flex-wrap: wrap; justify-content: space-between; gap: 0.5rem; }
   .hint { flex-basis: 100%; }
+  .legend { top: 7.8rem; bottom: auto; }
 }
 
 @media (max-width: 640px) {
   .progress h1 { font-size: 1.2rem; }
   .toolbar span { position: absolute; clip-path: inset(50%); width: 1px; overflow: hidden; }
-  .legend { top: 7.8rem; bottom: auto; }
   .dock { position: fixed; inset: auto 0.75rem 1rem; display: grid; gap: 0.2rem; }
   .dock > * { position: static; translate: none; width: auto; }
   .facilities { grid-template-columns: repeat(3, 1fr); }

@@ -8,6 +8,9 @@ const most_scale: F32 = 6
 // The helper's panel lies over this many CSS pixels at the bottom of the window.
 const panel_height: F32 = 72
 
+// The other panels lie within this many of the window's corners.
+const corner_size = vec2(270, 175)
+
 // The part of a window that the town is fitted to and centered in.
 fn stage(window: Vec2) -> Vec2 { vec2(window.x, max(window.y - panel_height, window.y / 2)) }
 
@@ -62,6 +65,16 @@ pub fn Camera.glide_toward(edit self, at: Vec2, seconds: F32) {
 }
 
 pub fn Camera.bring_into_view(edit self, at: Vec2) { @look_at(@center_showing(at)) }
+
+// Brings a place as near to the middle as the town's edge allows. If all of the town fits, it's
+// shown whole instead, unless that would leave the place in a corner.
+pub fn Camera.center_on(edit self, at: Vec2) {
+  @center = Vec2.zero()
+  pixel = @to_window(at)
+  inset = pixel.min(@window - pixel)
+  is_in_corner = inset.x < corner_size.x and inset.y < corner_size.y
+  if @scale > whole_town_scale(@window) or is_in_corner { @look_at(at) }
+}
 
 // The nearest center that puts a place in the middle half of the stage, or the town's own if all of
 // it fits.

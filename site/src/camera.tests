@@ -22,3 +22,11 @@ test "any switch can be brought into sight, above the helper's panel" (
     expect 0 < pixel.x < F32(width) and 0 < pixel.y < F32(height - 80)
   }
 }
+
+test "a window that shows the whole town moves only for a place that's under a corner's panel" {
+  var camera = Camera(vec2(900, 572))
+  camera.center_on(vec2(-580, -340))
+  expect camera.to_window(vec2(-580, -340)) == vec2(280, 200)
+  camera.center_on(vec2(-200, -340))
+  expect camera.center == Vec2.zero()
+}

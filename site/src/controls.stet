@@ -4,6 +4,7 @@ import shading { Vec2, vec2 }
 import widgets/dialog
 import widgets/shortcuts { Command }
 import ./draw/switches { Mark }
+import ./facilities { Kind }
 import ./session
 import ./words
 
@@ -14,6 +15,7 @@ type Action =
   | zoom(scale: F64)
   | follow_advice
   | toggle_helper
+  | toggle_aim(Kind)
   | new_town
   | start_over
   | help
@@ -34,6 +36,9 @@ fn commands() -> List<Command<Action>> {
     Command { id: :zoom(1 / 1.5), label: "Zoom out", keys: "-" },
     Command { id: :follow_advice, label: "Do as the helper says", keys: "d" },
     Command { id: :toggle_helper, label: "Let the helper work, or take over", keys: "a" },
+    Command { id: :toggle_aim(:hospital), label: "Aim at the hospital, or stop", keys: "1" },
+    Command { id: :toggle_aim(:waterworks), label: "Aim at the waterworks, or stop", keys: "2" },
+    Command { id: :toggle_aim(:care_home), label: "Aim at the care home, or stop", keys: "3" },
     Command { id: :new_town, label: "New town", keys: "n" },
     Command { id: :start_over, label: "Start this night over", keys: "r" },
     Command { id: :help, label: "How to play", keys: "?" },
@@ -63,6 +68,7 @@ pub fn press(key: KeyEvent) {
     :zoom(scale) => session.zoom(scale)
     :follow_advice => session.follow_advice()
     :toggle_helper => session.let_helper_work(not session.world.is_piloted())
+    :toggle_aim(kind) => session.toggle_aim(kind)
     :new_town => session.new_town()
     :start_over => session.start_over()
     :help => @is_reading_help = true

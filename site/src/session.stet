@@ -5,7 +5,7 @@ import extra/gestures { Motion }
 import widgets/dialog
 import widgets/toasts
 import ./camera { Camera }
-import ./facilities { Alarm }
+import ./facilities { Alarm, Kind }
 import ./night { News }
 import ./preview { Preview }
 import ./words
@@ -21,6 +21,9 @@ var is_untouched = true
 
 // The camera keeps the helper's switch in sight, until the player goes their own way.
 var follows_helper = true
+
+// It stays on a place that's been aimed at until the aim ends, or the player turns to the helper.
+var stays_on_aim = false
 pub var world = first_world()
 pub var lens = Camera(vec2(1280, 800))
 
@@ -51,7 +54,8 @@ pub fn advance(seconds: F32, window: Vec2) {
   fuel_before = @world.night.facilities.map(facility => facility.fuel_ticks(@world.night.grid))
   for news in @world.advance(seconds) { announce(news) }
   warn_of_fuel(fuel_before)
-  if @follows_helper and @world.night.advice.line() is some(line) {
+  is_held = @stays_on_aim and @world.night.goal is not none
+  if @follows_helper and not is_held and @world.night.advice.line() is some(line) {
     @lens.glide_toward(@world.town.layout.spans[line].switch, seconds)
   }
 
@@ -67,7 +71,7 @@ pub fn note_touch() { @is_untouched = false }
 pub fn let_helper_work(is_working: Bool) {
   @is_untouched = false
   @world.set_piloted(is_working)
-  if is_working { @follows_helper = true }
+  if is_working { (@follows_helper, @stays_on_aim) = (true, false) }
 }
 
 // The ways to drop a night, and what the page asks first if there's work to lose.
@@ -192,8 +196,16 @@ pub fn zoom(scale: F64) {
   @lens.follow(Motion { x: F64(pixel.x), y: F64(pixel.y), scale })
 }
 
+pub fn toggle_aim(kind: Kind) {
+  @world.toggle_aim(kind)
+  site = @world.night.facility(kind).site
+  if @world.night.goal != site { return }
+  (@hovered, @stays_on_aim) = (none, true)
+  @lens.center_on(@world.town.layout.sites[site].at)
+}
+
 pub fn follow_advice() {
-  @follows_helper = true
+  (@follows_helper, @stays_on_aim) = (true, false)
   if @world.night.advice.line() is some(line) { operate(line) }
 }
 

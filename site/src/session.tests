@@ -17,11 +17,12 @@ test "N asks before it drops a move, and the night stands still until Escape kee
 
   before = tab.texts(css(".wait"))
   wait(5s)
-  for key in ["d", "up", "s", "a", "n", "r", "?"] { tab.press(key) }
+  for key in ["d", "up", "s", "a", "1", "n", "r", "?"] { tab.press(key) }
   expect tab.texts(css(".wait")) == before and tab.texts(css(".count")) == after_one_move
 
   tab.press("escape")
   expect tab.count(css("dialog")) == 0 and not tab.is_checked("Let the helper work")
+  expect not tab.has_text(css(".hint"), "Aiming for")
   wait(5s)
   expect tab.texts(css(".wait")) != before and tab.texts(css(".count")) == after_one_move
 

@@ -1,4 +1,5 @@
-// The three places as the page shows them: a sign on the map for each, and a list.
+// The three places as the page shows them: a sign on the map for each, and a list that aims the
+// helper.
 import icons { Icon }
 import ./camera { Camera }
 import ./draw/switches { Mark }
@@ -60,7 +61,13 @@ view Entry(facility: Facility) {
   live supply = facility.supply(session.world.night.grid)
   live reading = words.reading(facility, session.world.night.grid)
 
-  <div class="facility" data-kind={facility.kind.name} data-supply={@supply.name}>
+  <button
+    class="plain facility"
+    data-kind={facility.kind.name}
+    data-supply={@supply.name}
+    aria-pressed={session.world.night.goal == facility.site}
+    on.click={session.toggle_aim(facility.kind)}
+  >
     <Sign kind={facility.kind} supply={@supply}/>
     <span class="where">
       <b>{facility.kind.title}</b>
@@ -68,5 +75,5 @@ view Entry(facility: Facility) {
       <span>{session.world.town.layout.sites[facility.site].name}</span>
     </span>
     <span class="state"><span>{words.state(@supply)}</span>" "<span>{@reading}</span></span>
-  </div>
+  </button>
 }

@@ -1,9 +1,9 @@
 import random
 import shading { vec2 }
-import test_tabs { BrowserTab, css, wait }
+import test_tabs { BrowserTab, becomes_true, css, wait }
 import extra/gestures { Motion }
 import ./town { Town }
-import ./viewer { open_town }
+import ./viewer { draw_frame, open_town, point_at, tap, window_color }
 
 with test_tabs
 
@@ -82,6 +82,106 @@ test "a sign hides no switch, in any window and at any zoom" (
     for span in plan.spans {
       offset = (lens.to_window(span.switch) - lens.to_window(center.at)).abs()
       expect (offset - side / 2).max(vec2(0, 0)).length() > radius
+    }
+  }
+}
+
+fn aimed_at(tab: BrowserTab) -> List<Text> { tab.texts(css(".facility[aria-pressed=true] b")) }
+
+test "a key aims at one place alone, and again ends the aim, with the helper still at work" {
+  set_time_limit(8m)
+  tab = open_town()
+  tab.press("a")
+  for (key, title) in [("1", "Hospital"), ("3", "Care home"), ("2", "Waterworks")] {
+    tab.press(key)
+    expect aimed_at(tab) == [title]
+    expect tab.has_text(css(".hint"), "Aiming for the {title.lower_ascii()}.")
+  }
+
+  tab.press("2")
+  expect aimed_at(tab) == [] and tab.is_checked("Let the helper work")
+  expect tab.texts(css(".hint"))
+    == ["The switch into Weavers Court would safely relight 196 homes."]
+}
+
+test "an aim ends when the place is lit, and is a move, so N asks and the result compares" {
+  set_time_limit(8m)
+  tab = open_town()
+  tab.press("a")
+  tab.press("1")
+  wait(6s)
+  tab.press("1")
+  expect aimed_at(tab) == [] and states(tab)[0] == "On the grid 49 min of fuel"
+  expect tab.texts(css(".count")) == ["1,456 of 5,602 homes lit"]
+
+  tab.press("n")
+  tab.click("Keep playing")
+  wait(114s)
+  expect tab.has_text(
+    css(".finale"),
+    "The helper alone left the hospital without power for 2 h 27 min",
+  )
+
+  // The result is taller than the helper's panel.
+  for (width, height) in [(900, 572), (844, 390), (768, 1024), (390, 800)] {
+    tab.resize(width, height)
+    finale = tab.bounding_box(css(".finale"))
+    for box in tab.bounding_boxes(css(".progress, .toolbar, .legend, .facilities")) {
+      expect not box.overlaps(finale)
+    }
+  }
+}
+
+test "opening a place's switch restarts its generator, which lights no window and rests in the help" {
+  set_time_limit(8m)
+  (tab, town) = (open_town(address: "/?town=12"), Town(12))
+  plan = town.layout
+  market_end = plan.sites.find_where(site => site.name == "Market End") else panic("it's in town")
+  feed = plan.spans.first_where(
+    span => span.ends.has(market_end)
+      and plan.sites[span.ends.opposite(market_end)].name == "Clover Bank"
+  ) else panic("they're neighbors")
+  tab.press("a")
+  tab.press("1")
+  expect becomes_true(2s, () => aimed_at(tab) == [])
+  tab.press("a")
+  wait(10s)
+  expect states(tab)[0] == "On the grid 58 min of fuel"
+
+  point_at(tab, feed.switch)
+  expect tab.texts(css(".switch-card b")) == ["Open to drop 149 homes and the hospital"]
+  tap(tab, feed.switch)
+  point_at(tab, vec2(-850, 0))
+  wait(9800ms)
+  draw_frame(tab)
+  expect states(tab)[0] == "On generator 38 min of fuel"
+  expect tab.attribute(on_map(:hospital), "data-supply") == "on_generator"
+  expect window_color(tab, town, market_end).r < 60
+
+  tab.press("?")
+  wait(10s)
+  tab.click("Back to the town")
+  expect states(tab)[0] == "On generator 38 min of fuel"
+}
+
+test "on a phone, tapping a place brings its sign into view, where it stays clear of the panels" {
+  set_time_limit(8m)
+  tab = open_town()
+  tab.resize(390, 800)
+  wait(2s)
+  expect tab.bounding_box(on_map(:hospital)).x < -50
+  for kind in Kind.all {
+    entry = css(".facility[data-kind={kind.name}]")
+    expect not tab.overflows_horizontally(entry) and tab.bounding_box(entry).height >= 44
+    tab.click(entry)
+    wait(2s)
+    expect aimed_at(tab) == [kind.title]
+
+    sign = tab.bounding_box(on_map(kind))
+    expect 0 < sign.x < 390 - sign.width and 0 < sign.y < 800 - sign.height
+    panels = tab.bounding_boxes(css(".progress, .toolbar, .legend, .facilities, .helper"))
+    for at, panel in panels {
+      expect not panel.overlaps(sign) and not panels[..at].any(other => other.overlaps(panel))
     }
   }
 }
