@@ -114,8 +114,9 @@ dialog { background: #0e172e; border-color: #2b3858; }
 .help dl > * { break-inside: avoid; }
 .help p { color: #c3cee6; }
 .help > * + * { margin-top: 0.9rem; }
-.key { padding: 0; list-style: none; display: grid; gap: 0.4rem; }
-.key li { display: flex; align-items: center; gap: 0.7rem; margin: 0; }
+.key, .sign-key { padding: 0; list-style: none; display: grid; gap: 0.4rem; }
+.sign-key { grid: repeat(3, auto) / auto-flow auto; }
+.key li, .sign-key li { display: flex; align-items: center; gap: 0.7rem; margin: 0; }
 .key svg { flex: none; width: 1.4rem; height: 1.4rem; border-radius: 50%; background: #0a1222; }
 
 .toasts { --toasts-inset: 3.5rem 1rem auto auto; }

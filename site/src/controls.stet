@@ -4,8 +4,9 @@ import shading { Vec2, vec2 }
 import widgets/dialog
 import widgets/shortcuts { Command }
 import ./draw/switches { Mark }
-import ./facilities { Kind }
+import ./facilities { Kind, Supply }
 import ./session
+import ./signs
 import ./words
 
 type Action =
@@ -102,10 +103,29 @@ view Help() {
         <li><MarkPicture mark={mark}/>{words.meaning(mark)}</li>
       }
     </ul>
+    <FacilityHelp/>
     <p>"Drag to look around, and scroll or pinch to zoom."</p>
     <shortcuts.Sheet class="wide-only" commands={commands()}/>
     <button class="primary" on.click={@is_reading_help = false}>"Back to the town"</button>
   </dialog.Dialog>
+}
+
+view FacilityHelp() {
+  <p>
+    "Three places run on generators while their neighborhoods are dark, and nothing refills a tank. "
+    "Tap one in the list, or press 1, 2 or 3, to aim the helper at it. Do so again to stop."
+  </p>
+  <ul class="sign-key">
+    for kind in Kind.all {
+      <li>
+        <signs.Sign kind={kind} supply={:on_generator}/>
+        "{Int(kind) + 1}. {kind.title}, {kind.tank_minutes} min of fuel"
+      </li>
+    }
+    for supply in Supply.all {
+      <li><signs.Sign kind={:hospital} supply={supply}/>{words.state(supply)}</li>
+    }
+  </ul>
 }
 
 // A mark as the map draws it, measured in its ring's radii.

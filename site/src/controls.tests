@@ -257,3 +257,20 @@ test "the key has one entry for each mark that the map can draw, with its color 
     expect entries.count(other => key_entry(tab, other) == (color, sign)) == 1
   }
 }
+
+test "the help explains the places, their keys and their signs, on a phone too" {
+  set_time_limit(8m)
+  tab = open_town()
+  tab.resize(390, 800)
+  tab.click("How to play")
+  expect tab.has_text(css(".help"), "press 1, 2 or 3, to aim the helper")
+  expect not tab.overflows_horizontally(css(".help"))
+  expect tab.texts(css(".sign-key li")) == [
+    "1. Hospital, 60 min of fuel",
+    "2. Waterworks, 90 min of fuel",
+    "3. Care home, 120 min of fuel",
+    "On the grid",
+    "On generator",
+    "Without power",
+  ]
+}
