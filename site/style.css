@@ -112,6 +112,7 @@ dialog { background: #0e172e; border-color: #2b3858; }
 .help h2 { outline: none; }
 .help dl { columns: 17rem; column-gap: 2rem; }
 .help dl > * { break-inside: avoid; }
+.help > button { position: sticky; bottom: 0; display: block; margin-left: auto; }
 .help p { color: #c3cee6; }
 .help > * + * { margin-top: 0.9rem; }
 .key, .sign-key { padding: 0; list-style: none; display: grid; gap: 0.4rem; }
@@ -147,5 +148,7 @@ dialog { background: #0e172e; border-color: #2b3858; }
   .facility { grid-template-columns: 1fr; position: relative; }
   .facility .sign { --sign-side: 1rem; position: absolute; top: 0.2rem; right: 0.3rem; }
   .where > *, .state > * { display: block; }
+  .state > :last-child { font-weight: 400; }
+  .help { font-size: 0.8rem; }
   .toasts { --toasts-inset: auto 0.75rem 14rem auto; }
 }
