@@ -70,9 +70,20 @@ spec fn is_no_worse(chosen: Suggestion, other: Size, grid: Grid) -> Bool {
   }
 }
 
+spec fn is_best_of(best: Suggestion?, lines: [Size], grid: Grid) -> Bool {
+  chosen = best else return every line in lines { not is_safe(grid, line) }
+  lines.has(chosen.line) and Step.close(chosen).is_true_of(grid) and every line in lines {
+    if is_safe(grid, line) { is_no_worse(chosen, line, grid) }
+  }
+}
+
 fn best_to_close(grid: Grid, leading: [Size]) -> Suggestion? {
+  claim is_best_of(result, leading, grid)
+
   var best: Suggestion? = none
-  for line in leading {
+  for at, line in leading {
+    invariant is_best_of(best, leading[..at], grid)
+
     outcome = forecast.of_closing(grid, line) else continue
     if not outcome.is_safe() { continue }
     candidate = Suggestion { line, homes: outcome.homes, peak_percent: outcome.peak_percent() }
@@ -93,6 +104,14 @@ fn is_blocked_by(grid: Grid, line: Size, fallen: Size) -> Bool {
 }
 
 fn first_to_cut(grid: Grid, leading: [Size]) -> Size? {
+  claim if result is some(fallen) {
+    fallen < grid.lines.size and any line in leading { is_blocked_by(grid, line, fallen) }
+  } else {
+    every line in leading {
+      every fallen in 0..grid.lines.size { not is_blocked_by(grid, line, fallen) }
+    }
+  }
+
   for line in leading {
     for fallen in 0..grid.lines.size {
       if is_blocked_by(grid, line, fallen) { return fallen }
@@ -112,6 +131,14 @@ fn can_lighten(grid: Grid, line: Size, joined: Size) -> Bool {
 
 // The opening that leaves one of these switches the fewest homes to wake.
 fn best_to_open(grid: Grid, too_heavy: [Size]) -> Size? {
+  claim if result is some(joined) {
+    joined < grid.lines.size and any line in too_heavy { can_lighten(grid, line, joined) }
+  } else {
+    every line in too_heavy {
+      every joined in 0..grid.lines.size { not can_lighten(grid, line, joined) }
+    }
+  }
+
   var best: Size? = none, fewest = 0
   for line in too_heavy {
     for joined in 0..grid.lines.size {

@@ -41,6 +41,7 @@ pub fn leading_to(grid: Grid, goal: Size) -> List<Size> {
     }
 
     found = lines_from_power(grid, is_near)
+    prove every line: Size { found.has(line) == begins_chain(grid, line, goal, rest) }
     if not found.is_empty() { return found }
     is_near = spread(grid, is_near, goal)
   }
@@ -54,14 +55,23 @@ spec fn marks_within(is_near: [Bool], grid: Grid, goal: Size, length: Size) -> B
 }
 
 fn lines_from_power(grid: Grid, is_near: [Bool]) -> List<Size> {
+  claim every line: Size {
+    result.has(line) == (line < grid.lines.size and brings_power(grid, line, is_near))
+  }
+
   var lines = List<Size>()
-  for line, ends in grid.wiring.ends {
-    joins = (grid.wiring.is_lit(ends.a) and is_near[ends.b])
-      or (grid.wiring.is_lit(ends.b) and is_near[ends.a])
-    if joins and grid.lines[line].condition is :sound { lines.push(line) }
+  for line in 0..grid.lines.size {
+    if brings_power(grid, line, is_near) { lines.push(line) }
   }
 
   lines
+}
+
+fn brings_power(grid: Grid, line: Size, is_near: [Bool]) -> Bool {
+  ends = grid.wiring.ends[line]
+  joins = (grid.wiring.is_lit(ends.a) and is_near[ends.b])
+    or (grid.wiring.is_lit(ends.b) and is_near[ends.a])
+  joins and grid.lines[line].condition is :sound
 }
 
 // Marks the goal, and every site that's one line from a near one.

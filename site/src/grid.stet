@@ -344,6 +344,15 @@ pub spec fn homes_have_aged(before: Grid, after: Grid) -> Bool {
   }
 }
 
+// A tick adds one to each dark neighborhood's wait, and nothing to a lit one's.
+spec fn waits_are_counted(before: Grid, after: Grid) -> Bool {
+  after.homes.size == before.homes.size and every site, earlier in before.homes {
+    after.homes[site].count == earlier.count
+      and after.homes[site].waited
+        == earlier.waited + (if before.wiring.is_lit(site) { 0 } else { 1 })
+  }
+}
+
 // In one tick, every overloaded line heats up, and every crew gets on with its work. Time changes
 // no rating, and neither makes a fault nor clears one.
 pub spec fn lines_have_aged(before: Grid, after: Grid) -> Bool {
@@ -363,6 +372,7 @@ pub spec fn lines_have_aged(before: Grid, after: Grid) -> Bool {
 // Moves on by one tick, and returns the line that tripped, if one did.
 pub fn Grid.tick(edit self) -> Size? {
   claim homes_have_aged(old self, self) and lines_have_aged(old self, self)
+  claim waits_are_counted(old self, self)
   claim @wiring.ends == old @wiring.ends
 
   // Something trips just when a line is both hot and overloaded, and it's a line like that.
@@ -384,6 +394,11 @@ pub fn Grid.tick(edit self) -> Size? {
 
   claim if result is none { @wiring == old @wiring and @openings == old @openings }
 
+  // Time lights nobody.
+  claim every site in 0..@homes.size {
+    if @wiring.is_lit(site) { old @wiring.is_lit(site) }
+  }
+
   // Left alone, a grid that's within its ratings stays so, and nothing trips.
   claim if is_within_ratings(old self) { result is none and is_within_ratings(self) }
 
@@ -395,6 +410,7 @@ pub fn Grid.tick(edit self) -> Size? {
 
 fn Grid.age(edit self) {
   claim homes_have_aged(old self, self) and lines_have_aged(old self, self)
+  claim waits_are_counted(old self, self)
   claim identical(@wiring, old @wiring)
   claim if is_within_ratings(old self) { is_within_ratings(self) }
 

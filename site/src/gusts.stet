@@ -23,6 +23,10 @@ pub fn Gusts.blow(edit self, edit grid: Grid, ticks: Int) -> Size? {
         == (old grid.lines).with_item_at(line, Line { ..old grid.lines[line], condition: :damaged })
   }
 
+  claim every site in 0..grid.homes.size {
+    if grid.wiring.is_lit(site) { old grid.wiring.is_lit(site) }
+  }
+
   claim grid.homes == old grid.homes and grid.wiring.ends == old grid.wiring.ends
   claim if is_within_ratings(old grid) { is_within_ratings(grid) }
 

@@ -192,14 +192,15 @@ pub fn Night.tick(edit self) -> News? {
   // Time never takes a win away.
   claim if old @is_over() { result is none and @is_over() }
 
-  // A tick costs a place a tick's fuel just if it's on its generator, and counts against it just if
-  // it's without power.
+  // A dark tick costs a place a tick's fuel, or counts as time without power if there's none left.
+  // A lit one does neither.
   claim @facilities == old @facilities and every facility in @facilities {
-    supply = facility.supply(old @grid)
+    is_dark = not old @grid.wiring.is_lit(facility.site)
+    has_fuel = facility.fuel_ticks(old @grid) > 0
     facility.fuel_ticks(old @grid) - facility.fuel_ticks(@grid)
-        == (if supply is :on_generator { 1 } else { 0 })
+        == (if is_dark and has_fuel { 1 } else { 0 })
       and facility.ticks_without_power(@grid) - facility.ticks_without_power(old @grid)
-        == (if supply is :without_power { 1 } else { 0 })
+        == (if is_dark and not has_fuel { 1 } else { 0 })
   }
 
   // The helper thinks afresh after a trip or a gust, and otherwise every two seconds.
@@ -215,6 +216,8 @@ pub fn Night.tick(edit self) -> News? {
     news = News { line, event: :fell }
   }
 
+  prove if @goal is some(site) { not @grid.wiring.is_lit(site) }
+  prove if @goal is some(site) { facilities.is_waiting(@grid, site) }
   prove if news is none { @grid.is_all_lit() == old @grid.is_all_lit() }
   prove if news is none { @grid.openings == old @grid.openings }
   is_due = news is not none or @ticks % ticks_between_remedies == 0

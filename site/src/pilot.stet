@@ -13,6 +13,7 @@ pub fn Pilot.new() -> Pilot { Pilot {} }
 pub fn Pilot.work(edit self, edit night: Night) -> News? {
   claim night.ticks == old night.ticks and night.trips == old night.trips
   claim night.grid.homes == old night.grid.homes
+  claim night.goal is none or night.goal == old night.goal
   claim if result is some(news) {
     old night.advice.line() == news.line
   } else {
