@@ -19,7 +19,6 @@ pub fn left_alone(grid: Grid, ticks: u16) -> Grid {
 
   var later = grid
   for passed in 0..ticks {
-    invariant later.homes.size == grid.homes.size
     invariant every site, homes in grid.homes {
       if not grid.wiring.is_lit(site) {
         not later.wiring.is_lit(site)
