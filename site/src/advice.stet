@@ -5,6 +5,7 @@ import ./forecast { homes_relit, is_safe }
 import ./grid { Grid }
 import ./helper { Suggestion }
 import ./remedies { Remedy }
+import ./status
 import ./wiring { source }
 
 pub type Advice = close(Suggestion) | remedy(Remedy) | aimed(Step)
@@ -19,22 +20,30 @@ pub fn Advice.line(self) -> Size? {
   }
 }
 
-// It says to close a switch only while some home is dark. That switch is safe, and no safe switch
-// would relight more homes. If it names none, no safe switch would relight any, and its remedy is
-// true of the grid. An aimed step has to be as safe and as true, but may pass over more homes.
+// It says to close a switch only while some home is dark. That switch is safe, and would relight as
+// many homes as it says. If it names none, no safe switch would relight any, and its remedy is true
+// of the grid. An aimed step has to be as safe and as true.
 pub spec fn is_sound(advice: Advice, grid: Grid) -> Bool {
-  most = if advice is :close(chosen) { chosen.homes } else { 0 }
-  is_true = match advice {
+  match advice {
     :close(suggestion) => not grid.is_all_lit()
       and is_safe(grid, suggestion.line)
-      and homes_relit(grid, suggestion.line) == most
-    :remedy(remedy) => remedy.is_true_of(grid)
+      and homes_relit(grid, suggestion.line) == suggestion.homes
+    :remedy(remedy) => remedy.is_true_of(grid) and none_relights_more(grid, 0)
     :aimed(step) => not grid.is_all_lit() and step.is_true_of(grid)
   }
+}
 
-  is_true and every line in 0..grid.lines.size {
-    if advice is not :aimed(_) and is_safe(grid, line) { homes_relit(grid, line) <= most }
+spec fn none_relights_more(grid: Grid, most: Int) -> Bool {
+  every line in 0..grid.lines.size {
+    if is_safe(grid, line) { homes_relit(grid, line) <= most }
   }
+}
+
+// It isn't staying with an earlier switch. So unless it's an aimed step, it closes the one that the
+// helper would choose now, and no safe switch would relight more homes.
+pub spec fn is_fresh(advice: Advice, grid: Grid, goal: Size?) -> Bool {
+  :close(chosen) = advice else return true
+  advice == advise(grid, goal: goal) and none_relights_more(grid, chosen.homes)
 }
 
 // With a goal, it takes the next step there whenever there is one. With no goal, it takes none.
@@ -51,6 +60,7 @@ pub spec fn heeds(advice: Advice, grid: Grid, goal: Size?) -> Bool {
 pub fn advise(grid: Grid, goal: Size? = none, known: Remedy? = none) -> Advice {
   proved require known is not some(remedy) or remedy.is_true_of(grid)
   claim is_sound(result, grid)
+  claim if result is :close(chosen) { none_relights_more(grid, chosen.homes) }
   claim if goal is none or not grid.is_all_lit() { heeds(result, grid, goal) }
   claim if result is :close(chosen) and chosen.homes > 0 { helper.suggest(grid) == chosen }
 
@@ -62,6 +72,18 @@ pub fn advise(grid: Grid, goal: Size? = none, known: Remedy? = none) -> Advice {
   }
 
   :remedy(known else remedies.find(grid))
+}
+
+pub spec fn is_still_green(earlier: Advice, grid: Grid) -> Bool {
+  earlier is :close(suggestion) and status.is_green(grid, suggestion.line)
+}
+
+// The switch that it says to close, forecast anew, if that's still green. It may not be, since the
+// homes behind it go on cooling, and a gust can take its power.
+pub fn Advice.renewed(self, grid: Grid) -> Suggestion? {
+  :close(Suggestion { line, .. }) = self else return none
+  :ready(outcome) = status.of_line(grid, line) else return none
+  Suggestion { line, homes: outcome.homes, peak_percent: outcome.peak_percent() }
 }
 
 // A substation's breaker relights nobody by itself, but is still worth closing.

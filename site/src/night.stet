@@ -1,6 +1,6 @@
 // One night's work: a grid, the clock, and the helper's advice about it.
 import random
-import ./advice { Advice, advise, heeds, is_sound }
+import ./advice { Advice, advise, heeds, is_fresh, is_sound, is_still_green }
 import ./facilities { Facility, Kind }
 import ./forecast { after_closing }
 import ./grid {
@@ -32,9 +32,11 @@ pub type Night {
   pub readonly goal: Size? = none,
   gusts: Gusts,
 }
-  // The advice is never stale, though surges change at every tick.
+  // The advice is always safe and true, though surges change at every tick.
   claim is_sound(@advice, @grid)
   claim heeds(@advice, @grid, @goal)
+  // An aimed helper never stays with a switch.
+  claim if @goal is not none { is_fresh(@advice, @grid, @goal) }
   claim if @goal is some(site) { facilities.is_waiting(@grid, site) }
   // While every home is lit, the helper offers no move.
   claim if @grid.is_all_lit() { @advice.line() is none }
@@ -165,7 +167,8 @@ pub fn Night.operate(edit self, line: Size) -> News {
   News { line, event }
 }
 
-pub fn Night.tick(edit self) -> News? {
+// While the night `is_by_hand`, a helper that isn't aimed stays with the switch that it suggests.
+pub fn Night.tick(edit self, is_by_hand: Bool = false) -> News? {
   claim @ticks == old @ticks + 1 and homes_have_aged(old @grid, @grid)
   claim @goal == old @goal
   claim @grid.lines.size == old @grid.lines.size
@@ -203,8 +206,18 @@ pub fn Night.tick(edit self) -> News? {
         == (if is_dark and not has_fuel { 1 } else { 0 })
   }
 
-  // The helper thinks afresh after a trip or a gust, and otherwise every two seconds.
-  claim if result is not none or @ticks % 20 == 0 { @advice == advise(@grid, goal: @goal) }
+  // It stays for as long as that switch is green, whatever else has happened.
+  spec may_stay = is_by_hand and old @goal is none
+  claim if may_stay and is_still_green(old @advice, @grid) {
+    @advice is :close(_) and @advice.line() == old @advice.line()
+  }
+
+  // Otherwise it chooses its switch afresh at every tick. It thinks afresh about the rest after a
+  // trip or a gust, and every two seconds.
+  claim if not (may_stay and is_still_green(old @advice, @grid)) {
+    is_fresh(@advice, @grid, @goal)
+      and if result is not none or @ticks % 20 == 0 { @advice == advise(@grid, goal: @goal) }
+  }
 
   is_any_dark = @grid.dark_homes() > 0
   @ticks += 1
@@ -220,6 +233,11 @@ pub fn Night.tick(edit self) -> News? {
   prove if @goal is some(site) { facilities.is_waiting(@grid, site) }
   prove if news is none { @grid.is_all_lit() == old @grid.is_all_lit() }
   prove if news is none { @grid.openings == old @grid.openings }
+  if is_by_hand and @goal is none and @advice.renewed(@grid) is some(suggestion) {
+    @advice = :close(suggestion)
+    return news
+  }
+
   is_due = news is not none or @ticks % ticks_between_remedies == 0
   known: Remedy? = if not is_due and @advice is :remedy(remedy) and not remedy.has_lapsed(@grid) {
     remedy

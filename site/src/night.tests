@@ -1,5 +1,6 @@
+import ./helper { Suggestion }
 import ./pilot { Pilot }
-import ./samples { east_breaker, east_feeder, sample, tie, west_breaker, west_feeder }
+import ./samples { east_breaker, east_feeder, sample, spur, tie, west_breaker, west_feeder }
 import ./viewer
 
 // Does as the helper says, and checks the grid after every tick.
@@ -25,10 +26,10 @@ test "the helper lights every home, and never warms a line" {
 }
 
 // Takes eight seconds over each piece of advice, which is longer than the helper plans for.
-fn follow_slowly(seed: u32) -> Night {
+fn follow_slowly(seed: u32, is_by_hand: Bool) -> Night {
   var night = Night(Town(seed), seed), waited = 0
   while not night.is_over() and night.ticks < 8000 {
-    _ = night.tick()
+    _ = night.tick(is_by_hand: is_by_hand)
     waited = if night.advice.line() is none { 0 } else { waited + 1 }
     if waited == 80 and night.advice.line() is some(line) {
       _ = night.operate(line)
@@ -41,7 +42,7 @@ fn follow_slowly(seed: u32) -> Night {
 
 test "a slow player who follows the helper lights every home too" {
   set_time_limit(4m)
-  expect follow_slowly(each(217, 265)).is_over()
+  expect follow_slowly(each(217, 265), each(false, true)).is_over()
 }
 
 test "a night begins mostly dark, with faults to cut and one substation out" {
@@ -232,4 +233,56 @@ test "unaimed, the helper keeps all three places going in just 4 of 40 towns" {
 test "aimed, it wins all 40 with no trip, and keeps all three going in at least 30" {
   set_time_limit(8m)
   expect List.filled_by(40, seed => u32(seed)).count(seed => keeps_all_going(seed, true)) >= 30
+}
+
+fn night_on(grid: Grid) -> Night {
+  Night { grid, advice: advise(grid), gusts: Gusts(random.new(1)) }
+}
+
+test "by hand, the helper stays with a small switch when a larger one comes within reach" {
+  // The tie's 200 homes are too many for the breaker, until the first 100 have settled a little.
+  var by_hand = night_on(sample(55, [west_breaker, west_feeder])), at_work = copy by_hand
+  for _ in 0..40 {
+    _ = by_hand.tick(is_by_hand: true)
+    _ = at_work.tick()
+    expect by_hand.advice is :close(Suggestion { line, homes: 50, .. }) and line == spur
+  }
+
+  expect at_work.advice.line() == tie
+}
+
+test "it lets go of a switch in the tick that its homes grow too cold to fit" {
+  // The breaker has 320 kW to spare, and after 400 ticks the tie's 200 homes want 1,600 watts each.
+  var night = night_on(sample(0, [west_breaker, west_feeder]))
+  for _ in 0..400 { _ = night.tick(is_by_hand: true) }
+  expect night.advice == :close(Suggestion { line: tie, homes: 200, peak_percent: 100 })
+
+  _ = night.tick(is_by_hand: true)
+  expect night.advice.line() == spur
+}
+
+test "it lets go of a switch whose power a gust has taken, and stays with the next" {
+  var night = Night(Town(5), 5)
+  first = night.advice.line() else panic("a night begins with a suggestion")
+  while night.tick(is_by_hand: true)?.event != :fell { expect night.advice.line() == first }
+
+  ends = night.grid.wiring.ends[first]
+  expect not night.grid.wiring.is_lit(ends.a) and not night.grid.wiring.is_lit(ends.b)
+  expect night.advice == advise(night.grid)
+  next = night.advice.line() else panic("another switch is safe")
+  expect next != first
+  for _ in 0..200 {
+    expect night.tick(is_by_hand: true) is none and night.advice.line() == next
+  }
+}
+
+test "it stays with a breaker that relights nobody" {
+  // The east breaker is overloaded by the first 300 homes' surge, so at first nothing else fits.
+  var night = night_on(sample(190, [east_breaker, east_feeder, tie]))
+  for _ in 0..100 {
+    expect night.tick(is_by_hand: true) is none
+    expect night.advice == :close(Suggestion { line: west_breaker, homes: 0, peak_percent: 0 })
+  }
+
+  expect advise(night.grid) is :close(Suggestion { homes: 50, .. })
 }

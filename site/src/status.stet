@@ -47,6 +47,13 @@ pub fn of_line(grid: Grid, line: Size) -> Status {
   if outcome.is_safe() { :ready(outcome) } else { :too_heavy(outcome) }
 }
 
+// Whether a switch is safe to close, and has power to pass on.
+pub spec fn is_green(grid: Grid, line: Size) -> Bool {
+  is_safe(grid, line)
+    and (grid.wiring.is_lit(grid.wiring.ends[line].a)
+      or grid.wiring.is_lit(grid.wiring.ends[line].b))
+}
+
 // A safe switch that has power is always green, and no other is.
 pub proof fn green_is_safe(status: Status, grid: Grid, line: Size) {
   require is_true_of(status, grid, line)
