@@ -95,6 +95,22 @@ pub fn Night.toggle_aim(edit self, kind: Kind) -> Bool {
   true
 }
 
+pub spec fn Night.is_same_but_for_advice(self, other: Night) -> Bool {
+  identical(@grid, other.grid)
+    and identical(@gusts, other.gusts)
+    and (@ticks, @trips, @goal) == (other.ticks, other.trips, other.goal)
+    and @facilities == other.facilities
+}
+
+// Stops staying with a switch. Advice to cut, open or wait is left to change when it's due, since a
+// helper that's set to work would otherwise make its moves at other times.
+pub fn Night.choose_afresh(edit self) {
+  claim is_fresh(@advice, @grid, @goal) and @is_same_but_for_advice(old self)
+  claim if old @advice is not :close(_) { identical(self, old self) }
+
+  if @advice is :close(_) { @advice = advise(@grid, goal: @goal) }
+}
+
 // Cuts the line if it's damaged, and otherwise throws its switch.
 pub fn Night.operate(edit self, line: Size) -> News {
   require line < @grid.lines.size

@@ -1,4 +1,5 @@
 // A town, its night, and what the eye needs besides. The page passes it time and taps.
+import ./advice { is_fresh, is_still_green }
 import ./facilities { Kind }
 import ./grid { Grid, is_within_ratings, load }
 import ./night { News, Night }
@@ -34,6 +35,8 @@ pub type World {
 }
   // What's shown is never behind the grid.
   claim are_current(@loads, @statuses, @night.grid) and @wave.shows(@night.grid.wiring)
+  // A helper at work never stays with a switch.
+  claim if @pilot is not none { is_fresh(@night.advice, @night.grid, @night.goal) }
   // The rival began with the same night as the player, and has had just as long.
   claim @rival.start == Night(@town, @seed) and @rival.ticks == @night.ticks
 
@@ -81,7 +84,14 @@ pub fn World.advance(edit self, seconds: F32) -> List<News> {
 }
 
 fn World.tick(edit self, edit happened: List<News>) {
-  if @night.tick() is some(news) { happened.push(news) }
+  // A helper that's neither at work nor aimed stays with its switch for as long as that's green.
+  claim if old @pilot is none
+      and old @night.goal is none
+      and is_still_green(old @night.advice, @night.grid) {
+    @night.advice is :close(_) and @night.advice.line() == old @night.advice.line()
+  }
+
+  if @night.tick(is_by_hand: not @is_piloted()) is some(news) { happened.push(news) }
   if edit @pilot is some(pilot) and pilot.work(edit @night) is some(news) { happened.push(news) }
   (@loads, @statuses) = readings(@night.grid)
   @wave.follow(@night.grid.wiring, @town.layout, @time)
@@ -99,8 +109,13 @@ pub fn World.rival_night(self) -> read Night? {
 pub fn World.is_piloted(self) -> Bool { @pilot is not none }
 
 pub fn World.set_piloted(edit self, is_piloted: Bool) {
-  claim @has_been_played == old @has_been_played and identical(@night, old @night)
+  claim @has_been_played == old @has_been_played and @is_piloted() == is_piloted
 
+  // Only the switch that it suggests can change, and only as it's set to work.
+  claim @night.is_same_but_for_advice(old @night)
+  claim if not is_piloted or old @night.advice is not :close(_) { identical(@night, old @night) }
+
+  if is_piloted { @night.choose_afresh() }
   @pilot = if is_piloted { Pilot() } else { none }
 }
 

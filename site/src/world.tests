@@ -1,3 +1,4 @@
+import ./viewer { line_named }
 import ./words
 
 test "what's shown follows a tap at once, and then the surge as it settles" {
@@ -58,7 +59,15 @@ test "a player who beats the helper is told how many homes it has left" {
   var world = World(1)
   while not world.night.is_over() {
     expect world.time < 300
-    if world.night.advice.line() is some(line) { _ = world.operate(line) }
+
+    // This player spots a larger switch than the one that the helper is staying with.
+    best = if world.night.advice is :close(_) {
+      advice.advise(world.night.grid)
+    } else {
+      world.night.advice
+    }
+
+    if best.line() is some(line) { _ = world.operate(copy line) }
     _ = world.advance(0.1)
   }
 
@@ -190,4 +199,111 @@ test "choosing a place that's on the grid isn't a move" {
   _ = run_to(edit world, 400)
   world.toggle_aim(:care_home)
   expect not world.has_work_to_lose() and world.rival_night() is none
+}
+
+fn follow_advice(edit world: World) {
+  _ = world.operate(world.night.advice.line() else panic("the helper has a move to offer"))
+}
+
+// Town 1, with D pressed this many times before the first tick.
+fn after_presses(count: Int) -> World {
+  var world = World(1)
+  for _ in 0..count { follow_advice(edit world) }
+  world
+}
+
+fn lit_homes(world: World) -> Int { 5602 - world.night.grid.dark_homes() }
+
+const drovers_way = "The switch into Drovers Way would safely relight 130 homes."
+const fennel_court = "The switch into Fennel Court would safely relight 337 homes."
+
+test "with no move, the helper stays with its switch, through a gust too" {
+  var world = after_presses(3), lost = List<Text>()
+  expect lit_homes(world) == 1415
+  for tick in 0..=400 {
+    lost += run_to(edit world, tick)
+    expect said(world) == drovers_way
+  }
+
+  expect lost.size == 1
+}
+
+test "D closes the switch that it has stayed with, and it thinks afresh at once" {
+  var world = after_presses(3)
+  _ = run_to(edit world, 120)
+  follow_advice(edit world)
+  expect lit_homes(world) == 1545 and said(world) == fennel_court
+}
+
+test "meanwhile a larger switch turns green, and can be tapped" {
+  var world = after_presses(3)
+  _ = run_to(edit world, 120)
+  line = line_named("the line from Fennel Court to Cherry Walk")
+  expect world.statuses[line] is :ready(_)
+  expect words.card(world.night.grid, world.night.facilities, line, world.statuses[line]).title
+    == "Close to light 337 homes and the hospital"
+  expect world.operate(line).event == :closed and lit_homes(world) == 1752
+}
+
+test "a refused tap makes it think afresh" {
+  var world = after_presses(3)
+  _ = run_to(edit world, 120)
+  expect world.operate(line_named("Railyard substation’s breaker")).event == :refused(:being_mended)
+  expect said(world) == fennel_court
+}
+
+test "set to work, it thinks afresh at once, and closes the larger switch" {
+  var world = after_presses(3)
+  _ = run_to(edit world, 120)
+  stayed_with = world.night.advice.line() else panic("it names Drovers Way")
+  world.set_piloted(true)
+  expect said(world) == fennel_court and run_to(edit world, 133) == []
+  expect run_to(edit world, 134) == ["closed the line from Fennel Court to Cherry Walk"]
+  expect lit_homes(world) == 1752 and world.statuses[stayed_with] is not :closed
+}
+
+test "an aimed helper stays with nothing" {
+  var world = after_presses(3)
+  world.toggle_aim(:care_home)
+  for (tick, place) in [
+    (0, "Chapel Fields"), (5, "Chapel Fields"), (6, "Goose Green"), (40, "Goose Green"),
+    (41, "Linden Square"),
+  ] {
+    _ = run_to(edit world, tick)
+    expect said(world).starts_with("Aiming for the care home. The switch into {place} would")
+  }
+}
+
+test "advice to cut gives way to a switch to close, and the helper stays with that" {
+  var world = after_presses(7)
+  _ = run_to(edit world, 13)
+  expect lit_homes(world) == 1855
+  expect said(world) == "Cut the line from Fairground to Saddlers Row. It’s down."
+  for tick in 14..=60 {
+    _ = run_to(edit world, tick)
+    expect said(world) == "The switch into Chapel Fields would safely relight 88 homes."
+  }
+
+  follow_advice(edit world)
+  expect lit_homes(world) == 1943
+  expect said(world) == "The switch into Hatters Row would safely relight 220 homes."
+}
+
+test "taken over, it stays with the switch that it had, and its own score is as it was" {
+  set_time_limit(2m)
+  var world = at_work(1, [])
+  expect run_to(edit world, 42).size == 3
+  world.set_piloted(false)
+  for tick in 42..=100 {
+    _ = run_to(edit world, tick)
+    expect said(world) == drovers_way
+  }
+
+  // The player dawdles, so as to finish after the helper alone has.
+  _ = run_to(edit world, 250)
+  follow_advice(edit world)
+  play_out(edit world)
+  expect world.night.ticks > 1032 and world.rival.night.ticks == 1032
+  expect words.verdict(world.night, world.rival_night())
+    .ends_with("The helper alone made it 4 h 12 min.")
 }
