@@ -1,5 +1,5 @@
-import shading { direction, vec2 }
-import test_tabs { becomes_true, css, open_tab, wait }
+import shading { Vec2, direction, vec2 }
+import test_tabs { BrowserTab, becomes_true, css, open_tab, wait }
 import ./draw/scene { Scene }
 import ./draw/weather
 import ./viewer {
@@ -133,6 +133,11 @@ test "snowflakes are drawn over the fields" {
   expect on_flakes > beside * 3 / 2
 }
 
+fn has_ring(tab: BrowserTab, switch: Vec2) -> Bool {
+  ring = List.filled_by(8, k => color_of(tab, switch + direction(F32(k) * 0.785) * 22.7))
+  ring.all(color => brightness(color) > 480)
+}
+
 test "the helper's switch has a pale ring around it, and other green switches don't" {
   set_time_limit(8m)
   (tab, twin) = (open_town(), World(viewer.seed))
@@ -140,10 +145,39 @@ test "the helper's switch has a pale ring around it, and other green switches do
   draw_frame(tab)
   for line, state in twin.statuses {
     if state is not :ready(_) { continue }
-    switch = twin.town.layout.spans[line].switch
-    ring = List.filled_by(8, k => color_of(tab, switch + direction(F32(k) * 0.785) * 22.7))
-    expect ring.all(color => brightness(color) > 480) == (twin.night.advice.line() == line)
+    expect has_ring(tab, twin.town.layout.spans[line].switch) == (twin.night.advice.line() == line)
   }
+}
+
+const drovers_way: List<Text> = ["The switch into Drovers Way would safely relight 130 homes."]
+const fennel_court: List<Text> = ["The switch into Fennel Court would safely relight 337 homes."]
+
+test "the ring, the words and the button stay with one switch, though a larger one turns green" {
+  set_time_limit(8m)
+  tab = open_town()
+  var twin = World(viewer.seed)
+  for _ in 0..3 {
+    tab.press("d")
+    _ = twin.operate(twin.night.advice.line() else panic("the helper has something to do"))
+  }
+
+  spans = twin.town.layout.spans
+  suggested = spans[twin.night.advice.line() else panic("it names Drovers Way")].switch
+  larger = spans[viewer.line_named("the line from Fennel Court to Cherry Walk")].switch
+  wait(12s)
+  draw_frame(tab)
+  expect tab.texts(css(".hint")) == drovers_way
+  expect has_ring(tab, suggested) and not has_ring(tab, larger)
+  badge = badge_color(tab, larger)
+  expect badge.g > badge.r + 80
+
+  // A switch flashes as it closes, which would pass for a ring.
+  tab.click("Close it")
+  wait(1600ms)
+  draw_frame(tab)
+  expect tab.texts(css(".count")) == ["1,545 of 5,602 homes lit"]
+  expect tab.texts(css(".hint")) == fennel_court
+  expect has_ring(tab, larger) and not has_ring(tab, suggested)
 }
 
 test "a switch turns from green to amber once the surges ahead of it leave no room" {
