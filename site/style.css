@@ -149,6 +149,7 @@ dialog { background: #0e172e; border-color: #2b3858; }
   .facility .sign { --sign-side: 1rem; position: absolute; top: 0.2rem; right: 0.3rem; }
   .where > *, .state > * { display: block; }
   .state > :last-child { font-weight: 400; }
-  .help { font-size: 0.8rem; }
+  .help { font-size: 0.8rem; padding: 1rem; }
+  .help > * + * { margin-top: 0.7rem; }
   .toasts { --toasts-inset: auto 0.75rem 14rem auto; }
 }

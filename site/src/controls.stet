@@ -103,6 +103,10 @@ view Help() {
         <li><MarkPicture mark={mark}/>{words.meaning(mark)}</li>
       }
     </ul>
+    <p>
+      "Unless it’s aimed or at work, the helper stays with the switch that it suggests until your "
+      "next move, so long as that switch is still green."
+    </p>
     <FacilityHelp/>
     <p>"Drag to look around, and scroll or pinch to zoom."</p>
     <shortcuts.Sheet class="wide-only" commands={commands()}/>

@@ -274,3 +274,39 @@ test "the help explains the places, their keys and their signs, on a phone too" 
     "Without power",
   ]
 }
+
+test "looking around doesn't change the helper's mind, and setting it to work does at once" {
+  set_time_limit(8m)
+  tab = open_town()
+  drovers_way: List<Text> = ["The switch into Drovers Way would safely relight 130 homes."]
+  for _ in 0..3 { tab.press("d") }
+  wait(5s)
+  expect tab.texts(css(".hint")) == drovers_way
+
+  wait(7s)
+  point_at(
+    tab,
+    Town(viewer.seed).layout.spans[
+      viewer.line_named("the line from Fennel Court to Cherry Walk")
+    ].switch,
+  )
+  expect tab.texts(css(".switch-card b")) == ["Close to light 337 homes and the hospital"]
+  for how in [Touch.drag, :scroll, :read_help] { touch(tab, how) }
+  for key in ["up", "left", "+"] { tab.press(key) }
+  expect tab.texts(css(".hint")) == drovers_way
+
+  tab.press("a")
+  expect tab.texts(css(".hint")) == ["The switch into Fennel Court would safely relight 337 homes."]
+  wait(1600ms)
+  expect tab.texts(css(".count")) == ["1,752 of 5,602 homes lit"]
+}
+
+test "the help says that the helper stays with its switch, and still fits a phone" {
+  set_time_limit(8m)
+  tab = open_town()
+  tab.resize(390, 800)
+  tab.click("How to play")
+  expect tab.has_text(css(".help"), "stays with the switch that it suggests until your next move")
+  button = tab.bounding_box(css(".help > button"))
+  expect not tab.bounding_boxes(css(".help > p")).any(paragraph => paragraph.overlaps(button))
+}
