@@ -20,13 +20,13 @@ pub fn Advice.line(self) -> Size? {
   }
 }
 
-// It says to close a switch only while some home is dark. That switch is safe, and would relight as
-// many homes as it says. If it names none, no safe switch would relight any, and its remedy is true
-// of the grid. An aimed step has to be as safe and as true.
+// It says to close a switch only while some home is dark. That switch is green, and would relight
+// as many homes as it says. If it names none, no safe switch would relight any, and its remedy is
+// true of the grid. An aimed step has to be as safe and as true.
 pub spec fn is_sound(advice: Advice, grid: Grid) -> Bool {
   match advice {
     :close(suggestion) => not grid.is_all_lit()
-      and is_safe(grid, suggestion.line)
+      and status.is_green(grid, suggestion.line)
       and homes_relit(grid, suggestion.line) == suggestion.homes
     :remedy(remedy) => remedy.is_true_of(grid) and none_relights_more(grid, 0)
     :aimed(step) => not grid.is_all_lit() and step.is_true_of(grid)

@@ -81,6 +81,7 @@ pub fn Night.toggle_aim(edit self, kind: Kind) -> Bool {
   spec chosen = old @facility(kind).site
   claim result == not @grid.wiring.is_lit(chosen)
   claim if not result { identical(self, old self) }
+  claim if result { @advice == advise(@grid, goal: @goal) }
   claim if result {
     if old @goal == chosen { @goal is none } else { @goal == chosen }
   }
@@ -114,7 +115,7 @@ pub fn Night.choose_afresh(edit self) {
 // Cuts the line if it's damaged, and otherwise throws its switch.
 pub fn Night.operate(edit self, line: Size) -> News {
   require line < @grid.lines.size
-  claim @advice == advise(@grid, goal: @goal)
+  claim @advice == advise(@grid, goal: @goal) and is_fresh(@advice, @grid, @goal)
   claim result.line == line and @ticks == old @ticks and @trips == old @trips
   claim @grid.homes == old @grid.homes and @grid.lines.size == old @grid.lines.size
   claim @facilities == old @facilities

@@ -1,4 +1,5 @@
 // Does as the helper says, slowly enough to be watched.
+import ./advice { is_fresh }
 import ./grid { is_within_ratings }
 import ./night { News, Night }
 
@@ -14,6 +15,10 @@ pub fn Pilot.work(edit self, edit night: Night) -> News? {
   claim night.ticks == old night.ticks and night.trips == old night.trips
   claim night.grid.homes == old night.grid.homes
   claim night.goal is none or night.goal == old night.goal
+  claim if is_fresh(old night.advice, old night.grid, old night.goal) {
+    is_fresh(night.advice, night.grid, night.goal)
+  }
+
   claim if result is some(news) {
     old night.advice.line() == news.line
   } else {

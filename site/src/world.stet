@@ -92,7 +92,9 @@ fn World.tick(edit self, edit happened: List<News>) {
   }
 
   if @night.tick(is_by_hand: not @is_piloted()) is some(news) { happened.push(news) }
+  prove if @pilot is not none { is_fresh(@night.advice, @night.grid, @night.goal) }
   if edit @pilot is some(pilot) and pilot.work(edit @night) is some(news) { happened.push(news) }
+  prove if @pilot is not none { is_fresh(@night.advice, @night.grid, @night.goal) }
   (@loads, @statuses) = readings(@night.grid)
   @wave.follow(@night.grid.wiring, @town.layout, @time)
   @rival.tick()
@@ -135,7 +137,7 @@ pub fn World.is_ready_for_encore(self) -> Bool {
 }
 
 pub fn World.operate(edit self, line: Size) -> News {
-  claim @has_been_played
+  claim @has_been_played and is_fresh(@night.advice, @night.grid, @night.goal)
 
   @has_been_played = true
   news = @night.operate(line)
