@@ -84,6 +84,8 @@ pub fn World.advance(edit self, seconds: F32) -> List<News> {
 }
 
 fn World.tick(edit self, edit happened: List<News>) {
+  claim if old @night.is_over() { @night.is_over() }
+
   // A helper that's neither at work nor aimed stays with its switch for as long as that's green.
   claim if old @pilot is none
       and old @night.goal is none
