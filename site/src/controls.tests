@@ -310,3 +310,24 @@ test "the help says that the helper stays with its switch, and still fits a phon
   button = tab.bounding_box(css(".help > button"))
   expect not tab.bounding_boxes(css(".help > p")).any(paragraph => paragraph.overlaps(button))
 }
+
+test "the help's way back stays in sight and covers no words, and every key can be scrolled to" {
+  set_time_limit(8m)
+  tab = open_town(window: (1280, 800))
+  tab.click("How to play")
+
+  // Words show only within the element that scrolls them.
+  scroller = css(":has(> dl.shortcuts)")
+  var seen = Set<Int>()
+  for _ in 0..4 {
+    (button, shown) = (tab.bounding_box("Back to the town"), tab.bounding_box(scroller))
+    expect viewer.is_in_window(tab, button) and not shown.overlaps(button)
+    for at, key in tab.bounding_boxes(css(".help dd")) {
+      if viewer.is_inside(key, shown) { _ = seen.add(at) }
+    }
+
+    tab.scroll_by(scroller, 0, 100)
+  }
+
+  expect seen.size == commands().size
+}

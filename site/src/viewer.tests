@@ -1,6 +1,6 @@
 // What the page's tests share: a small window on one known town, and ways to look at places in it.
 import shading { Vec2, vec2 }
-import test_tabs { BrowserTab, TestColor, css, open_blank_tab, wait }
+import test_tabs { BoundingBox, BrowserTab, TestColor, css, open_blank_tab, wait }
 import ./camera { Camera }
 import ./town { Town }
 import ./words
@@ -10,10 +10,10 @@ const width = 900
 const height = 572
 
 // The GPU is drawn in software, which is slow, so it draws only when a test wants to look.
-pub fn open_town(address: Str = "/?town={seed}") -> BrowserTab {
+pub fn open_town(address: Str = "/?town={seed}", window: (Int, Int) = (width, height)) -> BrowserTab {
   tab = open_blank_tab()
   tab.add_gpu()
-  tab.resize(width, height)
+  tab.resize(window.0, window.1)
   tab.set_frame_rate(5)
   tab.visit(address)
   tab.set_gpu_drawing(false)
@@ -88,4 +88,15 @@ pub fn tap(tab: BrowserTab, at: Vec2) {
 pub fn badge_color(tab: BrowserTab, switch: Vec2) -> TestColor {
   places = List.filled_by(5, k => switch + vec2(3, -11.5 - F32(k)))
   color_of(tab, places[brightest(tab, places)])
+}
+
+pub fn is_inside(box: BoundingBox, outer: BoundingBox) -> Bool {
+  outer.x <= box.x
+    and box.x + box.width <= outer.x + outer.width
+    and outer.y <= box.y
+    and box.y + box.height <= outer.y + outer.height
+}
+
+pub fn is_in_window(tab: BrowserTab, box: BoundingBox) -> Bool {
+  is_inside(box, tab.bounding_box(css("canvas")))
 }
