@@ -11,13 +11,21 @@ const types = { ".html": "text/html", ".js": "text/javascript", ".css": "text/cs
 
 // This runs in the page. The GPU draws nothing, and there are frames only while `pass` runs.
 function holdFrames() {
-  GPUQueue.prototype.submit = () => {};
+  GPUCommandEncoder.prototype.beginRenderPass = () => new Proxy({}, { get: () => () => {} });
+  GPUCanvasContext.prototype.configure = function ({ device, format, viewFormats }) {
+    const unseen = device.createTexture({ size: [1, 1], format, viewFormats, usage: GPUTextureUsage.RENDER_ATTACHMENT });
+    this.getCurrentTexture = () => unseen;
+  };
+
   let waiting = [], now = 0;
   const pause = () => new Promise(resume => setTimeout(resume));
   window.requestAnimationFrame = callback => waiting.push(callback);
   window.pass = async seconds => {
     for (let frame = 0; frame < seconds * 5; frame++) {
-      while (waiting.length === 0) await pause();
+      for (const asked = Date.now(); waiting.length === 0; await pause()) {
+        if (Date.now() - asked > 60_000) throw Error("the page has stopped asking for frames");
+      }
+
       now += 200;
       for (const callback of waiting.splice(0)) callback(now);
       await pause();
