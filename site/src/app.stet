@@ -101,10 +101,10 @@ view Page() {
       <panels.SubstationLabels/>
       <signs.MapSigns/>
       if session.hovered is some(line) { <panels.SwitchCard line={line}/> }
-      <panels.Legend/>
-      <panels.Progress/>
-      <controls.Toolbar/>
-      <div class="dock">
+      <div class="panels">
+        <panels.Legend/>
+        <panels.Progress/>
+        <controls.Toolbar/>
         <signs.FacilityList/>
         if session.world.night.is_over() { <panels.Finale/> } else { <panels.Helper/> }
       </div>

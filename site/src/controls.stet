@@ -92,24 +92,26 @@ pub view Toolbar() {
 
 view Help() {
   <dialog.Dialog class="help" aria-label="How to play" on.close={@is_reading_help = false}>
-    <h2 tabindex="-1" autofocus>"Bring the lights back"</h2>
-    <p>
-      "An ice storm has blacked out the town. Tap switches to carry power outward from the "
-      "substations. When a street wakes, all its heaters start at once, and the longer it was dark "
-      "the harder they pull. Give each surge time to settle, or a line will trip."
-    </p>
-    <ul class="key">
-      for mark in Mark.all {
-        <li><MarkPicture mark={mark}/>{words.meaning(mark)}</li>
-      }
-    </ul>
-    <p>
-      "Unless it’s aimed or at work, the helper stays with the switch that it suggests until your "
-      "next move, so long as that switch is still green."
-    </p>
-    <FacilityHelp/>
-    <p>"Drag to look around, and scroll or pinch to zoom."</p>
-    <shortcuts.Sheet class="wide-only" commands={commands()}/>
+    <div class="help-text">
+      <h2 tabindex="-1" autofocus>"Bring the lights back"</h2>
+      <p>
+        "An ice storm has blacked out the town. Tap switches to carry power outward from the "
+        "substations. When a street wakes, all its heaters start at once, and the longer it was dark "
+        "the harder they pull. Give each surge time to settle, or a line will trip."
+      </p>
+      <ul class="key">
+        for mark in Mark.all {
+          <li><MarkPicture mark={mark}/>{words.meaning(mark)}</li>
+        }
+      </ul>
+      <p>
+        "Unless it’s aimed or at work, the helper stays with the switch that it suggests until your "
+        "next move, so long as that switch is still green."
+      </p>
+      <FacilityHelp/>
+      <p>"Drag to look around, and scroll or pinch to zoom."</p>
+      <shortcuts.Sheet class="wide-only" commands={commands()}/>
+    </div>
     <button class="primary" on.click={@is_reading_help = false}>"Back to the town"</button>
   </dialog.Dialog>
 }

@@ -308,7 +308,7 @@ test "the help says that the helper stays with its switch, and still fits a phon
   tab.click("How to play")
   expect tab.has_text(css(".help"), "stays with the switch that it suggests until your next move")
   button = tab.bounding_box(css(".help > button"))
-  expect not tab.bounding_boxes(css(".help > p")).any(paragraph => paragraph.overlaps(button))
+  expect not tab.bounding_boxes(css(".help p")).any(paragraph => paragraph.overlaps(button))
 }
 
 test "the help's way back stays in sight and covers no words, and every key can be scrolled to" {

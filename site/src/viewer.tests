@@ -10,7 +10,10 @@ const width = 900
 const height = 572
 
 // The GPU is drawn in software, which is slow, so it draws only when a test wants to look.
-pub fn open_town(address: Str = "/?town={seed}", window: (Int, Int) = (width, height)) -> BrowserTab {
+pub fn open_town(
+  address: Str = "/?town={seed}",
+  window: (Int, Int) = (width, height),
+) -> BrowserTab {
   tab = open_blank_tab()
   tab.add_gpu()
   tab.resize(window.0, window.1)
