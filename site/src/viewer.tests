@@ -4,6 +4,7 @@ import test_tabs { BoundingBox, BrowserTab, TestColor, css, open_blank_tab, wait
 import ./camera { Camera }
 import ./town { Town }
 import ./words
+import ./world { World }
 
 pub const seed = 1
 const width = 900
@@ -102,4 +103,48 @@ pub fn is_inside(box: BoundingBox, outer: BoundingBox) -> Bool {
 
 pub fn is_in_window(tab: BrowserTab, box: BoundingBox) -> Bool {
   is_inside(box, tab.bounding_box(css("canvas")))
+}
+
+pub fn middle(box: BoundingBox) -> Vec2 {
+  vec2(F32(box.x + box.width / 2), F32(box.y + box.height / 2))
+}
+
+// The box around a switch's ring at its widest, wherever the map has gone. Two of the places' signs
+// show where that is. `twin` is the same town as the page's.
+pub fn ring_of(tab: BrowserTab, twin: World, line: Size) -> BoundingBox {
+  signs = tab.bounding_boxes(css(".map-sign")).map(middle)
+  sites = twin.night.facilities.map(facility => twin.town.layout.sites[facility.site].at)
+  scale = (signs[1] - signs[0]).length() / (sites[1] - sites[0]).length()
+  radius = 33 * scale.pow(0.35)
+  corner = signs[0] + (twin.town.layout.spans[line].switch - sites[0]) * scale - radius
+  BoundingBox { x: F64(corner.x), y: F64(corner.y), width: F64(radius * 2), height: F64(radius * 2) }
+}
+
+// The ring of the switch that the helper names, which has to be the one that its twin does.
+pub fn helpers_ring(tab: BrowserTab, twin: World) -> BoundingBox {
+  expect tab.texts(css(".hint")) == [words.helper_says(twin.night, twin.town.layout).text]
+  ring_of(tab, twin, twin.night.advice.line() else panic("the helper names a switch"))
+}
+
+// Lets the same time pass for the page and its twin.
+pub fn wait_with(edit twin: World, seconds: Int) {
+  wait(1s * seconds)
+  for _ in 0..seconds * 5 { _ = twin.advance(0.2) }
+}
+
+pub fn follow_advice(edit twin: World) {
+  _ = twin.operate(twin.night.advice.line() else panic("the helper names a switch"))
+}
+
+pub const panels = ".progress, .toolbar, .legend, .facilities, .helper"
+
+// Whether it's wholly in the window, with no panel over any of it.
+pub fn is_in_the_clear(tab: BrowserTab, box: BoundingBox) -> Bool {
+  is_in_window(tab, box) and not tab.bounding_boxes(css(panels)).any(panel => panel.overlaps(box))
+}
+
+// The step fails if anything but the map would take the finger.
+pub fn touch_map(tab: BrowserTab, pixel: Vec2) {
+  tab.finger_down(css("canvas"), F64(pixel.x), F64(pixel.y))
+  tab.finger_up()
 }
