@@ -76,11 +76,34 @@ function faultsOf(selector) {
 
 const faults = [];
 
+const describe = screen => `at ${screen.width} by ${screen.height}, font ${screen.font}`;
+
 async function inspect(tab, state, selector, some = screens) {
   for (const screen of some) {
     await tab.show(screen);
     const found = await tab.run(faultsOf, selector);
-    if (found.length > 0) faults.push(`${state}, at ${screen.width} by ${screen.height}, font ${screen.font}: ${found[0]}`);
+    if (found.length > 0) faults.push(`${state}, ${describe(screen)}: ${found[0]}`);
+  }
+}
+
+const overlap = (a, b) => a.left < b.right && b.left < a.right && a.top < b.bottom && b.top < a.bottom;
+
+// Aims at each place, and takes the arrows round the town's edge.
+async function lookAround(tab, screen) {
+  await tab.show(screen);
+  await tab.visit("/?town=2");
+  const steps = ["hospital", "waterworks", "care_home"].map((kind, at) => [`${at + 1}`, `.map-sign [data-kind=${kind}]`]);
+  for (const [way, presses] of [["Left", 14], ["Up", 8], ["Right", 14], ["Down", 8], ["Left", 14]]) {
+    steps.push(...Array(presses).fill([`Arrow${way}`, ".chosen"]));
+  }
+
+  for (const [key, selector] of steps) {
+    await tab.press(key);
+    await tab.wait(0.2);
+    const [mark] = await tab.boxes(selector);
+    const cover = (await tab.boxes(panels)).find(panel => overlap(panel, mark));
+    const isInWindow = mark.left >= 0 && mark.top >= 0 && mark.right <= screen.width && mark.bottom <= screen.height;
+    if (cover || !isInWindow) faults.push(`after ${key}, ${describe(screen)}: ${selector} is hidden`);
   }
 }
 
@@ -94,6 +117,8 @@ await withTab(async tab => {
     if (!said.startsWith("896 of 5,602 homes lit. Aiming for the care home.")) faults.push(`a click on the care home: ${said}`);
     await inspect(tab, "aimed", panels, [screen]);
   }
+
+  for (const width of [1024, 1366]) await lookAround(tab, { width, height: 650, font: 24 });
 
   await tab.visit("/?town=1");
   await inspect(tab, "at first", panels);
