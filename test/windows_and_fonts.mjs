@@ -1,5 +1,5 @@
 #!/usr/bin/env node
-// Nothing lies over anything else, in any window and at any font size that README.md allows.
+// Nothing lies over anything else, in the windows and at the font sizes that README.md allows.
 import assert from "node:assert/strict";
 import { withTab } from "./support/chromium.mjs";
 
@@ -24,6 +24,11 @@ for (let drawn = 0; drawn < 10; drawn++) {
     { width: between(1024, 2000), height: between(650, 1100), font: between(17, 24) },
   );
 }
+
+const tours = [
+  [360, 640, 16], [640, 360, 16], [667, 375, 16], [844, 390, 16], [768, 1024, 16], [1280, 720, 16],
+  [1024, 650, 24], [1366, 650, 24],
+].map(([width, height, font]) => ({ width, height, font }));
 
 // The most that the page can say in each place.
 const longestHint = {
@@ -88,10 +93,18 @@ async function inspect(tab, state, selector, some = screens) {
 
 const overlap = (a, b) => a.left < b.right && b.left < a.right && a.top < b.bottom && b.top < a.bottom;
 
-// Aims at each place, and takes the arrows round the town's edge.
-async function lookAround(tab, screen) {
+async function expectInTheClear(tab, selector, screen, after) {
+  await tab.wait(0.2);
+  const [mark] = await tab.boxes(selector);
+  const isCovered = (await tab.boxes(panels)).some(panel => overlap(panel, mark));
+  const isInWindow = mark.left >= 0 && mark.top >= 0 && mark.right <= screen.width && mark.bottom <= screen.height;
+  if (isCovered || !isInWindow) faults.push(`after ${after}, ${describe(screen)}: ${selector} is hidden`);
+}
+
+// Aims at each place, takes the arrows round the town's edge, and then changes the window.
+async function lookAround(tab, town, screen, next) {
   await tab.show(screen);
-  await tab.visit("/?town=2");
+  await tab.visit(`/?town=${town}`);
   const steps = ["hospital", "waterworks", "care_home"].map((kind, at) => [`${at + 1}`, `.map-sign [data-kind=${kind}]`]);
   for (const [way, presses] of [["Left", 14], ["Up", 8], ["Right", 14], ["Down", 8], ["Left", 14]]) {
     steps.push(...Array(presses).fill([`Arrow${way}`, ".chosen"]));
@@ -99,12 +112,11 @@ async function lookAround(tab, screen) {
 
   for (const [key, selector] of steps) {
     await tab.press(key);
-    await tab.wait(0.2);
-    const [mark] = await tab.boxes(selector);
-    const cover = (await tab.boxes(panels)).find(panel => overlap(panel, mark));
-    const isInWindow = mark.left >= 0 && mark.top >= 0 && mark.right <= screen.width && mark.bottom <= screen.height;
-    if (cover || !isInWindow) faults.push(`after ${key}, ${describe(screen)}: ${selector} is hidden`);
+    await expectInTheClear(tab, selector, screen, key);
   }
+
+  await tab.show(next);
+  await expectInTheClear(tab, ".chosen", next, "a change of window");
 }
 
 await withTab(async tab => {
@@ -118,7 +130,7 @@ await withTab(async tab => {
     await inspect(tab, "aimed", panels, [screen]);
   }
 
-  for (const width of [1024, 1366]) await lookAround(tab, { width, height: 650, font: 24 });
+  for (const [town, screen] of tours.entries()) await lookAround(tab, town, screen, tours.at(town - 1));
 
   await tab.visit("/?town=1");
   await inspect(tab, "at first", panels);

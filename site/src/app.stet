@@ -54,7 +54,7 @@ task animate {
     // A hidden tab gets no frames, so the gap is limited.
     seconds = F32(min(now - last_frame, 250.0) / 1000)
     is_paused = controls.is_reading_help or session.is_asking
-    session.advance(if is_paused { 0 } else { seconds }, window_size)
+    session.advance(if is_paused { 0 } else { seconds }, window_size, panels.measure())
     last_frame = now
     picture.draw(canvas, scenery, session.world, session.lens, session.shown)
   }

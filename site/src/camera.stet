@@ -2,14 +2,26 @@
 import shading { Camera2d, Vec2, vec2 }
 import extra/gestures { Motion }
 import ./layout
+import ./room { Area }
 
 const most_scale: F32 = 6
 
-// The helper's panel lies over this many CSS pixels at the bottom of the window.
+// The town is fitted above this many CSS pixels at the bottom of the window, for the helper's
+// panel.
 const panel_height: F32 = 72
 
-// The other panels lie within this many of the window's corners.
+// A place that's aimed at isn't left within this many of the window's corners.
 const corner_size = vec2(270, 175)
+
+// The town's edge can be dragged this many into the window.
+const usual_slack = vec2(120, 120)
+
+// What's brought into view is kept clear for the first of these radii that there's room for, in a
+// symbol's units. They hold the helper's ring at its widest, and its steady part or a place's sign.
+const clear_radii: List<F32> = [33, 17]
+
+// This many CSS pixels are kept clear beyond that, for the panels' shadows.
+const clear_margin: F32 = 8
 
 // The part of a window that the town is fitted to and centered in.
 fn stage(window: Vec2) -> Vec2 { vec2(window.x, max(window.y - panel_height, window.y / 2)) }
@@ -36,6 +48,7 @@ pub fn Camera.resize(edit self, window: Vec2) {
     self = Camera(window)
   } else {
     @window = window
+    @look_at(@center)
     @follow(Motion { x: 0, y: 0 })
   }
 }
@@ -55,37 +68,73 @@ pub fn Camera.rectangle(self) -> Camera2d {
 pub fn Camera.follow(edit self, motion: Motion) {
   now_at = vec2(F32(motion.x), F32(motion.y))
   held = @to_town(now_at - vec2(F32(motion.dx), F32(motion.dy)))
+
+  // Clearing a panel may have taken the town further than a drag can, and it mustn't jump back.
+  slack = usual_slack.max((@center.abs() - @reach()) * @scale)
   @scale =
     (@scale * F32(motion.scale)).clamp(min(whole_town_scale(@window), most_scale), most_scale)
-  @look_at(held - (now_at - stage(@window) / 2) / @scale)
+  @look_at(held - (now_at - stage(@window) / 2) / @scale, slack: slack)
 }
 
-pub fn Camera.glide_toward(edit self, at: Vec2, seconds: F32) {
-  @look_at(@center.mix(@center_showing(at), 1 - (-seconds * 3).exp()))
+// With no place to show, it only goes back to the whole town, if that fits.
+pub fn Camera.glide_toward(edit self, place: Vec2?, panels: [Area], seconds: F32) {
+  from = copy @center
+  if place is some(at) {
+    @bring_into_view(at, panels)
+  } else if @fits_whole_town() {
+    @center = Vec2.zero()
+  }
+
+  @center = from.mix(@center, 1 - (-seconds * 3).exp())
 }
 
-pub fn Camera.bring_into_view(edit self, at: Vec2) { @look_at(@center_showing(at)) }
+pub fn Camera.bring_into_view(edit self, at: Vec2, panels: [Area]) {
+  @look_at(@center_showing(at))
+  @keep_clear(at, panels)
+}
+
+// Moves as little as it can, to have a switch or a sign in the window and clear of the panels. It
+// stays put in a window that has no room.
+pub fn Camera.keep_clear(edit self, at: Vec2, panels: [Area]) {
+  for radius in clear_radii {
+    half = vec2(1, 1) * (radius * @symbol_size() * @scale + clear_margin)
+    wanted = Area.covering(@to_window(at) - half, half * 2)
+    found = room.nearest_clear(wanted, @area(), panels) else continue
+    @center -= vec2(F32(found.left - wanted.left), F32(found.top - wanted.top)) / @scale
+    return
+  }
+}
+
+pub fn Camera.area(self) -> Area { Area.covering(Vec2.zero(), @window - 1) }
+
+fn Camera.fits_whole_town(self) -> Bool { @scale <= whole_town_scale(@window) }
 
 // Brings a place as near to the middle as the town's edge allows. If all of the town fits, it's
 // shown whole instead, unless that would leave the place in a corner.
-pub fn Camera.center_on(edit self, at: Vec2) {
+pub fn Camera.center_on(edit self, at: Vec2, panels: [Area]) {
   @center = Vec2.zero()
   pixel = @to_window(at)
   inset = pixel.min(@window - pixel)
   is_in_corner = inset.x < corner_size.x and inset.y < corner_size.y
-  if @scale > whole_town_scale(@window) or is_in_corner { @look_at(at) }
+  if not @fits_whole_town() or is_in_corner { @look_at(at) }
+  @keep_clear(at, panels)
 }
 
 // The nearest center that puts a place in the middle half of the stage, or the town's own if all of
 // it fits.
 fn Camera.center_showing(self, at: Vec2) -> Vec2 {
-  if @scale <= whole_town_scale(@window) { return Vec2.zero() }
+  if @fits_whole_town() { return Vec2.zero() }
   slack = stage(@window) / @scale / 4
   @center.min(at + slack).max(at - slack)
 }
 
-fn Camera.look_at(edit self, at: Vec2) {
-  reach = (layout.size / 2 - stage(@window) / @scale / 2).max(Vec2.zero()) + 120 / @scale
+// How far the center can go before the town's edge comes into the window.
+fn Camera.reach(self) -> Vec2 {
+  (layout.size / 2 - stage(@window) / @scale / 2).max(Vec2.zero())
+}
+
+fn Camera.look_at(edit self, at: Vec2, slack: Vec2 = usual_slack) {
+  reach = @reach() + slack / @scale
   @center = at.min(reach).max(-reach)
 }
 
@@ -104,7 +153,7 @@ test "the town can't be dragged out of sight" {
 
 test "a phone glides to a switch that's out of sight, and a wide window doesn't need to" {
   var phone = Camera(vec2(390, 800)), wide = Camera(vec2(1200, 800))
-  phone.glide_toward(vec2(700, 100), 5)
-  wide.glide_toward(vec2(700, 100), 5)
+  phone.glide_toward(vec2(700, 100), [], 5)
+  wide.glide_toward(vec2(700, 100), [], 5)
   expect (phone.to_window(vec2(700, 100)).x - 292.5).abs() < 1 and wide.center == Vec2.zero()
 }

@@ -1,8 +1,20 @@
 // The words and buttons that lie over the town.
+import page
 import shading { vec2 }
 import ./layout { substation_count }
+import ./room { Area }
 import ./session
 import ./words
+
+// Where the panels are now. That depends on the window, the font and their words.
+pub fn measure() -> List<Area> {
+  [".progress", ".legend", ".toolbar", ".facilities", ".helper"].filter_map(area_of)
+}
+
+fn area_of(selector: Str) -> Area? {
+  box = try page.rect(selector)
+  Area.covering(vec2(F32(box.x), F32(box.y)), vec2(F32(box.width), F32(box.height)))
+}
 
 pub view Progress() {
   live total = session.world.night.grid.homes.sum(site => Int(site.count))
@@ -93,9 +105,9 @@ view SubstationLabel(breaker: Size) {
   live site = session.world.town.layout.sites[breaker + 1]
   live span = session.world.town.layout.spans[breaker]
 
-  // It sits on the line that comes from out of town, where it hides no switch.
+  // It sits on the line that comes from out of town, far enough for its font to hide no switch.
   live pixel = session.lens.to_window(@span.switch)
-    + (@span.from - @span.to).normalize_or_zero() * vec2(46, 28)
+  live rems = (@span.from - @span.to).normalize_or_zero() * vec2(2.875, 1.75)
   live percent = session.world.loads[breaker] * 100 / session.world.night.grid.lines[breaker].rating
   live state = match session.world.statuses[breaker] {
     :closed => "{@percent}%"
@@ -106,6 +118,7 @@ view SubstationLabel(breaker: Size) {
   <p
     class="substation"
     class.over={@percent >= 100}
+    style.margin="{F64(@rems.y)}rem 0 0 {F64(@rems.x)}rem"
     style.left="{F64(@pixel.x)}px"
     style.top="{F64(@pixel.y)}px"
   >

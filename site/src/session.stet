@@ -8,6 +8,7 @@ import ./camera { Camera }
 import ./facilities { Alarm, Kind }
 import ./night { News }
 import ./preview { Preview }
+import ./room { Area }
 import ./words
 import ./world { World }
 
@@ -24,6 +25,14 @@ var follows_helper = true
 
 // It stays on a place that's been aimed at until the aim ends, or the player turns to the helper.
 var stays_on_aim = false
+
+// What the arrows or an aim last brought into view. The panels can grow and the window can turn, so
+// it's kept clear until the player moves the map or turns to the helper.
+type Sight = switch(line: Size) | sign(site: Size)
+var in_sight: Sight? = none
+
+// Where the panels were at the last frame.
+var panels: List<Area> = []
 pub var world = first_world()
 pub var lens = Camera(vec2(1280, 800))
 
@@ -49,19 +58,32 @@ task name_town_in_address {
   router.replace(router.with_current_query("/?town={@world.seed}"))
 }
 
-pub fn advance(seconds: F32, window: Vec2) {
+pub fn advance(seconds: F32, window: Vec2, panels_now: [Area]) {
   @lens.resize(window)
+  @panels = panels_now
   fuel_before = @world.night.facilities.map(facility => facility.fuel_ticks(@world.night.grid))
   for news in @world.advance(seconds) { announce(news) }
   warn_of_fuel(fuel_before)
-  is_held = @stays_on_aim and @world.night.goal is not none
-  if @follows_helper and not is_held and @world.night.advice.line() is some(line) {
-    @lens.glide_toward(@world.town.layout.spans[line].switch, seconds)
-  }
-
+  steer_camera(seconds)
   if @is_untouched and @world.time > idle_seconds {
     let_helper_work(true)
     toasts.show("The helper has set to work. Tap any switch to take over.")
+  }
+}
+
+fn steer_camera(seconds: F32) {
+  plan = @world.town.layout
+  is_held = @stays_on_aim and @world.night.goal is not none
+  if @follows_helper and not is_held {
+    @lens.glide_toward(
+      @world.night.advice.line().map(line => plan.spans[line].switch),
+      @panels,
+      seconds,
+    )
+  } else if @in_sight is some(:switch(line)) and @hovered == line {
+    @lens.keep_clear(plan.spans[line].switch, @panels)
+  } else if @in_sight is some(:sign(site)) and @world.night.goal == site {
+    @lens.keep_clear(plan.sites[site].at, @panels)
   }
 }
 
@@ -71,7 +93,11 @@ pub fn note_touch() { @is_untouched = false }
 pub fn let_helper_work(is_working: Bool) {
   @is_untouched = false
   @world.set_piloted(is_working)
-  if is_working { (@follows_helper, @stays_on_aim) = (true, false) }
+  if is_working { turn_to_helper() }
+}
+
+fn turn_to_helper() {
+  (@follows_helper, @stays_on_aim, @in_sight) = (true, false, none)
 }
 
 // The ways to drop a night, and what the page asks first if there's work to lose.
@@ -118,7 +144,8 @@ task ask_before_leaving {
 
 fn begin(seed: u32) {
   is_piloted = @world.is_piloted()
-  (@hovered, @follows_helper) = (none, true)
+  @hovered = none
+  turn_to_helper()
   @world = World(seed)
   @world.set_piloted(is_piloted)
   @lens = Camera(@lens.window)
@@ -141,7 +168,7 @@ fn warn_of_fuel(fuel_before: [Int]) {
 }
 
 pub fn move_camera(motion: Motion) {
-  (@hovered, @follows_helper) = (none, false)
+  (@hovered, @follows_helper, @in_sight) = (none, false, none)
   @lens.follow(motion)
 }
 
@@ -179,8 +206,8 @@ pub fn choose(heading: Vec2) {
       else panic("a town has switches")
   }
 
-  (@hovered, @follows_helper) = (line, false)
-  @lens.bring_into_view(plan.spans[line].switch)
+  (@hovered, @follows_helper, @in_sight) = (line, false, :switch(line))
+  @lens.bring_into_view(plan.spans[line].switch, @panels)
 }
 
 pub fn clear_choice() { @hovered = none }
@@ -193,6 +220,7 @@ pub fn throw_chosen() {
 pub fn zoom(scale: F64) {
   at = if @hovered is some(line) { @world.town.layout.spans[line].switch } else { @lens.center }
   pixel = @lens.to_window(at)
+  @in_sight = none
   @lens.follow(Motion { x: F64(pixel.x), y: F64(pixel.y), scale })
 }
 
@@ -200,12 +228,12 @@ pub fn toggle_aim(kind: Kind) {
   @world.toggle_aim(kind)
   site = @world.night.facility(kind).site
   if @world.night.goal != site { return }
-  (@hovered, @stays_on_aim) = (none, true)
-  @lens.center_on(@world.town.layout.sites[site].at)
+  (@hovered, @stays_on_aim, @in_sight) = (none, true, :sign(site))
+  @lens.center_on(@world.town.layout.sites[site].at, @panels)
 }
 
 pub fn follow_advice() {
-  (@follows_helper, @stays_on_aim) = (true, false)
+  turn_to_helper()
   if @world.night.advice.line() is some(line) { operate(line) }
 }
 

@@ -1,6 +1,5 @@
 // What the page points to can be seen, and a tap on it reaches it.
 import test_tabs { BrowserTab, css, wait }
-import ./facilities { Kind }
 import ./viewer {
   follow_advice, helpers_ring, is_in_the_clear, middle, open_town, touch_map, wait_with,
 }
@@ -55,38 +54,16 @@ const windows: List<(Int, Int)> = [
   (1280, 720),
 ]
 
-test "whatever the page brings into view ends up in the clear" {
+// test/windows_and_fonts.mjs does the same for the signs and the arrows' choice.
+test "the helper's ring ends up in the clear, move after move" {
   set_time_limit(8m)
   town = each(0..windows.size)
-  (width, height) = windows[town]
-  tab = open_town(address: "/?town={town}", window: (width, height))
-  var twin = World(u32(town)), hidden = List<Text>()
+  tab = open_town(address: "/?town={town}", window: windows[town])
+  var twin = World(u32(town))
   while twin.night.advice is :close(_) and twin.time < 16 {
     wait_with(edit twin, 2)
-    if not is_in_the_clear(tab, helpers_ring(tab, twin)) { hidden.push("a ring") }
+    expect is_in_the_clear(tab, helpers_ring(tab, twin))
     tab.press("d")
     follow_advice(edit twin)
   }
-
-  // A new night has all three places to aim at. Aiming can make the helper's panel taller.
-  tab.reload()
-  for kind in Kind.all {
-    tab.press("{Int(kind) + 1}")
-    wait(400ms)
-    sign = tab.bounding_box(css(".map-sign [data-kind={kind.name}]"))
-    if not is_in_the_clear(tab, sign) { hidden.push("the {kind.noun}") }
-  }
-
-  // This goes round the town's edge, through all four corners.
-  for (key, presses) in [("left", 8), ("up", 6), ("right", 14), ("down", 8), ("left", 14)] {
-    for _ in 0..presses {
-      tab.press(key)
-      if not is_in_the_clear(tab, tab.bounding_box(css(".chosen"))) { hidden.push("a choice") }
-    }
-  }
-
-  tab.resize(height, width)
-  wait(400ms)
-  if not is_in_the_clear(tab, tab.bounding_box(css(".chosen"))) { hidden.push("a turned choice") }
-  expect hidden == []
 }

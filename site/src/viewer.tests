@@ -117,7 +117,12 @@ pub fn ring_of(tab: BrowserTab, twin: World, line: Size) -> BoundingBox {
   scale = (signs[1] - signs[0]).length() / (sites[1] - sites[0]).length()
   radius = 33 * scale.pow(0.35)
   corner = signs[0] + (twin.town.layout.spans[line].switch - sites[0]) * scale - radius
-  BoundingBox { x: F64(corner.x), y: F64(corner.y), width: F64(radius * 2), height: F64(radius * 2) }
+  BoundingBox {
+    x: F64(corner.x),
+    y: F64(corner.y),
+    width: F64(radius * 2),
+    height: F64(radius * 2),
+  }
 }
 
 // The ring of the switch that the helper names, which has to be the one that its twin does.
