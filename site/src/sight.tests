@@ -1,7 +1,8 @@
 // What the page points to can be seen, and a tap on it reaches it.
+import shading { vec2 }
 import test_tabs { BrowserTab, css, wait }
 import ./viewer {
-  follow_advice, helpers_ring, is_in_the_clear, middle, open_town, touch_map, wait_with,
+  follow_advice, helpers_ring, is_in_the_clear, middle, open_town, ring_of, touch_map, wait_with,
 }
 import ./world { World }
 
@@ -65,5 +66,62 @@ test "the helper's ring ends up in the clear, move after move" {
     expect is_in_the_clear(tab, helpers_ring(tab, twin))
     tab.press("d")
     follow_advice(edit twin)
+  }
+}
+
+test "on an upright phone, a warning neither hides the helper's switch nor moves it" {
+  set_time_limit(8m)
+  tab = open_town(address: "/?town=2", window: (390, 664))
+  touch_map(tab, vec2(300, 70))
+  wait(22s)
+  before = helpers_ring(tab, World(2))
+  expect tab.count(css(".toast")) == 0
+
+  wait(1s)
+  ring = helpers_ring(tab, World(2))
+  expect tab.is_visible("The hospital is down to 15 minutes of fuel.") and homes_lit(tab) == "675"
+  expect is_in_the_clear(tab, ring) and (middle(ring) - middle(before)).length() < 0.1
+  touch_map(tab, middle(ring))
+  expect homes_lit(tab) == "855"
+}
+
+test "the notice that says to tap any switch leaves the helper's to be tapped" {
+  set_time_limit(8m)
+  tab = open_town(address: "/?town=2", window: (390, 664))
+  wait(12600ms)
+  ring = helpers_ring(tab, World(2))
+  expect tab.has_text(css(".toast"), "Tap any switch to take over") and is_in_the_clear(tab, ring)
+  touch_map(tab, middle(ring))
+  expect homes_lit(tab) == "855" and not tab.is_checked("Let the helper work")
+}
+
+// In town 2, it's just east of Millrace substation.
+fn refusing_switch(twin: World) -> Size {
+  plan = twin.town.layout
+  millrace =
+    plan.sites.first_where(site => site.name == "Millrace substation") else panic("it's there")
+  line = plan.switch_near(millrace.at + vec2(74, 0), 40) else panic("a line leads east")
+  expect twin.statuses[line] == :refuses(:energizes_fault)
+  line
+}
+
+const refusal = "The switch won’t close. It would energize a damaged line. Cut that first."
+
+test "a run of refused clicks leaves its notice in the window, and off the list and the helper" {
+  set_time_limit(8m)
+  (tab, twin) = (open_town(address: "/?town=2", window: (1280, 720)), World(2))
+  wait(400ms)
+  switch = middle(ring_of(tab, twin, refusing_switch(twin)))
+  tab.point_at(css("canvas"), F64(switch.x), F64(switch.y))
+  for _ in 0..16 {
+    tab.pointer_down()
+    tab.pointer_up()
+    wait(187ms)
+  }
+
+  expect tab.is_visible(refusal) and homes_lit(tab) == "675"
+  buttons = tab.bounding_boxes(css(".facilities, .helper, .toolbar"))
+  for notice in tab.bounding_boxes(css(".toast")) {
+    expect viewer.is_in_window(tab, notice) and not buttons.any(button => button.overlaps(notice))
   }
 }

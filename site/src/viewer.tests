@@ -141,11 +141,11 @@ pub fn follow_advice(edit twin: World) {
   _ = twin.operate(twin.night.advice.line() else panic("the helper names a switch"))
 }
 
-pub const panels = ".progress, .toolbar, .legend, .facilities, .helper"
+const covers = ".progress, .toolbar, .legend, .facilities, .helper, .toast"
 
-// Whether it's wholly in the window, with no panel over any of it.
+// Whether it's wholly in the window, with no panel or notice over any of it.
 pub fn is_in_the_clear(tab: BrowserTab, box: BoundingBox) -> Bool {
-  is_in_window(tab, box) and not tab.bounding_boxes(css(panels)).any(panel => panel.overlaps(box))
+  is_in_window(tab, box) and not tab.bounding_boxes(css(covers)).any(cover => cover.overlaps(box))
 }
 
 // The step fails if anything but the map would take the finger.
