@@ -3,7 +3,7 @@
 import assert from "node:assert/strict";
 import { withTab } from "./support/chromium.mjs";
 
-const panels = ".progress, .toolbar, .legend, .helper, .facilities";
+const panels = ".progress, .toolbar, .legend, .helper, .facilities, .toast";
 
 // The smallest windows, common ones, and both sides of each width and height where the layout
 // changes. Then some that are drawn at random, the same ones each time.
@@ -31,6 +31,9 @@ const tours = [
 ].map(([width, height, font]) => ({ width, height, font }));
 
 // The most that the page can say in each place.
+const longestNotices = {
+  ".toast > span": "A gust has brought down the line from Brickfield substation to Rowan Gardens.",
+};
 const longestHint = {
   ".hint": "Aiming for the waterworks. Nothing more fits as things are. Open the line from Brickfield substation to Rowan Gardens, and feed those homes, the hospital and the care home another way.",
 };
@@ -40,7 +43,11 @@ const longestResult = {
 };
 
 function putWords(words) {
-  for (const [selector, text] of Object.entries(words)) document.querySelector(selector).textContent = text;
+  for (const [selector, text] of Object.entries(words)) {
+    const elements = document.querySelectorAll(selector);
+    if (elements.length === 0) throw Error(`there's no ${selector}`);
+    for (const element of elements) element.textContent = text;
+  }
 }
 
 // This runs in the page, and lists what's wrong with these panels and what's in them.
@@ -49,6 +56,7 @@ function faultsOf(selector) {
   const holds = (outer, box) =>
     outer.left <= box.left + 1 && box.right <= outer.right + 1 && outer.top <= box.top + 1 && box.bottom <= outer.bottom + 1;
   const boxOf = element => element.getBoundingClientRect();
+  for (const animation of document.getAnimations()) animation.finish();
   const panels = [...document.querySelectorAll(selector)];
   const buttons = panels.flatMap(panel => [...panel.querySelectorAll("button")]);
   const faults = [];
@@ -101,10 +109,18 @@ async function expectInTheClear(tab, selector, screen, after) {
   if (isCovered || !isInWindow) faults.push(`after ${after}, ${describe(screen)}: ${selector} is hidden`);
 }
 
+// Lets the fuel run out and the gusts blow, with no move made.
+async function pileUpNotices(tab) {
+  await tab.press("x");
+  await tab.wait(61);
+  await tab.run(putWords, longestNotices);
+}
+
 // Aims at each place, takes the arrows round the town's edge, and then changes the window.
 async function lookAround(tab, town, screen, next) {
   await tab.show(screen);
   await tab.visit(`/?town=${town}`);
+  await pileUpNotices(tab);
   const steps = ["hospital", "waterworks", "care_home"].map((kind, at) => [`${at + 1}`, `.map-sign [data-kind=${kind}]`]);
   for (const [way, presses] of [["Left", 14], ["Up", 8], ["Right", 14], ["Down", 8], ["Left", 14]]) {
     steps.push(...Array(presses).fill([`Arrow${way}`, ".chosen"]));
@@ -136,19 +152,21 @@ await withTab(async tab => {
   await inspect(tab, "at first", panels);
   for (const [key, state] of [["?", "the help"], ["n", "the question"]]) {
     await tab.visit("/?town=1");
+    await pileUpNotices(tab);
     await tab.press("d");
     await tab.press(key);
     assert(await tab.text("dialog[open]"));
-    await inspect(tab, state, "dialog[open]");
+    await inspect(tab, state, "dialog[open], .toast");
   }
 
   await tab.visit("/?town=1");
   await tab.press("a");
   await tab.wait(115);
-  await tab.run(putWords, longestResult);
+  await tab.run(putWords, { ...longestResult, ...longestNotices });
   await inspect(tab, "the longest result", panels);
 
   await tab.visit("/?town=1");
+  await pileUpNotices(tab);
   await tab.run(putWords, longestHint);
   await inspect(tab, "the longest advice", panels);
 });

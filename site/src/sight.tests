@@ -56,17 +56,23 @@ const windows: List<(Int, Int)> = [
 ]
 
 // test/windows_and_fonts.mjs does the same for the signs and the arrows' choice.
-test "the helper's ring ends up in the clear, move after move" {
+test "the helper's ring ends up in the clear, move after move, as warnings come and go" {
   set_time_limit(8m)
   town = each(0..windows.size)
   tab = open_town(address: "/?town={town}", window: windows[town])
   var twin = World(u32(town))
-  while twin.night.advice is :close(_) and twin.time < 16 {
+  tab.press("x")
+  wait_with(edit twin, 21)
+  var notices = 0
+  while twin.night.advice.line() is not none and twin.time < 36 {
     wait_with(edit twin, 2)
     expect is_in_the_clear(tab, helpers_ring(tab, twin))
+    notices += tab.count(css(".toast"))
     tab.press("d")
     follow_advice(edit twin)
   }
+
+  expect notices > 0
 }
 
 test "on an upright phone, a warning neither hides the helper's switch nor moves it" {

@@ -9,13 +9,17 @@ import { extname, join } from "node:path";
 
 const types = { ".html": "text/html", ".js": "text/javascript", ".css": "text/css" };
 
-// This runs in the page. The GPU draws nothing, and there are frames only while `pass` runs.
+// This runs in the page. The GPU draws nothing, and there are frames only while `pass` runs. Timers
+// of a second or more never end, so notices pile up.
 function holdFrames() {
   GPUCommandEncoder.prototype.beginRenderPass = () => new Proxy({}, { get: () => () => {} });
   GPUCanvasContext.prototype.configure = function ({ device, format, viewFormats }) {
     const unseen = device.createTexture({ size: [1, 1], format, viewFormats, usage: GPUTextureUsage.RENDER_ATTACHMENT });
     this.getCurrentTexture = () => unseen;
   };
+
+  const setTimer = setTimeout;
+  window.setTimeout = (callback, ms, ...values) => ms >= 1000 ? 0 : setTimer(callback, ms, ...values);
 
   let waiting = [], now = 0;
   const pause = () => new Promise(resume => setTimeout(resume));
