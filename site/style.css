@@ -14,9 +14,9 @@ button.primary { background: #ffc266; border-color: #ffc266; color: #24180a; }
   inset: 0.9rem 0.75rem 1rem;
   display: grid;
   grid-template:
-    "title  .      toolbar" auto
-    ".      .      list" 1fr
-    "legend helper list" auto / 1fr minmax(0, 44rem) 1fr;
+    "title  notices toolbar" auto
+    ".      .       list" 1fr
+    "legend helper  list" auto / 1fr minmax(0, 44rem) 1fr;
   gap: 0.5rem;
   pointer-events: none;
 }
@@ -30,7 +30,7 @@ button.primary { background: #ffc266; border-color: #ffc266; color: #24180a; }
 }
 
 .progress, .legend, .toolbar { border-radius: 0.5rem; background: #080e1ec4; box-shadow: 0 0 14px 14px #080e1ec4; }
-.progress { grid-area: title; place-self: start; margin: 0.1rem 0.5rem 0; display: grid; gap: 0.2rem; white-space: nowrap; }
+.progress { grid-area: title; place-self: start; margin: 0.1rem 0.5rem 0; width: max-content; display: grid; gap: 0.2rem; }
 .progress h1 { margin: 0; font: italic 400 1.45rem/1.2 var(--font-heading); color: #ffe3b3; }
 .progress strong { font-size: 1.15rem; color: #ffc266; }
 .progress progress { width: 100%; height: 3px; accent-color: #ffc266; }
@@ -140,7 +140,19 @@ dialog { background: #0e172e; border-color: #2b3858; }
 .key li, .sign-key li { display: flex; align-items: center; gap: 0.7rem; margin: 0; }
 .key svg { flex: none; width: 1.4rem; height: 1.4rem; border-radius: 50%; background: #0a1222; }
 
-.toasts { --toasts-inset: 3.5rem 1rem auto auto; }
+/* It has room for two notices. The toasts are drawn above the page, and are held within it. */
+.notice-room { grid-area: notices; justify-self: center; width: min(36rem, 100%); height: 4.75rem; anchor-name: --notices; }
+.toasts {
+  position-anchor: --notices;
+  --toasts-inset: anchor(top) auto auto anchor(left);
+  width: anchor-size(width);
+  max-height: anchor-size(height) !important;
+  overflow: auto;
+  scrollbar-width: none;
+}
+.toast { margin: 0; padding-block: 0.25rem; line-height: 1.25; animation: none; box-shadow: none; }
+.toast + .toast { margin-top: 0.25rem; }
+.toast :is(button:not(.toast-dismiss), kbd) { display: none; }
 
 /* Windows are measured in ems, so a larger font gets the layout of a smaller window. */
 
@@ -148,15 +160,26 @@ dialog { background: #0e172e; border-color: #2b3858; }
 @media (width < 75em) {
   .panels {
     grid-template:
-      "title  .      toolbar" auto
-      "legend .      list" 1fr
-      "helper helper list" minmax(5rem, auto) / auto 1fr auto;
+      "title  notices notices toolbar" auto
+      "legend .       list    list" 1fr
+      "helper helper  list    list" minmax(5rem, auto) / auto 1fr auto auto;
   }
+  .notice-room { height: 5.75rem; }
+  .toast { font-size: 0.8rem; }
   .panels:has(.finale) .legend { align-self: start; }
 }
 
 @media (height <= 31.25em) {
   .hint { font-size: 0.8rem; }
+}
+
+/* The title and the buttons leave the notices their room. */
+@media (width < 54em) {
+  .progress h1 { font-size: 1.2rem; }
+}
+
+@media (width < 48em) {
+  .toolbar span { position: absolute; clip-path: inset(50%); width: 1px; overflow: hidden; }
 }
 
 @media (width <= 50em) {
@@ -168,28 +191,37 @@ dialog { background: #0e172e; border-color: #2b3858; }
 @media (width <= 40em) {
   .panels {
     grid-template:
-      "title  .      toolbar" auto
-      "legend .      ." 1fr
-      "list   list   list" auto
-      "helper helper helper" auto / auto 1fr auto;
+      "title  notices toolbar" auto
+      "legend .       ." 1fr
+      "list   list    list" auto
+      "helper helper  helper" auto / auto 1fr auto;
     row-gap: 0.2rem;
   }
-  .progress h1 { font-size: 1.2rem; }
   .legend { margin-top: 0.3rem; }
-  .toolbar span { position: absolute; clip-path: inset(50%); width: 1px; overflow: hidden; }
+  .finale .hint { font-size: 0.8rem; }
   .facilities { width: 100%; grid-template-columns: repeat(3, 1fr); }
   .help { font-size: 0.8rem; --edge: 1rem; }
   .help-text > * + * { margin-top: 0.7rem; }
-  .toasts { --toasts-inset: auto 0.75rem 14rem auto; }
+}
+
+@media (width < 40em) and (orientation: portrait) {
+  .panels {
+    grid-template:
+      "title   toolbar" auto
+      "legend  legend" auto
+      "notices notices" 1fr
+      "list    list" auto
+      "helper  helper" auto / 1fr auto;
+  }
 }
 
 /* In a low window the result is too tall to go under the title, so it goes beside it. */
 @media (36em <= width < 75em) and (height <= 31.25em) {
   .panels:has(.finale) {
     grid-template:
-      "title  .      toolbar" auto
-      "legend helper helper" auto
-      "list   helper helper" 1fr / auto 1fr auto;
+      "title  notices toolbar" auto
+      "legend helper  helper" auto
+      "list   helper  helper" 1fr / auto 1fr auto;
   }
   .panels:has(.finale) .facilities { justify-self: start; width: 14rem; grid-template-columns: none; }
 }

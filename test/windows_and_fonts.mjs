@@ -8,8 +8,8 @@ const panels = ".progress, .toolbar, .legend, .helper, .facilities, .toast";
 // The smallest windows, common ones, and both sides of each width and height where the layout
 // changes. Then some that are drawn at random, the same ones each time.
 const screens = [];
-for (const width of [360, 390, 575, 576]) screens.push({ width, height: 640, font: 16 });
-for (const width of [640, 641, 667, 767, 768, 800, 801, 844, 1199, 1200, 1920]) {
+for (const width of [360, 390, 639]) screens.push({ width, height: 640, font: 16 });
+for (const width of [640, 641, 667, 767, 768, 800, 801, 844, 863, 864, 1199, 1200, 1920]) {
   for (const height of [360, 500, 501, 1024]) screens.push({ width, height, font: 16 });
 }
 for (const font of [20, 24]) {
@@ -66,9 +66,12 @@ function faultsOf(selector) {
       if (overlap(boxOf(panel), boxOf(other))) faults.push(`${panel.className} overlaps ${other.className}`);
     }
 
+    const list = panel.closest(".toasts");
+    if (list && !holds(boxOf(list), boxOf(panel))) faults.push("a notice is cut off");
+
     const texts = document.createTreeWalker(panel, NodeFilter.SHOW_TEXT);
     for (let text; text = texts.nextNode();) {
-      if (text.data.trim() === "") continue;
+      if (text.data.trim() === "" || !text.parentElement.checkVisibility()) continue;
       const range = new Range();
       range.selectNode(text);
       const owner = text.parentElement.closest("button");

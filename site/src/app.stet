@@ -26,6 +26,7 @@ const encore_pause = 25s
 var screen: HTMLCanvasElement? = none
 var has_gpu: Bool? = none
 var pointers = gestures.Pointers.new()
+live is_paused = controls.is_reading_help or session.is_asking
 
 // A browser may take its GPU away, as after a long sleep, and then have none for a while.
 task find_gpu {
@@ -53,8 +54,7 @@ task animate {
 
     // A hidden tab gets no frames, so the gap is limited.
     seconds = F32(min(now - last_frame, 250.0) / 1000)
-    is_paused = controls.is_reading_help or session.is_asking
-    session.advance(if is_paused { 0 } else { seconds }, window_size, panels.measure())
+    session.advance(if @is_paused { 0 } else { seconds }, window_size, panels.measure())
     last_frame = now
     picture.draw(canvas, scenery, session.world, session.lens, session.shown)
   }
@@ -104,6 +104,7 @@ view Page() {
       <div class="panels">
         <panels.Legend/>
         <panels.Progress/>
+        <panels.NoticeRoom is_paused={@is_paused}/>
         <controls.Toolbar/>
         <signs.FacilityList/>
         if session.world.night.is_over() { <panels.Finale/> } else { <panels.Helper/> }

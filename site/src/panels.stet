@@ -1,14 +1,17 @@
 // The words and buttons that lie over the town.
 import page
 import shading { vec2 }
+import widgets/toasts
 import ./layout { substation_count }
+import ./notices { Notice }
 import ./room { Area }
 import ./session
 import ./words
 
-// Where the panels are now. That depends on the window, the font and their words.
+// Where the panels are now, which depends on the window, the font and their words. The notices'
+// room counts even while it's empty, so that a notice needn't move the map.
 pub fn measure() -> List<Area> {
-  [".progress", ".legend", ".toolbar", ".facilities", ".helper"].filter_map(area_of)
+  [".progress", ".legend", ".toolbar", ".facilities", ".helper", ".notice-room"].filter_map(area_of)
 }
 
 fn area_of(selector: Str) -> Area? {
@@ -36,6 +39,28 @@ pub view Legend() {
     <div class="tints"></div>
     <div class="hours"><span>"2 h"</span><span>"5 h"</span><span>"8 h+"</span></div>
   </figure>
+}
+
+// Toasts would lie over a dialog, so notices wait while one is open.
+pub view NoticeRoom(is_paused: Bool) {
+  <div class="notice-room"></div>
+  if not is_paused {
+    for notice in session.unread.shown() { <Toast notice={notice}/> }
+  }
+}
+
+// Only a toast that has a button can be waited for or withdrawn. style.css hides that button.
+view Toast(notice: Notice) {
+  task show {
+    (kind, duration): (toasts.Kind, Duration) = if notice.topic is :handover {
+      (:info, 5s)
+    } else {
+      (:warning, 4s)
+    }
+
+    _ = await toasts.show_with_button(notice.text, "", kind: kind, duration: duration)
+    session.mark_read(notice.id)
+  }
 }
 
 pub view Helper() {

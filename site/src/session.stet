@@ -3,10 +3,10 @@ import router
 import shading { Vec2, vec2 }
 import extra/gestures { Motion }
 import widgets/dialog
-import widgets/toasts
 import ./camera { Camera }
 import ./facilities { Alarm, Kind }
 import ./night { News }
+import ./notices { Notices }
 import ./preview { Preview }
 import ./room { Area }
 import ./words
@@ -33,6 +33,7 @@ var in_sight: Sight? = none
 
 // Where the panels were at the last frame.
 var panels: List<Area> = []
+pub var unread = Notices()
 pub var world = first_world()
 pub var lens = Camera(vec2(1280, 800))
 
@@ -67,7 +68,7 @@ pub fn advance(seconds: F32, window: Vec2, panels_now: [Area]) {
   steer_camera(seconds)
   if @is_untouched and @world.time > idle_seconds {
     let_helper_work(true)
-    toasts.show("The helper has set to work. Tap any switch to take over.")
+    @unread.post("The helper has set to work. Tap any switch to take over.", :handover)
   }
 }
 
@@ -146,6 +147,7 @@ fn begin(seed: u32) {
   is_piloted = @world.is_piloted()
   @hovered = none
   turn_to_helper()
+  @unread.drop_waiting()
   @world = World(seed)
   @world.set_piloted(is_piloted)
   @lens = Camera(@lens.window)
@@ -153,7 +155,7 @@ fn begin(seed: u32) {
 
 fn announce(news: News) {
   if words.warning(news, @world.town.layout) is some(text) {
-    toasts.show(text, kind: :warning, duration: 4s)
+    @unread.post(text, if news.event is :refused(_) { :refusal } else { :warning })
   }
 }
 
@@ -161,11 +163,13 @@ fn warn_of_fuel(fuel_before: [Int]) {
   for at, facility in @world.night.facilities {
     for alarm in Alarm.all {
       if alarm.sounds(fuel_before[at], facility.fuel_ticks(@world.night.grid)) {
-        toasts.show(words.fuel_warning(facility.kind, alarm), kind: :warning, duration: 4s)
+        @unread.post(words.fuel_warning(facility.kind, alarm), :warning)
       }
     }
   }
 }
+
+pub fn mark_read(id: Int) { @unread.remove(id) }
 
 pub fn move_camera(motion: Motion) {
   (@hovered, @follows_helper, @in_sight) = (none, false, none)

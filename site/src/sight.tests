@@ -131,3 +131,28 @@ test "a run of refused clicks leaves its notice in the window, and off the list 
     expect viewer.is_in_window(tab, notice) and not buttons.any(button => button.overlaps(notice))
   }
 }
+
+test "a refusal's notice replaces no warning, and both wait while the help is open" {
+  set_time_limit(8m)
+  (tab, twin) = (open_town(address: "/?town=2"), World(2))
+  warning = "The hospital is down to 15 minutes of fuel."
+  tab.press("x")
+  wait(23s)
+  for _ in 0..3 {
+    touch_map(tab, middle(ring_of(tab, twin, refusing_switch(twin))))
+  }
+
+  expect tab.texts(css(".toast > span")) == [refusal, warning]
+
+  tab.press("?")
+  wait(6s)
+  expect tab.count(css(".toast")) == 0
+  tab.press("escape")
+  expect tab.texts(css(".toast > span")) == [refusal, warning]
+
+  tab.click(css(".toast:first-child .toast-dismiss"))
+  expect tab.texts(css(".toast > span")) == [warning]
+  tab.point_at(css("canvas"), 20, 300)
+  wait(4400ms)
+  expect tab.count(css(".toast")) == 0
+}

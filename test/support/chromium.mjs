@@ -1,8 +1,7 @@
 // Opens the built site in Chromium, for what a page test can't set: the browser's own font size.
 import { spawn } from "node:child_process";
 import { once } from "node:events";
-import { mkdtempSync, rmSync } from "node:fs";
-import { readFile } from "node:fs/promises";
+import { mkdtemp, readFile, rm } from "node:fs/promises";
 import { createServer } from "node:http";
 import { tmpdir } from "node:os";
 import { extname, join } from "node:path";
@@ -46,7 +45,7 @@ export async function withTab(steps) {
   }).listen(0, "127.0.0.1");
   await once(server, "listening");
 
-  const profile = mkdtempSync(join(tmpdir(), "lights-"));
+  const profile = await mkdtemp(join(tmpdir(), "lights-"));
   const flags = [
     "--headless", "--remote-debugging-pipe", `--user-data-dir=${profile}`,
     "--enable-unsafe-webgpu", "--use-webgpu-adapter=swiftshader", "--enable-unsafe-swiftshader",
@@ -117,9 +116,10 @@ export async function withTab(steps) {
     await send("Page.addScriptToEvaluateOnNewDocument", { source });
     await steps(tab);
   } finally {
-    browser.kill();
+    sessionId = undefined;
+    send("Browser.close");
     await ended;
     server.close();
-    rmSync(profile, { recursive: true, force: true, maxRetries: 5 });
+    await rm(profile, { recursive: true, force: true, maxRetries: 10 });
   }
 }

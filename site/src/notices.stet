@@ -1,0 +1,52 @@
+// The notices that are waiting to be read. The page has room for only a few at a time.
+
+// style.css gives `.notice-room` the height for this many.
+const most_shown = 2
+
+pub type Topic = warning | refusal | handover
+
+pub data Notice { key id: Int, text: Text, topic: Topic }
+
+// The oldest is first.
+pub type Notices { queue: List<Notice> = [], next_id: Int = 0 }
+
+pub fn Notices.new() -> Notices { Notices {} }
+
+pub fn Notices.post(edit self, text: Str, topic: Topic) {
+  claim @queue.last() is some(last) and last.text == text and last.topic == topic
+
+  // However fast they come, none is lost, unless it's a refusal's that gives way to another.
+  claim every notice in old @queue {
+    @queue.has(notice) or (notice.topic is :refusal and topic is :refusal)
+  }
+
+  if topic is :refusal { @queue.retain(notice => notice.topic is not :refusal) }
+  @queue.push(Notice { id: @next_id, text, topic })
+  @next_id += 1
+}
+
+// For one that has had its time, or been dismissed.
+pub fn Notices.remove(edit self, id: Int) {
+  claim every notice in old @queue { @queue.has(notice) == (notice.id != id) }
+
+  @queue.retain(notice => notice.id != id)
+}
+
+pub fn Notices.shown(self) -> [Notice] { @queue[..min(@queue.size, most_shown)] }
+
+// Those that are showing stay, so that they can be read to the end.
+pub fn Notices.drop_waiting(edit self) { @queue.truncate(most_shown) }
+
+test "notices take turns, and a run of refusals keeps no warning waiting" {
+  var notices = Notices()
+  notices.post("gust", :warning)
+  notices.post("loop", :refusal)
+  notices.post("fuel", :warning)
+  expect notices.shown().map(notice => notice.text) == ["gust", "loop"]
+
+  notices.post("fault", :refusal)
+  notices.post("crew", :refusal)
+  expect notices.shown().map(notice => notice.text) == ["gust", "fuel"]
+  notices.remove(0)
+  expect notices.shown().map(notice => notice.text) == ["fuel", "crew"]
+}
