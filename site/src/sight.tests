@@ -4,6 +4,7 @@ import test_tabs { BrowserTab, css, wait }
 import ./viewer {
   follow_advice, helpers_ring, is_in_the_clear, middle, open_town, ring_of, touch_map, wait_with,
 }
+import ./words
 import ./world { World }
 
 with test_tabs
@@ -155,4 +156,21 @@ test "a refusal's notice replaces no warning, and both wait while the help is op
   tab.point_at(css("canvas"), 20, 300)
   wait(4400ms)
   expect tab.count(css(".toast")) == 0
+}
+
+test "the preview of a switch just below the title can be read" {
+  set_time_limit(8m)
+  (tab, twin) = (open_town(address: "/?town=2", window: (1280, 720)), World(2))
+  wait(400ms)
+  plan = twin.town.layout
+  line = List
+      .filled_by(plan.spans.size, other => words.line_name(plan, other))
+      .find("the line from Lantern Hill to Juniper")
+    else panic("it's in town")
+  switch = middle(ring_of(tab, twin, line))
+  tab.point_at(css("canvas"), F64(switch.x), F64(switch.y))
+  expect tab.texts(css(".switch-card > *"))
+    == ["Open", "These streets will wake together unless you do."]
+  card = tab.bounding_box(css(".switch-card"))
+  expect is_in_the_clear(tab, card) and not card.overlaps(tab.bounding_box(css(".chosen")))
 }
