@@ -90,6 +90,30 @@ function faultsOf(selector) {
   return faults;
 }
 
+// This runs in the page too, and says what's wrong with the preview, if one is showing.
+function faultOfPreview() {
+  const card = document.querySelector(".switch-card");
+  if (!card) return;
+  const box = card.getBoundingClientRect();
+  const meets = other => box.left < other.right && other.left < box.right && box.top < other.bottom && other.top < box.bottom;
+  if (box.left < 0 || box.top < 0 || box.right > innerWidth || box.bottom > innerHeight) return "leaves the window";
+  if (meets(document.querySelector(".chosen").getBoundingClientRect())) return "covers its switch";
+
+  // Whatever else is there has to be behind it, where it can't show through.
+  for (const other of document.querySelectorAll(".panels > *, .toast, .substation, .map-sign")) {
+    const under = other.getBoundingClientRect();
+    if (!meets(under)) continue;
+    if (getComputedStyle(card).backgroundColor.startsWith("rgba")) return `mixes with ${other.className}`;
+    card.style.pointerEvents = other.style.pointerEvents = "auto";
+    const top = document.elementFromPoint(
+      (Math.max(box.left, under.left) + Math.min(box.right, under.right)) / 2,
+      (Math.max(box.top, under.top) + Math.min(box.bottom, under.bottom)) / 2,
+    );
+    card.style.pointerEvents = other.style.pointerEvents = "";
+    if (other.contains(top)) return `is under ${other.className}`;
+  }
+}
+
 const faults = [];
 
 const describe = screen => `at ${screen.width} by ${screen.height}, font ${screen.font}`;
@@ -112,6 +136,31 @@ async function expectInTheClear(tab, selector, screen, after) {
   if (isCovered || !isInWindow) faults.push(`after ${after}, ${describe(screen)}: ${selector} is hidden`);
 }
 
+// A card is measured once it's laid out, which the browser does before it paints.
+async function inspectPreview(tab, screen, after) {
+  await tab.run(() => new Promise(resume => new ResizeObserver(() => setTimeout(resume)).observe(document.body)));
+  const fault = await tab.run(faultOfPreview);
+  if (fault) faults.push(`a preview, after ${after}, ${describe(screen)}: it ${fault}`);
+}
+
+// Rests the mouse on each of town 2's switches.
+async function hoverEverywhere(tab, screen) {
+  await tab.show(screen);
+  await tab.visit("/?town=2");
+  const seen = new Set(), step = Math.floor(screen.height / 22);
+  for (let x = step; x < screen.width; x += step) {
+    for (let y = step; y < screen.height; y += step) {
+      await tab.hover(x, y);
+      const [frame] = await tab.boxes(".chosen");
+      if (!frame || seen.has(`${frame.x} ${frame.y}`)) continue;
+      seen.add(`${frame.x} ${frame.y}`);
+      await inspectPreview(tab, screen, `resting at ${x} ${y}`);
+    }
+  }
+
+  assert.equal(seen.size, 94);
+}
+
 // Lets the fuel run out and the gusts blow, with no move made.
 async function pileUpNotices(tab) {
   await tab.press("x");
@@ -132,6 +181,7 @@ async function lookAround(tab, town, screen, next) {
   for (const [key, selector] of steps) {
     await tab.press(key);
     await expectInTheClear(tab, selector, screen, key);
+    await inspectPreview(tab, screen, key);
   }
 
   await tab.show(next);
@@ -150,6 +200,7 @@ await withTab(async tab => {
   }
 
   for (const [town, screen] of tours.entries()) await lookAround(tab, town, screen, tours.at(town - 1));
+  for (const [width, height] of [[1280, 720], [844, 390]]) await hoverEverywhere(tab, { width, height, font: 16 });
 
   await tab.visit("/?town=1");
   await inspect(tab, "at first", panels);

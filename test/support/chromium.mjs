@@ -99,6 +99,7 @@ export async function withTab(steps) {
     async press(key) {
       for (const type of ["keyDown", "keyUp"]) await send("Input.dispatchKeyEvent", { type, key });
     },
+    hover: (x, y) => send("Input.dispatchMouseEvent", { type: "mouseMoved", x, y }),
     async click(selector) {
       const [box] = await tab.boxes(selector);
       const at = { x: box.x + box.width / 2, y: box.y + box.height / 2, button: "left", clickCount: 1 };
