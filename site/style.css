@@ -51,18 +51,17 @@ button.primary { background: #ffc266; border-color: #ffc266; color: #24180a; }
 .chosen { position: fixed; translate: -50% -50%; width: 2rem; height: 2rem; border: 2px solid #e6f1ff; border-radius: 0.5rem; pointer-events: none; }
 .switch-card {
   position: fixed;
-  translate: -50% calc(-100% - 24px);
+  z-index: 1;
   width: max-content;
   max-width: 15rem;
   padding: 0.45rem 0.7rem;
   border: 1px solid #2b3858;
   border-radius: 0.6rem;
-  background: #0a1122e6;
+  background: #0a1122;
   font-size: 0.8rem;
   line-height: 1.3;
   pointer-events: none;
 }
-.switch-card.below { translate: -50% 24px; }
 .switch-card p { color: #a5b3d1; }
 
 .helper, .notice {

@@ -105,12 +105,14 @@ function faultOfPreview() {
     if (!meets(under)) continue;
     if (getComputedStyle(card).backgroundColor.startsWith("rgba")) return `mixes with ${other.className}`;
     card.style.pointerEvents = other.style.pointerEvents = "auto";
-    const top = document.elementFromPoint(
+    const stack = document.elementsFromPoint(
       (Math.max(box.left, under.left) + Math.min(box.right, under.right)) / 2,
       (Math.max(box.top, under.top) + Math.min(box.bottom, under.bottom)) / 2,
     );
     card.style.pointerEvents = other.style.pointerEvents = "";
-    if (other.contains(top)) return `is under ${other.className}`;
+
+    // The point may be past one of the card's round corners.
+    if (stack.includes(other) && stack.indexOf(other) < stack.indexOf(card)) return `is under ${other.className}`;
   }
 }
 

@@ -16,11 +16,12 @@ const corner_size = vec2(270, 175)
 // The town's edge can be dragged this many into the window.
 const usual_slack = vec2(120, 120)
 
-// What's brought into view is kept clear for the first of these radii that there's room for, in a
-// symbol's units. They hold the helper's ring at its widest, and its steady part or a place's sign.
-const clear_radii: List<F32> = [33, 17]
+// In a symbol's units, these hold the helper's ring at its widest, and its steady part or a place's
+// sign. Zoomed far in, a small window has room for only the second.
+const ring_radius: F32 = 33
+const sign_radius: F32 = 17
 
-// This many CSS pixels are kept clear beyond that, for the panels' shadows.
+// This many CSS pixels are kept clear beyond them, for the panels' shadows.
 const clear_margin: F32 = 8
 
 // The part of a window that the town is fitted to and centered in.
@@ -96,13 +97,17 @@ pub fn Camera.bring_into_view(edit self, at: Vec2, panels: [Area]) {
 // Moves as little as it can, to have a switch or a sign in the window and clear of the panels. It
 // stays put in a window that has no room.
 pub fn Camera.keep_clear(edit self, at: Vec2, panels: [Area]) {
-  for radius in clear_radii {
-    half = vec2(1, 1) * (radius * @symbol_size() * @scale + clear_margin)
-    wanted = Area.covering(@to_window(at) - half, half * 2)
+  for radius in [ring_radius, sign_radius] {
+    wanted = @area_around(at, radius: radius)
     found = room.nearest_clear(wanted, @area(), panels) else continue
     @center -= vec2(F32(found.left - wanted.left), F32(found.top - wanted.top)) / @scale
     return
   }
+}
+
+pub fn Camera.area_around(self, at: Vec2, radius: F32 = ring_radius) -> Area {
+  half = vec2(1, 1) * (radius * @symbol_size() * @scale + clear_margin)
+  Area.covering(@to_window(at) - half, half * 2)
 }
 
 pub fn Camera.area(self) -> Area { Area.covering(Vec2.zero(), @window - 1) }

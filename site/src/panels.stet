@@ -1,17 +1,20 @@
 // The words and buttons that lie over the town.
+import browser
 import page
 import shading { vec2 }
 import widgets/toasts
 import ./layout { substation_count }
 import ./notices { Notice }
-import ./room { Area }
+import ./room { Area, Covers }
 import ./session
 import ./words
 
-// Where the panels are now, which depends on the window, the font and their words. The notices'
-// room counts even while it's empty, so that a notice needn't move the map.
-pub fn measure() -> List<Area> {
-  [".progress", ".legend", ".toolbar", ".facilities", ".helper", ".notice-room"].filter_map(area_of)
+// Where the panels are now, which depends on the window, the font and their words.
+pub fn measure() -> Covers {
+  Covers {
+    panels: [".progress", ".legend", ".toolbar", ".facilities", ".helper"].filter_map(area_of),
+    notices: [".notice-room"].filter_map(area_of),
+  }
 }
 
 fn area_of(selector: Str) -> Area? {
@@ -98,8 +101,16 @@ pub view Finale() {
   </section>
 }
 
-// Frames a switch, and says what a tap on it would do. The card stays inside the window.
+// A card stays this many CSS pixels from the window's edge and the panels.
+const card_margin = 4
+
+fn area_of_switch(line: Size) -> Area {
+  session.lens.area_around(session.world.town.layout.spans[line].switch)
+}
+
+// Frames a switch, and says what a tap on it would do.
 pub view SwitchCard(line: Size) {
+  var size = vec2(0, 0)
   live card = words.card(
     session.world.night.grid,
     session.world.night.facilities,
@@ -107,15 +118,28 @@ pub view SwitchCard(line: Size) {
     session.world.statuses[line],
   )
   live pixel = session.lens.to_window(session.world.town.layout.spans[line].switch)
-  live left = max(min(@pixel.x, session.lens.window.x - 130), 130)
+  live place = room.place_card(
+    @size,
+    area_of_switch(line),
+    if session.world.night.advice.line() is some(ringed) { [area_of_switch(ringed)] } else { [] },
+    session.lens.area(),
+    session.covers,
+  )
+
+  fn watch_size(card_element: HTMLElement) {
+    ResizeObserver(_ => {
+      @size =
+        vec2(F32(card_element.offset_width), F32(card_element.offset_height)) + card_margin * 2
+    }).observe(card_element)
+  }
 
   <div class="chosen" style.left="{F64(@pixel.x)}px" style.top="{F64(@pixel.y)}px"></div>
   <div
     class="switch-card"
     role="tooltip"
-    class.below={@pixel.y < 130}
-    style.left="{F64(@left)}px"
-    style.top="{F64(@pixel.y)}px"
+    style.left="{@place.left + card_margin}px"
+    style.top="{@place.top + card_margin}px"
+    on.mount={watch_size(element)}
   >
     <b>{@card.title}</b>
     <p>{@card.detail}</p>

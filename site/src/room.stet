@@ -33,6 +33,12 @@ fn Area.is_clear(self, window: Area, taken: [Area]) -> Bool {
     and not taken.any(other => @overlaps(other))
 }
 
+// What lies over the town. The notices' room counts even while it's empty, so that a notice needn't
+// move anything.
+pub data Covers { panels: List<Area> = [], notices: List<Area> = [] }
+
+pub fn Covers.all(self) -> List<Area> { @panels + @notices }
+
 spec fn has_pixel(area: Area, x: Int, y: Int) -> Bool {
   area.left <= x < area.left + area.width and area.top <= y < area.top + area.height
 }
@@ -70,4 +76,20 @@ pub fn nearest_clear(wanted: Area, window: Area, taken: [Area]) -> Area? {
   places
     .filter(place => place.is_clear(window, taken))
     .min_by(place => (place.left - wanted.left).pow(2) + (place.top - wanted.top).pow(2))
+}
+
+// Where a preview of this size goes: above its switch, or as near to that as is clear of the panels
+// and the helper's ring. If nowhere is, it lies over those. A notice would be drawn on top of it.
+pub fn place_card(size: Vec2, switch: Area, ring: [Area], window: Area, covers: Covers) -> Area {
+  card = Area.covering(Vec2.zero(), size)
+  above = Area {
+    ..card,
+    left: switch.left + (switch.width - card.width) / 2,
+    top: switch.top - card.height,
+  }
+
+  nearest_clear(above, window, covers.all() + ring + [switch])
+    else nearest_clear(above, window, covers.notices + [switch])
+    else nearest_clear(above, window, [switch])
+    else above
 }

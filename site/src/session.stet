@@ -8,7 +8,7 @@ import ./facilities { Alarm, Kind }
 import ./night { News }
 import ./notices { Notices }
 import ./preview { Preview }
-import ./room { Area }
+import ./room { Covers }
 import ./words
 import ./world { World }
 
@@ -31,8 +31,8 @@ var stays_on_aim = false
 type Sight = switch(line: Size) | sign(site: Size)
 var in_sight: Sight? = none
 
-// Where the panels were at the last frame.
-var panels: List<Area> = []
+// As they were measured at the last frame.
+pub var covers = Covers {}
 pub var unread = Notices()
 pub var world = first_world()
 pub var lens = Camera(vec2(1280, 800))
@@ -59,9 +59,9 @@ task name_town_in_address {
   router.replace(router.with_current_query("/?town={@world.seed}"))
 }
 
-pub fn advance(seconds: F32, window: Vec2, panels_now: [Area]) {
+pub fn advance(seconds: F32, window: Vec2, covers_now: Covers) {
   @lens.resize(window)
-  @panels = panels_now
+  @covers = covers_now
   fuel_before = @world.night.facilities.map(facility => facility.fuel_ticks(@world.night.grid))
   for news in @world.advance(seconds) { announce(news) }
   warn_of_fuel(fuel_before)
@@ -78,13 +78,13 @@ fn steer_camera(seconds: F32) {
   if @follows_helper and not is_held {
     @lens.glide_toward(
       @world.night.advice.line().map(line => plan.spans[line].switch),
-      @panels,
+      @covers.all(),
       seconds,
     )
   } else if @in_sight is some(:switch(line)) and @hovered == line {
-    @lens.keep_clear(plan.spans[line].switch, @panels)
+    @lens.keep_clear(plan.spans[line].switch, @covers.all())
   } else if @in_sight is some(:sign(site)) and @world.night.goal == site {
-    @lens.keep_clear(plan.sites[site].at, @panels)
+    @lens.keep_clear(plan.sites[site].at, @covers.all())
   }
 }
 
@@ -211,7 +211,7 @@ pub fn choose(heading: Vec2) {
   }
 
   (@hovered, @follows_helper, @in_sight) = (line, false, :switch(line))
-  @lens.bring_into_view(plan.spans[line].switch, @panels)
+  @lens.bring_into_view(plan.spans[line].switch, @covers.all())
 }
 
 pub fn clear_choice() { @hovered = none }
@@ -233,7 +233,7 @@ pub fn toggle_aim(kind: Kind) {
   site = @world.night.facility(kind).site
   if @world.night.goal != site { return }
   (@hovered, @stays_on_aim, @in_sight) = (none, true, :sign(site))
-  @lens.center_on(@world.town.layout.sites[site].at, @panels)
+  @lens.center_on(@world.town.layout.sites[site].at, @covers.all())
 }
 
 pub fn follow_advice() {
