@@ -183,3 +183,48 @@ test "there's one warning when a tank falls to 15 minutes, and one when it's emp
     wait(4s)
   }
 }
+
+// The second click lands where the first did, whatever is there by then.
+fn click_twice(tab: BrowserTab, target: Str, x: F64, y: F64) {
+  tab.point_at(target, x, y)
+  for pause in [150ms, 1s] {
+    tab.pointer_down()
+    tab.pointer_up()
+    wait(pause)
+  }
+}
+
+test "a double click on a dialog's button only closes the dialog" {
+  set_time_limit(8m)
+  tab = open_town(window: (1366, 650))
+  tab.click("How to play")
+  wait(400ms)
+  button = tab.bounding_box("Back to the town")
+  expect button.overlaps(tab.bounding_box(css(".helper button")))
+  click_twice(tab, "Back to the town", button.width - 6, button.height / 2)
+  expect tab.count(css("dialog")) == 0 and tab.texts(css(".count")) == at_first
+
+  tab.click("Close it")
+  expect tab.texts(css(".count")) == after_one_move
+
+  // Closing a dark switch lights nobody, but its preview changes.
+  tab.press("n")
+  wait(400ms)
+  keep = tab.bounding_box("Keep playing")
+  tab.press("escape")
+  var switches_behind = 0
+  for x in [4, keep.width / 3, keep.width * 2 / 3, keep.width - 4] {
+    for y in [4, keep.height - 4] {
+      tab.point_at(css("canvas"), keep.x + x, keep.y + y)
+      before = tab.texts(css(".switch-card b"))
+      switches_behind += before.size
+      tab.press("n")
+      click_twice(tab, "Keep playing", x, y)
+      tab.point_at(css("canvas"), keep.x + x + 0.1, keep.y + y)
+      expect tab.texts(css(".switch-card b")) == before
+        and tab.texts(css(".count")) == after_one_move
+    }
+  }
+
+  expect switches_behind > 0
+}
