@@ -11,6 +11,7 @@ import ./draw/picture { Scenery }
 import ./panels
 import ./session
 import ./signs
+import ./strays
 import ./world { World }
 
 // No handler or task drops a night with work to lose, unless the player has agreed.
@@ -70,7 +71,12 @@ task encore {
 view Page() {
   <main
     class="dark"
-    on.pointerdown={session.note_touch()}
+    on.mount={strays.stop_clicks(element)}
+    on.pointerdown={
+      session.note_touch()
+      strays.press(event)
+    }
+    on.pointerup={strays.lift(event)}
     on.wheel={session.note_touch()}
     on.keydown={
       session.note_touch()
@@ -91,7 +97,11 @@ view Page() {
         }
       }
       on.pointerleave={session.leave(event)}
-      on.pointerup={if @pointers.lift(event) and event.button == 0 { session.tap(event) }}
+      on.pointerup={
+        if @pointers.lift(event) and event.button == 0 and not strays.is_stray {
+          session.tap(event)
+        }
+      }
       on.pointercancel={@pointers.cancel(event)}
       on.wheel.prevent={session.move_camera(gestures.wheel(event, always_zooms: true))}
     ></canvas>

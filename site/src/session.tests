@@ -282,6 +282,10 @@ test "for half a second after any dialog's button, no click or tap does anything
       wait(100ms)
       hit_target(tab, target, by_finger)
       expect state_of(tab) != before
+
+      // In a fresh night, the helper's button always lights some homes.
+      tab.press("r")
+      if shows_question(tab) { tab.press_in("Start over", "enter") }
     }
   }
 }
