@@ -164,6 +164,7 @@ test "the ring, the words and the button stay with one switch, though a larger o
   spans = twin.town.layout.spans
   suggested = spans[twin.night.advice.line() else panic("it names Drovers Way")].switch
   larger = spans[viewer.line_named("the line from Fennel Court to Cherry Walk")].switch
+  viewer.hold_view(tab)
   wait(12s)
   draw_frame(tab)
   expect tab.texts(css(".hint")) == drovers_way
@@ -173,6 +174,7 @@ test "the ring, the words and the button stay with one switch, though a larger o
 
   // A switch flashes as it closes, which would pass for a ring.
   tab.click("Close it")
+  viewer.hold_view(tab)
   wait(1600ms)
   draw_frame(tab)
   expect tab.texts(css(".count")) == ["1,545 of 5,602 homes lit"]
@@ -196,6 +198,7 @@ test "a switch turns from green to amber once the surges ahead of it leave no ro
     }
   }
 
+  viewer.hold_view(tab)
   draw_frame(tab)
   ring = badge_color(tab, twin.town.layout.spans[turned else panic("the loop found one")].switch)
   expect ring.r > ring.g + 40 and ring.g > ring.b + 40

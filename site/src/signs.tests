@@ -50,6 +50,7 @@ test "each place's sign stands in its neighborhood, and shows where its power co
   set_time_limit(8m)
   (tab, plan) = (open_town(), Town(viewer.seed).layout)
   tab.press("a")
+  viewer.hold_view(tab)
   wait(40s)
   for (kind, name, supply) in [
     (Kind.hospital, "Fennel Court", "without_power"),

@@ -88,6 +88,15 @@ pub fn tap(tab: BrowserTab, at: Vec2) {
   tab.pointer_up()
 }
 
+// Drags the map out and back, so that it stays where `camera` has it, and doesn't follow the
+// helper.
+pub fn hold_view(tab: BrowserTab) {
+  point_at(tab, vec2(0, 0))
+  tab.pointer_down()
+  for x in [F32(60), 0] { point_at(tab, vec2(x, 0)) }
+  tab.pointer_up()
+}
+
 // The color of the ring on one of the large badges.
 pub fn badge_color(tab: BrowserTab, switch: Vec2) -> TestColor {
   places = List.filled_by(5, k => switch + vec2(3, -11.5 - F32(k)))
