@@ -204,6 +204,7 @@ test "the night goes on where it was after the GPU is lost" {
   set_time_limit(8m)
   tab = open_town()
   tab.press("d")
+  viewer.hold_view(tab)
   tab.lose_gpu()
   wait(12s)
   draw_frame(tab)
