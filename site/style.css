@@ -62,6 +62,11 @@ button.primary { background: #ffc266; border-color: #ffc266; color: #24180a; }
   line-height: 1.3;
   pointer-events: none;
 }
+
+/* A finger that taps it away mustn't press a button that it hides. */
+@media (hover: none) {
+  .switch-card.over-panel { pointer-events: auto; }
+}
 .switch-card p { color: #a5b3d1; }
 
 .helper, .notice {

@@ -190,6 +190,17 @@ async function lookAround(tab, town, screen, next) {
   await expectInTheClear(tab, ".chosen", next, "a change of window");
 }
 
+// However much the panels say, there's room for a chosen switch and its preview.
+async function inspectFullPage(tab, state) {
+  await inspect(tab, state, panels);
+  await tab.press("ArrowUp");
+  for (const screen of screens) {
+    await tab.show(screen);
+    await expectInTheClear(tab, ".chosen", screen, state);
+    await inspectPreview(tab, screen, state);
+  }
+}
+
 await withTab(async tab => {
   for (const screen of [{ width: 1366, height: 650, font: 24 }, { width: 1280, height: 720, font: 20 }]) {
     await tab.show(screen);
@@ -219,12 +230,12 @@ await withTab(async tab => {
   await tab.press("a");
   await tab.wait(115);
   await tab.run(putWords, { ...longestResult, ...longestNotices });
-  await inspect(tab, "the longest result", panels);
+  await inspectFullPage(tab, "the longest result");
 
   await tab.visit("/?town=1");
   await pileUpNotices(tab);
   await tab.run(putWords, longestHint);
-  await inspect(tab, "the longest advice", panels);
+  await inspectFullPage(tab, "the longest advice");
 });
 
 if (faults.length > 0) {

@@ -137,9 +137,11 @@ pub view SwitchCard(line: Size) {
   <div
     class="switch-card"
     role="tooltip"
+    class.over-panel={session.covers.panels.any(panel => panel.overlaps(@place))}
     style.left="{@place.left + card_margin}px"
     style.top="{@place.top + card_margin}px"
     on.mount={watch_size(element)}
+    on.click={session.clear_choice()}
   >
     <b>{@card.title}</b>
     <p>{@card.detail}</p>

@@ -20,7 +20,7 @@ fn Area.right(self) -> Int { @left + @width }
 
 fn Area.bottom(self) -> Int { @top + @height }
 
-fn Area.overlaps(self, other: Area) -> Bool {
+pub fn Area.overlaps(self, other: Area) -> Bool {
   max(@left, other.left) < min(@right(), other.right())
     and max(@top, other.top) < min(@bottom(), other.bottom())
 }

@@ -174,3 +174,14 @@ test "the preview of a switch just below the title can be read" {
   card = tab.bounding_box(css(".switch-card"))
   expect is_in_the_clear(tab, card) and not card.overlaps(tab.bounding_box(css(".chosen")))
 }
+
+test "a tap on a preview that lies over the list only puts it away" {
+  set_time_limit(8m)
+  tab = open_town(address: "/?town=2", window: (640, 360), is_phone: true)
+  wait(2s)
+  tab.press("up")
+  expect tab.bounding_box(css(".switch-card")).overlaps(tab.bounding_box(css(".facilities")))
+  tab.tap(css(".switch-card"))
+  expect tab.count(css(".switch-card, .facility[aria-pressed=true]")) == 0
+    and homes_lit(tab) == "675"
+}

@@ -14,9 +14,11 @@ const height = 572
 pub fn open_town(
   address: Str = "/?town={seed}",
   window: (Int, Int) = (width, height),
+  is_phone: Bool = false,
 ) -> BrowserTab {
   tab = open_blank_tab()
   tab.add_gpu()
+  if is_phone { tab.add_touch_screen() }
   tab.resize(window.0, window.1)
   tab.set_frame_rate(5)
   tab.visit(address)
