@@ -56,7 +56,7 @@ const windows: List<(Int, Int)> = [
   (1280, 720),
 ]
 
-// test/windows_and_fonts.mjs does the same for the signs and the arrows' choice.
+// test/tours.mjs does the same for the signs and the arrows' choice.
 test "the helper's ring ends up in the clear, move after move, as warnings come and go" {
   set_time_limit(8m)
   town = each(0..windows.size)
