@@ -9,6 +9,11 @@ pub data Notice { key id: Int, text: Text, topic: Topic }
 
 // The oldest is first.
 pub type Notices { queue: List<Notice> = [], next_id: Int = 0 }
+  // No two share an id.
+  claim every notice in @queue { notice.id < @next_id }
+  claim every one in @queue {
+    every other in @queue { one.id != other.id or one == other }
+  }
 
 pub fn Notices.new() -> Notices { Notices {} }
 

@@ -136,15 +136,17 @@ pub view SwitchCard(line: Size) {
   <div class="chosen" style.left="{F64(@pixel.x)}px" style.top="{F64(@pixel.y)}px"></div>
   <div
     class="switch-card"
-    role="tooltip"
+    role="presentation"
     class.over-panel={session.covers.panels.any(panel => panel.overlaps(@place))}
     style.left="{@place.left + card_margin}px"
     style.top="{@place.top + card_margin}px"
     on.mount={watch_size(element)}
     on.click={session.clear_choice()}
   >
-    <b>{@card.title}</b>
-    <p>{@card.detail}</p>
+    <div role="tooltip">
+      <b>{@card.title}</b>
+      <p>{@card.detail}</p>
+    </div>
   </div>
 }
 

@@ -43,10 +43,23 @@ spec fn has_pixel(area: Area, x: Int, y: Int) -> Bool {
   area.left <= x < area.left + area.width and area.top <= y < area.top + area.height
 }
 
+spec fn is_within(area: Area, outer: Area) -> Bool {
+  0 <= area.left - outer.left <= outer.width - area.width
+    and 0 <= area.top - outer.top <= outer.height - area.height
+}
+
+spec fn are_apart(one: Area, other: Area) -> Bool {
+  not (-one.width < one.left - other.left < other.width
+    and -one.height < one.top - other.top < other.height)
+}
+
 // Moves an area as little as it can, to be in the window and clear of all that's taken. It's none
 // if there's no room.
 pub fn nearest_clear(wanted: Area, window: Area, taken: [Area]) -> Area? {
-  claim if wanted.is_clear(window, taken) { result == wanted }
+  claim if is_within(wanted, window) and every other in taken { are_apart(wanted, other) } {
+    result == wanted
+  }
+
   claim if result is some(found) {
     found.width == wanted.width and found.height == wanted.height
   }

@@ -169,7 +169,7 @@ test "the preview of a switch just below the title can be read" {
     else panic("it's in town")
   switch = middle(ring_of(tab, twin, line))
   tab.point_at(css("canvas"), F64(switch.x), F64(switch.y))
-  expect tab.texts(css(".switch-card > *"))
+  expect tab.texts(css(".switch-card b, .switch-card p"))
     == ["Open", "These streets will wake together unless you do."]
   card = tab.bounding_box(css(".switch-card"))
   expect is_in_the_clear(tab, card) and not card.overlaps(tab.bounding_box(css(".chosen")))
