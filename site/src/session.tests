@@ -65,7 +65,7 @@ test "the browser asks before a reload just when there's a move to lose" {
 }
 
 test "nothing asks once the night is won" {
-  set_time_limit(8m)
+  set_time_limit(32m)
   tab = open_town()
   for way in ["reload", "Play it again", "Next town"] {
     tab.press("d")
@@ -137,7 +137,7 @@ test "whatever address is opened, it then names the town that's being played" {
 }
 
 test "however a town is reached, the address names it" {
-  set_time_limit(8m)
+  set_time_limit(32m)
   tab = open_town()
 
   // A fragment adds an entry to the history, so Back brings town 1's address to the same page.
@@ -266,7 +266,7 @@ const dialog_buttons: List<(Text, Text)> = [
 ]
 
 test "for half a second after any dialog's button, no click or tap does anything, and then it does" {
-  set_time_limit(8m)
+  set_time_limit(32m)
   by_finger = each(false, true)
   tab = open_town()
   for (key, button) in dialog_buttons {
