@@ -21,6 +21,10 @@ claim before session.begin(_) {
   World.has_work_to_lose returned false or dialog.confirm returned true
 }
 
+// A toast's own timer stops for the mouse and the focus, so no notice's turn is left to one.
+claim never uses toasts.show
+claim before toasts.show_with_button(duration: timer) { timer == 0s }
+
 // A helper that has finished lets the town be admired for this long, and then goes on to another.
 const encore_pause = 25s
 

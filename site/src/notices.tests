@@ -1,10 +1,12 @@
 // Which notices the page shows, and when. Times are since the night began.
+import random
 import test_tabs { BrowserTab, css, wait }
 import ./viewer { middle, ring_of }
 import ./world { World }
 
 with test_tabs
 
+const handover = "The helper has set to work. Tap any switch to take over."
 const hospital_low = "The hospital is down to 15 minutes of fuel."
 const hospital_empty = "The hospital has run out of fuel."
 const waterworks_low = "The waterworks is down to 15 minutes of fuel."
@@ -85,4 +87,46 @@ test "a notice that's waiting cuts no other's time short" {
   expect showing(tab) == [hospital_empty, gust]
   wait(1300ms)
   expect showing(tab) == [refusal]
+}
+
+type Fidget = mouse_on_words | mouse_on_button | focus_on_button | mouse_on_snow
+
+// None of these counts as a touch, or dismisses anything.
+fn fidget(tab: BrowserTab, how: Fidget, notice: Str) {
+  button = css(".toast:{notice} .toast-dismiss")
+  match how {
+    :mouse_on_words => tab.hover(css(".toast:{notice} > span"))
+    :mouse_on_button => tab.hover(button)
+    :focus_on_button => tab.focus(button)
+    :mouse_on_snow => point_at_snow(tab)
+  }
+}
+
+// The milliseconds between which each notice shows, if the only move is a refused one at 29
+// seconds. The gust comes just after 30, and waits for the refusal to have had its time.
+const turns: List<(Int, Text, Int)> = [
+  (12_000, handover, 17_000),
+  (22_500, hospital_low, 26_500),
+  (29_000, refusal, 33_000),
+  (30_000, hospital_empty, 34_000),
+  (33_000, gust, 37_000),
+  (37_500, waterworks_low, 41_500),
+]
+
+test "each notice comes and goes at its own time, wherever the mouse and the focus wander" {
+  set_time_limit(8m)
+  var dice = random.new(each(1, 2, 3))
+  tab = open_town()
+  for start in 0..42_000 by 500 {
+    if start == 29_000 { click_railyard_breaker(tab) }
+    wait(300ms)
+    due = turns.filter(((from, _, to)) => from < start + 300 < to).map(turn => turn.1)
+    expect showing(tab) == due
+    if not due.is_empty() and dice.below(2) == 0 {
+      how = Fidget.all[dice.below(Fidget.all.size)]
+      fidget(tab, how, if dice.below(2) == 0 { "first-child" } else { "last-child" })
+    }
+
+    wait(200ms)
+  }
 }
