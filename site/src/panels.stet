@@ -55,13 +55,14 @@ pub view NoticeRoom(is_paused: Bool) {
 // Only a toast that has a button can be waited for or withdrawn. style.css hides that button.
 view Toast(notice: Notice) {
   task show {
-    (kind, duration): (toasts.Kind, Duration) = if notice.topic is :handover {
-      (:info, 5s)
-    } else {
-      (:warning, 4s)
-    }
+    kind: toasts.Kind = if notice.topic is :handover { :info } else { :warning }
+    _ = await toasts.show_with_button(notice.text, "", kind: kind, duration: 0s)
+    session.mark_read(notice.id)
+  }
 
-    _ = await toasts.show_with_button(notice.text, "", kind: kind, duration: duration)
+  // The toast's own timer would stop for the mouse and the focus, and keep later notices waiting.
+  task end_turn {
+    await sleep(if notice.topic is :handover { 5s } else { 4s })
     session.mark_read(notice.id)
   }
 }
