@@ -130,3 +130,66 @@ test "each notice comes and goes at its own time, wherever the mouse and the foc
     wait(200ms)
   }
 }
+
+// ## A new night
+
+fn homes_lit(tab: BrowserTab) -> Text { tab.texts(css(".count strong")).join("") }
+
+const gust_after_a_move = "A gust has brought down the line from Wren Park to Alder Row."
+
+// Makes one move, and lets the hospital run dry.
+fn open_lost_night() -> BrowserTab {
+  tab = open_town()
+  tab.press("d")
+  wait(31s)
+  expect showing(tab) == [hospital_empty, gust_after_a_move]
+  tab
+}
+
+test "a night that's started over has no notice until its own first warning" {
+  set_time_limit(8m)
+  tab = open_lost_night()
+  tab.press("r")
+  wait(5s)
+  tab.click("Start over")
+  expect homes_lit(tab) == "896" and showing(tab) == []
+  for _ in 0..22 {
+    wait(1s)
+    expect showing(tab) == []
+  }
+
+  wait(1s)
+  expect showing(tab) == [hospital_low]
+}
+
+test "a new town begins with no notice, however long the question was open" {
+  set_time_limit(8m)
+  tab = open_lost_night()
+  tab.press("n")
+  wait(20s)
+  tab.click("Leave this town")
+  expect tab.texts(css(".town")) != ["Town 1"] and showing(tab) == []
+}
+
+test "the helper's notice doesn't outlast its night" {
+  set_time_limit(8m)
+  tab = open_town()
+  wait(12500ms)
+  expect showing(tab) == [handover]
+  tab.press("r")
+  expect tab.count(css("dialog")) == 0 and not tab.is_checked("Let the helper work")
+  expect showing(tab) == []
+}
+
+test "notices come back if the night goes on after the question" {
+  set_time_limit(8m)
+  tab = open_lost_night()
+  tab.press("r")
+  wait(5s)
+  tab.click("Keep playing")
+  expect homes_lit(tab) == "768" and showing(tab) == [hospital_empty, gust_after_a_move]
+  wait(3900ms)
+  expect showing(tab) == [hospital_empty, gust_after_a_move]
+  wait(200ms)
+  expect showing(tab) == []
+}
