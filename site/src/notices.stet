@@ -8,7 +8,7 @@ pub type Topic = warning | refusal | handover
 pub data Notice { key id: Int, text: Text, topic: Topic }
 
 // The oldest is first.
-pub type Notices { queue: List<Notice> = [], next_id: Int = 0 }
+pub type Notices { pub readonly queue: List<Notice> = [], next_id: Int = 0 }
   // No two share an id.
   claim every notice in @queue { notice.id < @next_id }
   claim every one in @queue {

@@ -193,3 +193,25 @@ test "notices come back if the night goes on after the question" {
   wait(200ms)
   expect showing(tab) == []
 }
+
+// The result's buttons and the encore begin a night by the same function, whose claim covers them.
+test "whichever key or button begins a night, no notice that was showing or waiting turns up in it" {
+  set_time_limit(8m)
+  (way, has_moved) = (each("r", "n", "New town"), each(false, true))
+  tab = open_town()
+  tab.press("escape")
+  wait(31s)
+
+  // That's a move, so the page will ask, and its notice has to wait behind the other two.
+  if has_moved { click_railyard_breaker(tab) }
+  expect showing(tab) == [hospital_empty, gust]
+  if way.size == 1 { tab.press(way) } else { tab.click(way) }
+  if has_moved {
+    tab.click(if way == "r" { "Start over" } else { "Leave this town" })
+  }
+
+  for _ in 0..5 {
+    expect showing(tab) == []
+    wait(1s)
+  }
+}

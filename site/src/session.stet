@@ -144,6 +144,9 @@ task ask_before_leaving {
 }
 
 fn begin(seed: u32) {
+  // Every notice is about the night that's being played. app.stet lets no other code replace one.
+  claim @unread.queue.is_empty()
+
   is_piloted = @world.is_piloted()
   @hovered = none
   turn_to_helper()
