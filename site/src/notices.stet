@@ -39,8 +39,8 @@ pub fn Notices.remove(edit self, id: Int) {
 
 pub fn Notices.shown(self) -> [Notice] { @queue[..min(@queue.size, most_shown)] }
 
-// Those that are showing stay, so that they can be read to the end.
-pub fn Notices.drop_waiting(edit self) { @queue.truncate(most_shown) }
+// The ids go on from where they were, so a later notice can't be taken for one of these.
+pub fn Notices.clear(edit self) { @queue.clear() }
 
 test "notices take turns, and a run of refusals keeps no warning waiting" {
   var notices = Notices()

@@ -144,13 +144,13 @@ task ask_before_leaving {
 }
 
 fn begin(seed: u32) {
-  // Every notice is about the night that's being played. app.stet lets no other code replace one.
+  // Every notice is about the night that's being played. Only this replaces a night (app.stet).
   claim @unread.queue.is_empty()
 
   is_piloted = @world.is_piloted()
   @hovered = none
   turn_to_helper()
-  @unread.drop_waiting()
+  @unread.clear()
   @world = World(seed)
   @world.set_piloted(is_piloted)
   @lens = Camera(@lens.window)
