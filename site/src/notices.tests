@@ -215,3 +215,23 @@ test "whichever key or button begins a night, no notice that was showing or wait
     wait(1s)
   }
 }
+
+// ## A hidden tab
+
+test "notices wait while the tab is hidden, as the night does, whether they were showing or not" {
+  set_time_limit(8m)
+  tab = open_town()
+  tab.press("escape")
+  wait(29s)
+  click_railyard_breaker(tab)
+  wait(2s)
+  expect showing(tab) == [refusal, hospital_empty]
+
+  tab.hide()
+  wait(20s)
+  tab.show()
+  wait(3900ms)
+  expect showing(tab) == [refusal, hospital_empty]
+  wait(200ms)
+  expect showing(tab) == [gust]
+}
