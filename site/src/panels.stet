@@ -2,6 +2,7 @@
 import browser
 import page
 import shading { vec2 }
+import tab
 import widgets/toasts
 import ./layout { substation_count }
 import ./notices { Notice }
@@ -62,6 +63,8 @@ view Toast(notice: Notice) {
 
   // The toast's own timer would stop for the mouse and the focus, and keep later notices waiting.
   task end_turn {
+    run while tab.visible
+
     await sleep(if notice.topic is :handover { 5s } else { 4s })
     session.mark_read(notice.id)
   }
