@@ -2,8 +2,9 @@ import shading { Vec2, direction, vec2 }
 import test_tabs { BrowserTab, becomes_true, css, open_tab, wait }
 import ./draw/scene { Scene }
 import ./draw/weather
+import ./known_town { drovers_way, fennel_court, follow_advice, line_named }
 import ./viewer {
-  badge_color, tap, brightest, brightness, color_of, draw_frame, lamp_color, open_town,
+  badge_color, brightest, brightness, color_of, draw_frame, lamp_color, open_town, tap,
   window_color,
 }
 import ./world { World }
@@ -18,13 +19,13 @@ test "the river is darker than the snow on its bank" {
   set_time_limit(8m)
   tab = open_town()
   draw_frame(tab)
-  water = vec2(World(viewer.seed).town.layout.river.x_at(-470), -470)
+  water = vec2(World(known_town.seed).town.layout.river.x_at(-470), -470)
   expect brightness(color_of(tab, water)) < brightness(color_of(tab, water + vec2(36, 0))) - 20
 }
 
 test "lit neighborhoods have golden windows, and lamps tinted by their wait" {
   set_time_limit(8m)
-  (tab, twin) = (open_town(), World(viewer.seed))
+  (tab, twin) = (open_town(), World(known_town.seed))
   wait(4s)
   draw_frame(tab)
 
@@ -50,7 +51,7 @@ test "lit neighborhoods have golden windows, and lamps tinted by their wait" {
 
 test "a substation's gauge shows its load, and pulses run outward along its line" {
   set_time_limit(8m)
-  (tab, twin) = (open_town(), World(viewer.seed))
+  (tab, twin) = (open_town(), World(known_town.seed))
   wait(2s)
   draw_frame(tab)
   for breaker in 0..4 {
@@ -71,7 +72,7 @@ test "a substation's gauge shows its load, and pulses run outward along its line
 
 test "tapping a green switch lights its neighborhood, and tapping a red cross cuts the line" {
   set_time_limit(8m)
-  (tab, twin) = (open_town(), World(viewer.seed))
+  (tab, twin) = (open_town(), World(known_town.seed))
   ready = twin.night.advice.line() else panic("a night begins with a suggestion")
   :ready(outcome) = twin.statuses[ready] else panic("a suggested switch is ready")
   fallen = twin.statuses.find(:damaged) else panic("a night begins with faults")
@@ -140,7 +141,7 @@ fn has_ring(tab: BrowserTab, switch: Vec2) -> Bool {
 
 test "the helper's switch has a pale ring around it, and other green switches don't" {
   set_time_limit(8m)
-  (tab, twin) = (open_town(), World(viewer.seed))
+  (tab, twin) = (open_town(), World(known_town.seed))
   wait(400ms)
   draw_frame(tab)
   for line, state in twin.statuses {
@@ -149,25 +150,22 @@ test "the helper's switch has a pale ring around it, and other green switches do
   }
 }
 
-const drovers_way: List<Text> = ["The switch into Drovers Way would safely relight 130 homes."]
-const fennel_court: List<Text> = ["The switch into Fennel Court would safely relight 337 homes."]
-
 test "the ring, the words and the button stay with one switch, though a larger one turns green" {
   set_time_limit(8m)
   tab = open_town()
-  var twin = World(viewer.seed)
+  var twin = World(known_town.seed)
   for _ in 0..3 {
     tab.press("d")
-    _ = twin.operate(twin.night.advice.line() else panic("the helper has something to do"))
+    follow_advice(edit twin)
   }
 
   spans = twin.town.layout.spans
   suggested = spans[twin.night.advice.line() else panic("it names Drovers Way")].switch
-  larger = spans[viewer.line_named("the line from Fennel Court to Cherry Walk")].switch
+  larger = spans[line_named("the line from Fennel Court to Cherry Walk")].switch
   viewer.hold_view(tab)
   wait(12s)
   draw_frame(tab)
-  expect tab.texts(css(".hint")) == drovers_way
+  expect tab.texts(css(".hint")) == [drovers_way]
   expect has_ring(tab, suggested) and not has_ring(tab, larger)
   badge = badge_color(tab, larger)
   expect badge.g > badge.r + 80
@@ -178,15 +176,15 @@ test "the ring, the words and the button stay with one switch, though a larger o
   wait(1600ms)
   draw_frame(tab)
   expect tab.texts(css(".count")) == ["1,545 of 5,602 homes lit"]
-  expect tab.texts(css(".hint")) == fennel_court
+  expect tab.texts(css(".hint")) == [fennel_court]
   expect has_ring(tab, larger) and not has_ring(tab, suggested)
 }
 
 test "a switch turns from green to amber once the surges ahead of it leave no room" {
   set_time_limit(8m)
   tab = open_town()
-  var twin = World(viewer.seed)
-  at_first = copy twin.statuses
+  var twin = World(known_town.seed)
+  statuses_before = copy twin.statuses
 
   var turned: Size? = none
   while turned is none {
@@ -194,7 +192,7 @@ test "a switch turns from green to amber once the surges ahead of it leave no ro
     tab.click("Close it")
     _ = twin.operate(line)
     for other, state in twin.statuses {
-      if state is :too_heavy(_) and at_first[other] is :ready(_) { turned = other }
+      if state is :too_heavy(_) and statuses_before[other] is :ready(_) { turned = other }
     }
   }
 
@@ -207,7 +205,7 @@ test "a switch turns from green to amber once the surges ahead of it leave no ro
 test "an overloaded line turns red and trips, and its homes go dark again" {
   set_time_limit(8m)
   tab = open_town()
-  var twin = World(viewer.seed)
+  var twin = World(known_town.seed)
   wait(400ms)
 
   // Taps take no time, so the surges pile up until the last one is too much.

@@ -2,13 +2,14 @@ import shading { vec2 }
 import test_tabs { BrowserTab, becomes_true, css, wait }
 import ./camera { Camera }
 import ./draw/fireworks
+import ./known_town { drovers_way, fennel_court, line_named }
 import ./town { Town }
-import ./viewer { brightness, color_of, draw_frame, open_town, point_at, tap, window_color }
+import ./viewer {
+  after_one_move, all_lit, at_first, brightness, color_of, draw_frame, open_town, point_at, tap,
+  window_color,
+}
 
 with test_tabs
-
-const at_first: List<Text> = ["896 of 5,602 homes lit"]
-const all_lit: List<Text> = ["5,602 of 5,602 homes lit"]
 
 test "left alone, the helper lights the whole town and goes on to another" {
   set_time_limit(8m)
@@ -31,7 +32,7 @@ test "left alone, the helper lights the whole town and goes on to another" {
   // The first rocket has burst, and its stars are brighter than the settled town.
   wait(2200ms)
   draw_frame(tab)
-  stars = fireworks.stars(2.4, Town(viewer.seed).layout.river)
+  stars = fireworks.stars(2.4, Town(known_town.seed).layout.river)
   expect stars[..20].count(star => brightness(color_of(tab, star.at.mix(star.tail, 0.3))) > 550)
     > 12
   wait(24s)
@@ -81,7 +82,7 @@ test "a move of the player's stops the helper, and the night can be started over
   expect tab.is_checked("Let the helper work")
   tab.press("d")
   wait(15s)
-  expect tab.texts(css(".count")) == ["1,092 of 5,602 homes lit"]
+  expect tab.texts(css(".count")) == after_one_move
   tab.press("r")
   tab.click("Start over")
   expect tab.texts(css(".count")) == at_first
@@ -191,7 +192,7 @@ test "the panels fit a phone, and don't cover one another" {
 
 test "the helper's panel covers no switch on a laptop, or on a phone that's on its side" {
   set_time_limit(8m)
-  (tab, plan) = (open_town(), Town(viewer.seed).layout)
+  (tab, plan) = (open_town(), Town(known_town.seed).layout)
   for (width, height) in [(1366, 650), (844, 390)] {
     tab.resize(width, height)
     wait(400ms)
@@ -208,8 +209,8 @@ test "the night goes on where it was after the GPU is lost" {
   tab.lose_gpu()
   wait(12s)
   draw_frame(tab)
-  expect tab.texts(css(".count")) == ["1,092 of 5,602 homes lit"]
-  town = Town(viewer.seed)
+  expect tab.texts(css(".count")) == after_one_move
+  town = Town(known_town.seed)
   relit =
     town.layout.sites.find_where(site => site.name == "Weavers Court") else panic("it's in town")
   expect window_color(tab, town, relit).r > 130
@@ -279,25 +280,24 @@ test "the help explains the places, their keys and their signs, on a phone too" 
 test "looking around doesn't change the helper's mind, and setting it to work does at once" {
   set_time_limit(8m)
   tab = open_town()
-  drovers_way: List<Text> = ["The switch into Drovers Way would safely relight 130 homes."]
   for _ in 0..3 { tab.press("d") }
   wait(5s)
-  expect tab.texts(css(".hint")) == drovers_way
+  expect tab.texts(css(".hint")) == [drovers_way]
 
   wait(7s)
   point_at(
     tab,
-    Town(viewer.seed).layout.spans[
-      viewer.line_named("the line from Fennel Court to Cherry Walk")
+    Town(known_town.seed).layout.spans[
+      line_named("the line from Fennel Court to Cherry Walk")
     ].switch,
   )
   expect tab.texts(css(".switch-card b")) == ["Close to light 337 homes and the hospital"]
   for how in [Touch.drag, :scroll, :read_help] { touch(tab, how) }
   for key in ["up", "left", "+"] { tab.press(key) }
-  expect tab.texts(css(".hint")) == drovers_way
+  expect tab.texts(css(".hint")) == [drovers_way]
 
   tab.press("a")
-  expect tab.texts(css(".hint")) == ["The switch into Fennel Court would safely relight 337 homes."]
+  expect tab.texts(css(".hint")) == [fennel_court]
   wait(1600ms)
   expect tab.texts(css(".count")) == ["1,752 of 5,602 homes lit"]
 }

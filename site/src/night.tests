@@ -1,7 +1,7 @@
 import ./helper { Suggestion }
+import ./known_town { line_named }
 import ./pilot { Pilot }
 import ./samples { east_breaker, east_feeder, sample, spur, tie, west_breaker, west_feeder }
-import ./viewer
 
 // Does as the helper says, and checks the grid after every tick.
 fn follow_helper(seed: u32) -> Night {
@@ -181,7 +181,7 @@ fn close_after_helper(seconds: Int, name: Str) -> Night {
     _ = pilot.work(edit night)
   }
 
-  expect night.operate(viewer.line_named(name)).event == :closed
+  expect night.operate(line_named(name)).event == :closed
   night
 }
 

@@ -1,7 +1,8 @@
 // Which notices the page shows, and when. Times are since the night began.
 import random
 import test_tabs { BrowserTab, css, wait }
-import ./viewer { middle, ring_of }
+import ./known_town
+import ./viewer { click_map, homes_lit, middle, ring_of }
 import ./world { World }
 
 with test_tabs
@@ -24,12 +25,9 @@ fn point_at_snow(tab: BrowserTab) { tab.point_at(css("canvas"), 20, 300) }
 
 // A crew is on it as the night begins, so it refuses.
 fn click_railyard_breaker(tab: BrowserTab) {
-  twin = World(viewer.seed)
+  twin = World(known_town.seed)
   breaker = twin.statuses.find_where(status => status is :mending(_)) else panic("it's in repair")
-  pixel = middle(ring_of(tab, twin, breaker))
-  tab.point_at(css("canvas"), F64(pixel.x), F64(pixel.y))
-  tab.pointer_down()
-  tab.pointer_up()
+  click_map(tab, middle(ring_of(tab, twin, breaker)))
 }
 
 test "a mouse that's left where it dismissed a notice holds back no warning" {
@@ -132,8 +130,6 @@ test "each notice comes and goes at its own time, wherever the mouse and the foc
 }
 
 // ## A new night
-
-fn homes_lit(tab: BrowserTab) -> Text { tab.texts(css(".count strong")).join("") }
 
 const gust_after_a_move = "A gust has brought down the line from Wren Park to Alder Row."
 

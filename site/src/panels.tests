@@ -1,8 +1,11 @@
 import shading
 import test_tabs { BrowserTab, becomes_true, css, wait }
 import ./grid
+import ./known_town { line_named }
 import ./town { Town }
-import ./viewer { color_of, draw_frame, open_town, point_at, tap }
+import ./viewer {
+  after_one_move, all_lit, at_first, click_here, color_of, draw_frame, open_town, point_at, tap,
+}
 import ./world { World }
 
 with test_tabs
@@ -10,11 +13,11 @@ with test_tabs
 test "the helper's button relights as many homes as it promised" {
   set_time_limit(8m)
   tab = open_town()
-  expect tab.texts(css(".count")) == ["896 of 5,602 homes lit"]
+  expect tab.texts(css(".count")) == at_first
   expect tab.texts(css(".hint"))
     == ["The switch into Weavers Court would safely relight 196 homes."]
   tab.click("Close it")
-  expect tab.texts(css(".count")) == ["1,092 of 5,602 homes lit"]
+  expect tab.texts(css(".count")) == after_one_move
 }
 
 test "each substation's label gives its load, which falls as the surge settles" {
@@ -28,7 +31,7 @@ test "each substation's label gives its load, which falls as the surge settles" 
 
 test "a switch that refuses says why, and lights nobody" {
   set_time_limit(8m)
-  (tab, twin) = (open_town(), World(viewer.seed))
+  (tab, twin) = (open_town(), World(known_town.seed))
   wait(400ms)
   for (reason, text) in [
     (grid.Refusal.makes_loop, "form a loop"),
@@ -39,12 +42,12 @@ test "a switch that refuses says why, and lights nobody" {
     expect tab.has_text(css(".toast"), text)
   }
 
-  expect tab.texts(css(".count")) == ["896 of 5,602 homes lit"]
+  expect tab.texts(css(".count")) == at_first
 }
 
 test "resting on a switch tells what it would do, and traces the path in green" {
   set_time_limit(8m)
-  (tab, twin) = (open_town(), World(viewer.seed))
+  (tab, twin) = (open_town(), World(known_town.seed))
   line = twin.night.advice.line() else panic("a night begins with a suggestion")
   span = twin.town.layout.spans[line]
   wait(400ms)
@@ -61,7 +64,7 @@ test "resting on a switch tells what it would do, and traces the path in green" 
 test "the helper's button cuts the line that it names, and then the advice moves on" {
   set_time_limit(8m)
   tab = open_town()
-  var twin = World(viewer.seed)
+  var twin = World(known_town.seed)
   while twin.night.advice is :close(suggestion) {
     tab.click("Close it")
     _ = twin.operate(copy suggestion.line)
@@ -82,14 +85,12 @@ test "a player who keeps pressing the helper's button still gets to see their re
   tab.press("a")
   wait(95s)
   while not tab.is_visible("Every light is on") {
-    tab.pointer_down()
-    tab.pointer_up()
+    click_here(tab)
     wait(400ms)
   }
 
-  tab.pointer_down()
-  tab.pointer_up()
-  expect tab.texts(css(".count")) == ["5,602 of 5,602 homes lit"]
+  click_here(tab)
+  expect tab.texts(css(".count")) == all_lit
 }
 
 // This holds wherever the layout puts them, and for a key as well as a pointer.
@@ -105,7 +106,7 @@ test "the result's buttons wait two seconds, and then do as they say" {
     wait(1400ms)
     tab.click(button)
     expect not tab.is_visible("Every light is on")
-    expect (tab.texts(css(".count")) == ["896 of 5,602 homes lit"]) == (button == "Play it again")
+    expect (tab.texts(css(".count")) == at_first) == (button == "Play it again")
   }
 }
 
@@ -113,8 +114,8 @@ test "the result's buttons wait two seconds, and then do as they say" {
 fn tap_after_helper(tab: BrowserTab, time: Duration, name: Str) {
   tab.press("a")
   wait(time)
-  tap(tab, Town(viewer.seed).layout.spans[viewer.line_named(name)].switch)
-  expect tab.texts(css(".count")) == ["5,602 of 5,602 homes lit"]
+  tap(tab, Town(known_town.seed).layout.spans[line_named(name)].switch)
+  expect tab.texts(css(".count")) == all_lit
 }
 
 test "with every home lit and a line about to trip, the helper names it, and there's no result" {

@@ -1,10 +1,7 @@
 import test_tabs { BrowserTab, becomes_true, css, wait }
-import ./viewer { open_town }
+import ./viewer { after_one_move, at_first, click_here, click_map, open_town, touch_map }
 
 with test_tabs
-
-const at_first: List<Text> = ["896 of 5,602 homes lit"]
-const after_one_move: List<Text> = ["1,092 of 5,602 homes lit"]
 
 fn shows_question(tab: BrowserTab) -> Bool { tab.is_visible("Keep playing") }
 
@@ -84,8 +81,7 @@ test "keys make no moves during the question, wherever the focus has gone" {
   tab.point_at(css("canvas"), 20, 300)
   tab.press("d")
   tab.press("r")
-  tab.pointer_down()
-  tab.pointer_up()
+  click_here(tab)
   for _ in 0..4 {
     tab.press("d")
     expect shows_question(tab) and tab.texts(css(".count")) == after_one_move
@@ -188,8 +184,7 @@ test "there's one warning when a tank falls to 15 minutes, and one when it's emp
 fn click_twice(tab: BrowserTab, target: Str, x: F64, y: F64) {
   tab.point_at(target, x, y)
   for pause in [150ms, 1s] {
-    tab.pointer_down()
-    tab.pointer_up()
+    click_here(tab)
     wait(pause)
   }
 }
@@ -247,10 +242,7 @@ fn hit_target(tab: BrowserTab, target: Target, by_finger: Bool) {
       twin = World(u32(town_number(tab).to_int() else panic("it's a number")))
       breaker = twin.loads.find_where(watts => watts > 0) else panic("a substation is lit")
       pixel = viewer.middle(viewer.ring_of(tab, twin, breaker))
-      if by_finger { return viewer.touch_map(tab, pixel) }
-      tab.point_at(css("canvas"), F64(pixel.x), F64(pixel.y))
-      tab.pointer_down()
-      tab.pointer_up()
+      if by_finger { touch_map(tab, pixel) } else { click_map(tab, pixel) }
     }
     :helpers_button => hit(tab, css(".helper button"), by_finger)
     :place => hit(tab, css(".facility[data-kind=hospital]"), by_finger)
@@ -313,8 +305,7 @@ test "a double click beside the help only closes it" {
   tab.point_at(css(".facility[data-kind=hospital]"), 100, 10)
   tab.press("?")
   for _ in 0..2 {
-    tab.pointer_down()
-    tab.pointer_up()
+    click_here(tab)
     wait(150ms)
   }
 

@@ -1,15 +1,14 @@
 // What the page points to can be seen, and a tap on it reaches it.
 import shading { vec2 }
 import test_tabs { BrowserTab, css, wait }
+import ./known_town { follow_advice, line_named }
 import ./viewer {
-  follow_advice, helpers_ring, is_in_the_clear, middle, open_town, ring_of, touch_map, wait_with,
+  click_here, helpers_ring, homes_lit, is_in_the_clear, middle, open_town, point_at_pixel, ring_of,
+  touch_map, wait_with,
 }
-import ./words
 import ./world { World }
 
 with test_tabs
-
-fn homes_lit(tab: BrowserTab) -> Text { tab.texts(css(".count strong")).join("") }
 
 test "on a small phone held sideways, the helper's first switch can be seen and tapped" {
   set_time_limit(8m)
@@ -119,10 +118,9 @@ test "a run of refused clicks leaves its notice in the window, and off the list 
   (tab, twin) = (open_town(address: "/?town=2", window: (1280, 720)), World(2))
   wait(400ms)
   switch = middle(ring_of(tab, twin, refusing_switch(twin)))
-  tab.point_at(css("canvas"), F64(switch.x), F64(switch.y))
+  point_at_pixel(tab, switch)
   for _ in 0..16 {
-    tab.pointer_down()
-    tab.pointer_up()
+    click_here(tab)
     wait(187ms)
   }
 
@@ -162,13 +160,9 @@ test "the preview of a switch just below the title can be read" {
   set_time_limit(8m)
   (tab, twin) = (open_town(address: "/?town=2", window: (1280, 720)), World(2))
   wait(400ms)
-  plan = twin.town.layout
-  line = List
-      .filled_by(plan.spans.size, other => words.line_name(plan, other))
-      .find("the line from Lantern Hill to Juniper")
-    else panic("it's in town")
+  line = line_named("the line from Lantern Hill to Juniper", town: 2)
   switch = middle(ring_of(tab, twin, line))
-  tab.point_at(css("canvas"), F64(switch.x), F64(switch.y))
+  point_at_pixel(tab, switch)
   expect tab.texts(css(".switch-card b, .switch-card p"))
     == ["Open", "These streets will wake together unless you do."]
   card = tab.bounding_box(css(".switch-card"))

@@ -2,6 +2,7 @@ import random
 import shading { vec2 }
 import test_tabs { BrowserTab, becomes_true, css, wait }
 import extra/gestures { Motion }
+import ./known_town
 import ./town { Town }
 import ./viewer { draw_frame, open_town, point_at, tap, window_color }
 
@@ -28,7 +29,7 @@ test "the list gives each place's neighborhood, its state, and its fuel or time 
 
 test "the list covers no panel and no switch" {
   set_time_limit(8m)
-  (tab, plan) = (open_town(), Town(viewer.seed).layout)
+  (tab, plan) = (open_town(), Town(known_town.seed).layout)
   for (width, height) in [(1366, 650), (1200, 800), (900, 572), (844, 390), (390, 800)] {
     tab.resize(width, height)
     wait(400ms)
@@ -48,7 +49,7 @@ fn on_map(kind: Kind) -> Text { css(".map-sign [data-kind={kind.name}]") }
 
 test "each place's sign stands in its neighborhood, and shows where its power comes from" {
   set_time_limit(8m)
-  (tab, plan) = (open_town(), Town(viewer.seed).layout)
+  (tab, plan) = (open_town(), Town(known_town.seed).layout)
   tab.press("a")
   viewer.hold_view(tab)
   wait(40s)

@@ -2,13 +2,19 @@
 import shading { Vec2, vec2 }
 import test_tabs { BoundingBox, BrowserTab, TestColor, css, open_blank_tab, wait }
 import ./camera { Camera }
+import ./known_town { seed }
 import ./town { Town }
 import ./words
 import ./world { World }
 
-pub const seed = 1
 const width = 900
 const height = 572
+
+// What the title's panel says in that town: as the night begins, after the helper's first move, and
+// at the end.
+pub const at_first: List<Text> = ["896 of 5,602 homes lit"]
+pub const after_one_move: List<Text> = ["1,092 of 5,602 homes lit"]
+pub const all_lit: List<Text> = ["5,602 of 5,602 homes lit"]
 
 // The GPU is drawn in software, which is slow, so it draws only when a test wants to look.
 pub fn open_town(
@@ -32,22 +38,13 @@ pub fn draw_frame(tab: BrowserTab) {
   tab.set_gpu_drawing(false)
 }
 
-pub fn line_named(name: Str) -> Size {
-  plan = Town(seed).layout
-  List.filled_by(plan.spans.size, line => words.line_name(plan, line)).find(name)
-    else panic("the town has that line")
-}
+pub fn homes_lit(tab: BrowserTab) -> Text { tab.texts(css(".count strong")).join("") }
 
 pub fn camera() -> Camera { Camera(vec2(width, height)) }
 
-fn pixel_of(at: Vec2) -> (F64, F64) {
-  pixel = camera().to_window(at)
-  (F64(pixel.x), F64(pixel.y))
-}
-
 pub fn color_of(tab: BrowserTab, at: Vec2) -> TestColor {
-  (x, y) = pixel_of(at)
-  tab.color_at(css("canvas"), x, y)
+  pixel = camera().to_window(at)
+  tab.color_at(css("canvas"), F64(pixel.x), F64(pixel.y))
 }
 
 pub fn brightness(color: TestColor) -> Int { color.r + color.g + color.b }
@@ -79,16 +76,31 @@ pub fn brightest(tab: BrowserTab, places: [Vec2]) -> Int {
   levels.find(levels.max() else 0) else panic("there's at least one place")
 }
 
-pub fn point_at(tab: BrowserTab, at: Vec2) {
-  (x, y) = pixel_of(at)
-  tab.point_at(css("canvas"), x, y)
-}
-
-pub fn tap(tab: BrowserTab, at: Vec2) {
-  point_at(tab, at)
+// Clicks wherever the mouse is, whatever is there.
+pub fn click_here(tab: BrowserTab) {
   tab.pointer_down()
   tab.pointer_up()
 }
+
+pub fn point_at_pixel(tab: BrowserTab, pixel: Vec2) {
+  tab.point_at(css("canvas"), F64(pixel.x), F64(pixel.y))
+}
+
+pub fn click_map(tab: BrowserTab, pixel: Vec2) {
+  point_at_pixel(tab, pixel)
+  click_here(tab)
+}
+
+// The step fails if anything but the map would take the finger.
+pub fn touch_map(tab: BrowserTab, pixel: Vec2) {
+  tab.finger_down(css("canvas"), F64(pixel.x), F64(pixel.y))
+  tab.finger_up()
+}
+
+// These two use the mouse on a place in the town, while the map is where `camera` has it.
+pub fn point_at(tab: BrowserTab, at: Vec2) { point_at_pixel(tab, camera().to_window(at)) }
+
+pub fn tap(tab: BrowserTab, at: Vec2) { click_map(tab, camera().to_window(at)) }
 
 // Drags the map out and back, so that it stays where `camera` has it, and doesn't follow the
 // helper.
@@ -148,19 +160,9 @@ pub fn wait_with(edit twin: World, seconds: Int) {
   for _ in 0..seconds * 5 { _ = twin.advance(0.2) }
 }
 
-pub fn follow_advice(edit twin: World) {
-  _ = twin.operate(twin.night.advice.line() else panic("the helper names a switch"))
-}
-
 const covers = ".progress, .toolbar, .legend, .facilities, .helper, .toast"
 
 // Whether it's wholly in the window, with no panel or notice over any of it.
 pub fn is_in_the_clear(tab: BrowserTab, box: BoundingBox) -> Bool {
   is_in_window(tab, box) and not tab.bounding_boxes(css(covers)).any(cover => cover.overlaps(box))
-}
-
-// The step fails if anything but the map would take the finger.
-pub fn touch_map(tab: BrowserTab, pixel: Vec2) {
-  tab.finger_down(css("canvas"), F64(pixel.x), F64(pixel.y))
-  tab.finger_up()
 }

@@ -1,4 +1,4 @@
-import ./viewer { line_named }
+import ./known_town { drovers_way, fennel_court, follow_advice, line_named }
 import ./words
 
 test "what's shown follows a tap at once, and then the surge as it settles" {
@@ -201,10 +201,6 @@ test "choosing a place that's on the grid isn't a move" {
   expect not world.has_work_to_lose() and world.rival_night() is none
 }
 
-fn follow_advice(edit world: World) {
-  _ = world.operate(world.night.advice.line() else panic("the helper has a move to offer"))
-}
-
 // Town 1, with D pressed this many times before the first tick.
 fn after_presses(count: Int) -> World {
   var world = World(1)
@@ -213,9 +209,6 @@ fn after_presses(count: Int) -> World {
 }
 
 fn lit_homes(world: World) -> Int { 5602 - world.night.grid.dark_homes() }
-
-const drovers_way = "The switch into Drovers Way would safely relight 130 homes."
-const fennel_court = "The switch into Fennel Court would safely relight 337 homes."
 
 test "with no move, the helper stays with its switch, through a gust too" {
   var world = after_presses(3), lost = List<Text>()
