@@ -87,6 +87,20 @@ test "a notice that's waiting cuts no other's time short" {
   expect showing(tab) == [refusal]
 }
 
+test "dismissing a notice lets the next one in at once, with its whole time" {
+  set_time_limit(8m)
+  tab = open_town()
+  tab.press("escape")
+  wait(31s)
+  click_railyard_breaker(tab)
+  tab.click(css(".toast:first-child .toast-dismiss"))
+  expect showing(tab) == [hospital_empty, refusal]
+  wait(3500ms)
+  expect showing(tab) == [refusal]
+  wait(1s)
+  expect showing(tab) == []
+}
+
 type Fidget = mouse_on_words | mouse_on_button | focus_on_button | mouse_on_snow
 
 // None of these counts as a touch, or dismisses anything.

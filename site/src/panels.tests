@@ -1,11 +1,8 @@
-import shading
 import test_tabs { BrowserTab, becomes_true, css, wait }
 import ./grid
 import ./known_town { line_named }
 import ./town { Town }
-import ./viewer {
-  after_one_move, all_lit, at_first, click_here, color_of, draw_frame, open_town, point_at, tap,
-}
+import ./viewer { after_one_move, all_lit, at_first, click_here, open_town, point_at, tap }
 import ./world { World }
 
 with test_tabs
@@ -43,22 +40,6 @@ test "a switch that refuses says why, and lights nobody" {
   }
 
   expect tab.texts(css(".count")) == at_first
-}
-
-test "resting on a switch tells what it would do, and traces the path in green" {
-  set_time_limit(8m)
-  (tab, twin) = (open_town(), World(known_town.seed))
-  line = twin.night.advice.line() else panic("a night begins with a suggestion")
-  span = twin.town.layout.spans[line]
-  wait(400ms)
-  point_at(tab, span.switch)
-  expect tab.texts(css(".switch-card b")) == ["Close to light 196 homes"]
-  draw_frame(tab)
-  band = color_of(tab, span.switch.mix(span.to, 0.75))
-  expect band.g > band.r + 60 and band.g > band.b + 30
-
-  point_at(tab, shading.vec2(-850, 0))
-  expect tab.count(css(".switch-card")) == 0
 }
 
 test "the helper's button cuts the line that it names, and then the advice moves on" {

@@ -96,6 +96,19 @@ fn town_number(tab: BrowserTab) -> Text {
   number
 }
 
+test "a working helper goes on to a new town, but not into a night that's started over" {
+  set_time_limit(8m)
+  tab = open_town(window: (1280, 720))
+  tab.press("a")
+  wait(1s)
+  tab.press("n")
+  town = tab.texts(css(".town"))
+  expect town != ["Town 1"] and not shows_question(tab) and tab.is_checked("Let the helper work")
+
+  tab.press("r")
+  expect tab.texts(css(".town")) == town and not tab.is_checked("Let the helper work")
+}
+
 test "a town that N leads to can be found again by its address" {
   set_time_limit(8m)
   for address in ["/", "/?town=abc"] {

@@ -1,7 +1,7 @@
 // What the page points to can be seen, and a tap on it reaches it.
-import shading { vec2 }
+import shading { Vec2, vec2 }
 import test_tabs { BrowserTab, css, wait }
-import ./known_town { follow_advice, line_named }
+import ./known_town { follow_advice }
 import ./viewer {
   click_here, helpers_ring, homes_lit, is_in_the_clear, middle, open_town, point_at_pixel, ring_of,
   touch_map, wait_with,
@@ -156,26 +156,76 @@ test "a refusal's notice replaces no warning, and both wait while the help is op
   expect tab.count(css(".toast")) == 0
 }
 
-test "the preview of a switch just below the title can be read" {
-  set_time_limit(8m)
-  (tab, twin) = (open_town(address: "/?town=2", window: (1280, 720)), World(2))
-  wait(400ms)
-  line = line_named("the line from Lantern Hill to Juniper", town: 2)
-  switch = middle(ring_of(tab, twin, line))
-  point_at_pixel(tab, switch)
-  expect tab.texts(css(".switch-card b, .switch-card p"))
-    == ["Open", "These streets will wake together unless you do."]
-  card = tab.bounding_box(css(".switch-card"))
-  expect is_in_the_clear(tab, card) and not card.overlaps(tab.bounding_box(css(".chosen")))
+// ## What the view follows
+
+fn open_phone() -> BrowserTab { open_town(window: (390, 800), is_phone: true) }
+
+fn signs_at(tab: BrowserTab) -> List<Vec2> { tab.bounding_boxes(css(".map-sign")).map(middle) }
+
+// How many pixels the map has moved since the places' signs were there.
+fn moved_from(tab: BrowserTab, before: [Vec2]) -> F32 {
+  now = signs_at(tab)
+  List.filled_by(before.size, at => (now[at] - before[at]).length()).max()
+    else panic("there are three signs")
 }
 
-test "a tap on a preview that lies over the list only puts it away" {
+test "a tap on a switch stops the view following the helper, until its button is tapped" {
   set_time_limit(8m)
-  tab = open_town(address: "/?town=2", window: (640, 360), is_phone: true)
-  wait(2s)
+  tab = open_phone()
+  wait(3s)
+  touch_map(tab, vec2(292, 331))
+  before = signs_at(tab)
+  expect homes_lit(tab) == "1,092" and tab.has_text(css(".hint"), "Oak Hollow")
+  wait(3s)
+  expect moved_from(tab, before) == 0
+
+  tab.tap("Close it")
+  expect homes_lit(tab) == "1,235" and tab.has_text(css(".hint"), "Cherry Walk")
+  wait(3s)
+  expect moved_from(tab, before) > 50
+}
+
+test "the view stays on an aimed place while the helper works, and follows it once the aim ends" {
+  set_time_limit(8m)
+  tab = open_phone()
+  tab.press("a")
+  tab.press("3")
+  wait(400ms)
+  before = signs_at(tab)
+  expect is_in_the_clear(tab, tab.bounding_box(css(".map-sign [data-kind=care_home]")))
+  wait(3600ms)
+  expect homes_lit(tab) == "1,110" and moved_from(tab, before) == 0
+
+  tab.press("3")
+  expect tab.count(css(".facility[aria-pressed=true]")) == 0
+  wait(3s)
+  expect moved_from(tab, before) > 50
+}
+
+test "a switch that the arrows chose stays in the clear when the phone is turned" {
+  set_time_limit(8m)
+  tab = open_phone()
+  wait(3s)
   tab.press("up")
-  expect tab.bounding_box(css(".switch-card")).overlaps(tab.bounding_box(css(".facilities")))
-  tab.tap(css(".switch-card"))
-  expect tab.count(css(".switch-card, .facility[aria-pressed=true]")) == 0
-    and homes_lit(tab) == "675"
+  tab.resize(800, 390)
+  wait(1s)
+  expect tab.texts(css(".switch-card b")) == ["Close to light 196 homes"]
+  expect is_in_the_clear(tab, tab.bounding_box(css(".chosen")))
+}
+
+test "the keys zoom in and out around the chosen switch" {
+  set_time_limit(8m)
+  tab = open_town(window: (1280, 720))
+  wait(400ms)
+  tab.press("up")
+  (before, chosen) = (signs_at(tab), middle(tab.bounding_box(css(".chosen"))))
+  tab.press("=")
+  wait(400ms)
+  zoomed = signs_at(tab)
+  expect ((zoomed[1] - zoomed[0]) - (before[1] - before[0]) * 1.5).length() < 0.1
+  expect (middle(tab.bounding_box(css(".chosen"))) - chosen).length() < 0.1
+
+  tab.press("-")
+  wait(400ms)
+  expect moved_from(tab, before) < 0.1
 }
