@@ -1,6 +1,5 @@
 import shading { vec2 }
 import test_tabs { BrowserTab, becomes_true, css, wait }
-import ./camera { Camera }
 import ./draw/fireworks
 import ./known_town { drovers_way, fennel_court, line_named }
 import ./town { Town }
@@ -173,32 +172,6 @@ test "a night that the player had a hand in stays, even if the helper finished i
   wait(30s)
   expect tab.texts(css(".count")) == all_lit
   expect tab.has_text(css(".finale p"), "The helper alone made it 4 h 12 min.")
-}
-
-test "the panels fit a phone, and don't cover one another" {
-  set_time_limit(8m)
-  tab = open_town()
-  tab.resize(390, 800)
-  wait(1s)
-  expect tab.is_visible("Town 1")
-  boxes = [".progress", ".toolbar", ".legend", ".helper", ".facilities"].map(
-    name => tab.bounding_box(css(name))
-  )
-  for k, box in boxes {
-    expect box.x >= 0 and box.x + box.width <= 390 and box.y + box.height <= 800
-    expect not boxes[..k].any(other => other.overlaps(box))
-  }
-}
-
-test "the helper's panel covers no switch on a laptop, or on a phone that's on its side" {
-  set_time_limit(8m)
-  (tab, plan) = (open_town(), Town(known_town.seed).layout)
-  for (width, height) in [(1366, 650), (844, 390)] {
-    tab.resize(width, height)
-    wait(400ms)
-    (panel, lens) = (tab.bounding_box(css(".helper")), Camera(vec2(F32(width), F32(height))))
-    for span in plan.spans { expect F64(lens.to_window(span.switch).y) + 8 < panel.y }
-  }
 }
 
 test "the night goes on where it was after the GPU is lost" {

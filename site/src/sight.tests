@@ -1,10 +1,11 @@
 // What the page points to can be seen, and a tap on it reaches it.
 import shading { Vec2, vec2 }
 import test_tabs { BrowserTab, css, wait }
+import ./facilities { Kind }
 import ./known_town { follow_advice }
 import ./viewer {
-  click_here, helpers_ring, homes_lit, is_in_the_clear, middle, open_town, point_at_pixel, ring_of,
-  touch_map, wait_with,
+  aimed_at, click_here, helpers_ring, homes_lit, is_in_the_clear, middle, open_town, panel_boxes,
+  point_at_pixel, ring_of, touch_map, wait_with,
 }
 import ./world { World }
 
@@ -44,6 +45,25 @@ test "on a small phone held sideways, aiming brings a sign out from under the li
   tab.tap(css(".facility[data-kind=waterworks]", showing: "Birch End"))
   wait(1s)
   expect is_in_the_clear(tab, tab.bounding_box(css(".map-sign [data-kind=waterworks]")))
+}
+
+test "on a phone, tapping a place brings its sign into view, where it stays clear of the panels" {
+  set_time_limit(8m)
+  tab = open_town()
+  tab.resize(390, 800)
+  wait(2s)
+  expect tab.bounding_box(css(".map-sign [data-kind=hospital]")).x < -50
+  for kind in Kind.all {
+    entry = css(".facility[data-kind={kind.name}]")
+    expect not tab.overflows_horizontally(entry) and tab.bounding_box(entry).height >= 44
+    tab.click(entry)
+    wait(2s)
+    expect aimed_at(tab) == [kind.title]
+
+    sign = tab.bounding_box(css(".map-sign [data-kind={kind.name}]"))
+    expect 0 < sign.x < 390 - sign.width and 0 < sign.y < 800 - sign.height
+    expect not panel_boxes(tab).any(panel => panel.overlaps(sign))
+  }
 }
 
 const windows: List<(Int, Int)> = [

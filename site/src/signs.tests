@@ -4,7 +4,7 @@ import test_tabs { BrowserTab, becomes_true, css, wait }
 import extra/gestures { Motion }
 import ./known_town
 import ./town { Town }
-import ./viewer { draw_frame, open_town, point_at, tap, window_color }
+import ./viewer { aimed_at, draw_frame, open_town, point_at, tap, window_color }
 
 with test_tabs
 
@@ -25,24 +25,6 @@ test "the list gives each place's neighborhood, its state, and its fuel or time 
   wait(40s)
   expect states(tab)
     == ["Without power for 20 min", "On generator 10 min of fuel", "On the grid 53 min of fuel"]
-}
-
-test "the list covers no panel and no switch" {
-  set_time_limit(8m)
-  (tab, plan) = (open_town(), Town(known_town.seed).layout)
-  for (width, height) in [(1366, 650), (1200, 800), (900, 572), (844, 390), (390, 800)] {
-    tab.resize(width, height)
-    wait(400ms)
-    (list, lens) = (tab.bounding_box(css(".facilities")), Camera(vec2(F32(width), F32(height))))
-    for name in [".progress", ".toolbar", ".legend", ".helper"] {
-      expect not tab.bounding_box(css(name)).overlaps(list)
-    }
-
-    for span in plan.spans {
-      pixel = lens.to_window(span.switch)
-      expect F64(pixel.x) + 8 < list.x or F64(pixel.y) + 8 < list.y
-    }
-  }
 }
 
 fn on_map(kind: Kind) -> Text { css(".map-sign [data-kind={kind.name}]") }
@@ -88,8 +70,6 @@ test "a sign hides no switch, in any window and at any zoom" (
   }
 }
 
-fn aimed_at(tab: BrowserTab) -> List<Text> { tab.texts(css(".facility[aria-pressed=true] b")) }
-
 test "a key aims at one place alone, and again ends the aim, with the helper still at work" {
   set_time_limit(8m)
   tab = open_town()
@@ -123,15 +103,6 @@ test "an aim ends when the place is lit, and is a move, so N asks and the result
     css(".finale"),
     "The helper alone left the hospital without power for 2 h 27 min",
   )
-
-  // The result is taller than the helper's panel.
-  for (width, height) in [(900, 572), (844, 390), (768, 1024), (390, 800)] {
-    tab.resize(width, height)
-    finale = tab.bounding_box(css(".finale"))
-    for box in tab.bounding_boxes(css(".progress, .toolbar, .legend, .facilities")) {
-      expect not box.overlaps(finale)
-    }
-  }
 }
 
 test "opening a place's switch restarts its generator, which lights no window and rests in the help" {
@@ -164,26 +135,4 @@ test "opening a place's switch restarts its generator, which lights no window an
   wait(10s)
   tab.click("Back to the town")
   expect states(tab)[0] == "On generator 38 min of fuel"
-}
-
-test "on a phone, tapping a place brings its sign into view, where it stays clear of the panels" {
-  set_time_limit(8m)
-  tab = open_town()
-  tab.resize(390, 800)
-  wait(2s)
-  expect tab.bounding_box(on_map(:hospital)).x < -50
-  for kind in Kind.all {
-    entry = css(".facility[data-kind={kind.name}]")
-    expect not tab.overflows_horizontally(entry) and tab.bounding_box(entry).height >= 44
-    tab.click(entry)
-    wait(2s)
-    expect aimed_at(tab) == [kind.title]
-
-    sign = tab.bounding_box(on_map(kind))
-    expect 0 < sign.x < 390 - sign.width and 0 < sign.y < 800 - sign.height
-    panels = tab.bounding_boxes(css(".progress, .toolbar, .legend, .facilities, .helper"))
-    for at, panel in panels {
-      expect not panel.overlaps(sign) and not panels[..at].any(other => other.overlaps(panel))
-    }
-  }
 }

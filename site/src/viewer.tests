@@ -40,6 +40,8 @@ pub fn draw_frame(tab: BrowserTab) {
 
 pub fn homes_lit(tab: BrowserTab) -> Text { tab.texts(css(".count strong")).join("") }
 
+pub fn aimed_at(tab: BrowserTab) -> List<Text> { tab.texts(css(".facility[aria-pressed=true] b")) }
+
 pub fn camera() -> Camera { Camera(vec2(width, height)) }
 
 pub fn color_of(tab: BrowserTab, at: Vec2) -> TestColor {
@@ -160,9 +162,17 @@ pub fn wait_with(edit twin: World, seconds: Int) {
   for _ in 0..seconds * 5 { _ = twin.advance(0.2) }
 }
 
-const covers = ".progress, .toolbar, .legend, .facilities, .helper, .toast"
+// The tests' own list. If it were the page's, a panel that's left out of that would go unnoticed.
+const panels = [".progress", ".toolbar", ".legend", ".facilities", ".helper"]
+
+// The step fails if one is missing. The result takes the place of the helper's panel, and its
+// class.
+pub fn panel_boxes(tab: BrowserTab) -> List<BoundingBox> {
+  panels.map(name => tab.bounding_box(css(name)))
+}
 
 // Whether it's wholly in the window, with no panel or notice over any of it.
 pub fn is_in_the_clear(tab: BrowserTab, box: BoundingBox) -> Bool {
-  is_in_window(tab, box) and not tab.bounding_boxes(css(covers)).any(cover => cover.overlaps(box))
+  covers = tab.bounding_boxes(css("{panels.join(", ")}, .toast"))
+  is_in_window(tab, box) and not covers.any(cover => cover.overlaps(box))
 }
