@@ -1,8 +1,13 @@
-// Which notices the page shows, and when. Times are since the night began.
+// Which notices the page shows, when and where. Times are since the night began.
 import random
-import test_tabs { BrowserTab, css, wait }
+import shading { vec2 }
+import test_tabs { BrowserTab, becomes_true, css, wait }
+import ./grid { Refusal }
 import ./known_town
-import ./viewer { click_map, homes_lit, middle, ring_of }
+import ./viewer {
+  at_first, click_here, click_map, helpers_ring, homes_lit, is_in_the_clear, is_in_window, middle,
+  open_town, point_at_pixel, ring_of, tap, touch_map,
+}
 import ./world { World }
 
 with test_tabs
@@ -14,9 +19,10 @@ const waterworks_low = "The waterworks is down to 15 minutes of fuel."
 const waterworks_empty = "The waterworks has run out of fuel."
 const care_home_low = "The care home is down to 15 minutes of fuel."
 const gust = "A gust has brought down the line from Alder Row to Holly Mount."
-const refusal = "The switch won’t close. A crew is working on this line."
+const crew_refusal = "The switch won’t close. A crew is working on this line."
+const fault_refusal = "The switch won’t close. It would energize a damaged line. Cut that first."
 
-fn open_town() -> BrowserTab { viewer.open_town(window: (1280, 720)) }
+fn open_laptop() -> BrowserTab { open_town(window: (1280, 720)) }
 
 // The oldest is first.
 fn showing(tab: BrowserTab) -> List<Text> { tab.texts(css(".toast > span")).reversed() }
@@ -30,9 +36,82 @@ fn click_railyard_breaker(tab: BrowserTab) {
   click_map(tab, middle(ring_of(tab, twin, breaker)))
 }
 
-test "a mouse that's left where it dismissed a notice holds back no warning" {
+// In town 2, it's just east of Millrace substation.
+fn refusing_switch(twin: World) -> Size {
+  plan = twin.town.layout
+  millrace =
+    plan.sites.first_where(site => site.name == "Millrace substation") else panic("it's there")
+  line = plan.switch_near(millrace.at + vec2(74, 0), 40) else panic("a line leads east")
+  expect twin.statuses[line] == :refuses(:energizes_fault)
+  line
+}
+
+// ## What there are notices of
+
+test "there's one warning when a tank falls to 15 minutes, and one when it's empty" {
   set_time_limit(8m)
   tab = open_town()
+  tab.press("a")
+  hospital = css(".facility[data-kind=hospital] .state")
+  wait(22s)
+  for (warning, state) in [
+    (hospital_low, "On generator 15 min of fuel"),
+    (hospital_empty, "Without power"),
+  ] {
+    expect tab.count(css(".toast", showing: "fuel")) == 0 and not tab.has_text(hospital, state)
+    expect becomes_true(2s, () => tab.has_text(hospital, state))
+    expect tab.has_text(css(".toast"), warning)
+    wait(3s)
+    expect tab.count(css(".toast", showing: "fuel")) == 1
+    wait(4s)
+  }
+}
+
+test "a switch that refuses says why, and lights nobody" {
+  set_time_limit(8m)
+  (tab, twin) = (open_town(), World(known_town.seed))
+  wait(400ms)
+  for (reason, text) in [
+    (Refusal.makes_loop, "form a loop"),
+    (Refusal.energizes_fault, "energize a damaged line"),
+  ] {
+    line = twin.statuses.find(:refuses(reason)) else panic("this town has one")
+    tap(tab, twin.town.layout.spans[line].switch)
+    expect tab.has_text(css(".toast"), text)
+  }
+
+  expect tab.texts(css(".count")) == at_first
+}
+
+test "a refusal's notice replaces no warning, and both wait while the help is open" {
+  set_time_limit(8m)
+  (tab, twin) = (open_town(address: "/?town=2"), World(2))
+  tab.press("x")
+  wait(23s)
+  for _ in 0..3 {
+    touch_map(tab, middle(ring_of(tab, twin, refusing_switch(twin))))
+  }
+
+  expect tab.texts(css(".toast > span")) == [fault_refusal, hospital_low]
+
+  tab.press("?")
+  wait(6s)
+  expect tab.count(css(".toast")) == 0
+  tab.press("escape")
+  expect tab.texts(css(".toast > span")) == [fault_refusal, hospital_low]
+
+  tab.click(css(".toast:first-child .toast-dismiss"))
+  expect tab.texts(css(".toast > span")) == [hospital_low]
+  point_at_snow(tab)
+  wait(4400ms)
+  expect tab.count(css(".toast")) == 0
+}
+
+// ## Taking turns
+
+test "a mouse that's left where it dismissed a notice holds back no warning" {
+  set_time_limit(8m)
+  tab = open_laptop()
   tab.press("escape")
   wait(23s)
   expect showing(tab) == [hospital_low]
@@ -51,7 +130,7 @@ test "a mouse that's left where it dismissed a notice holds back no warning" {
 
 test "a mouse that rests near the top of the window holds back no warning" {
   set_time_limit(8m)
-  tab = open_town()
+  tab = open_laptop()
   tab.point_at(css("canvas"), 640, 30)
   wait(31s)
   expect showing(tab) == [hospital_empty, gust]
@@ -61,7 +140,7 @@ test "a mouse that rests near the top of the window holds back no warning" {
 
 test "a focus that's left on a notice holds back no warning" {
   set_time_limit(8m)
-  tab = open_town()
+  tab = open_laptop()
   tab.press("escape")
   wait(31s)
   tab.focus(css(".toast:first-child .toast-dismiss"))
@@ -77,26 +156,26 @@ test "a focus that's left on a notice holds back no warning" {
 
 test "a notice that's waiting cuts no other's time short" {
   set_time_limit(8m)
-  tab = open_town()
+  tab = open_laptop()
   tab.press("escape")
   wait(31s)
   click_railyard_breaker(tab)
   wait(2900ms)
   expect showing(tab) == [hospital_empty, gust]
   wait(1300ms)
-  expect showing(tab) == [refusal]
+  expect showing(tab) == [crew_refusal]
 }
 
 test "dismissing a notice lets the next one in at once, with its whole time" {
   set_time_limit(8m)
-  tab = open_town()
+  tab = open_laptop()
   tab.press("escape")
   wait(31s)
   click_railyard_breaker(tab)
   tab.click(css(".toast:first-child .toast-dismiss"))
-  expect showing(tab) == [hospital_empty, refusal]
+  expect showing(tab) == [hospital_empty, crew_refusal]
   wait(3500ms)
-  expect showing(tab) == [refusal]
+  expect showing(tab) == [crew_refusal]
   wait(1s)
   expect showing(tab) == []
 }
@@ -119,7 +198,7 @@ fn fidget(tab: BrowserTab, how: Fidget, notice: Str) {
 const turns: List<(Int, Text, Int)> = [
   (12_000, handover, 17_000),
   (22_500, hospital_low, 26_500),
-  (29_000, refusal, 33_000),
+  (29_000, crew_refusal, 33_000),
   (30_000, hospital_empty, 34_000),
   (33_000, gust, 37_000),
   (37_500, waterworks_low, 41_500),
@@ -128,7 +207,7 @@ const turns: List<(Int, Text, Int)> = [
 test "each notice comes and goes at its own time, wherever the mouse and the focus wander" {
   set_time_limit(8m)
   var dice = random.new(each(1, 2, 3))
-  tab = open_town()
+  tab = open_laptop()
   for start in 0..42_000 by 500 {
     if start == 29_000 { click_railyard_breaker(tab) }
     wait(300ms)
@@ -149,7 +228,7 @@ const gust_after_a_move = "A gust has brought down the line from Wren Park to Al
 
 // Makes one move, and lets the hospital run dry.
 fn open_lost_night() -> BrowserTab {
-  tab = open_town()
+  tab = open_laptop()
   tab.press("d")
   wait(31s)
   expect showing(tab) == [hospital_empty, gust_after_a_move]
@@ -183,7 +262,7 @@ test "a new town begins with no notice, however long the question was open" {
 
 test "the helper's notice doesn't outlast its night" {
   set_time_limit(8m)
-  tab = open_town()
+  tab = open_laptop()
   wait(12500ms)
   expect showing(tab) == [handover]
   tab.press("r")
@@ -208,7 +287,7 @@ test "notices come back if the night goes on after the question" {
 test "whichever key or button begins a night, no notice that was showing or waiting turns up in it" {
   set_time_limit(8m)
   (way, has_moved) = (each("r", "n", "New town"), each(false, true))
-  tab = open_town()
+  tab = open_laptop()
   tab.press("escape")
   wait(31s)
 
@@ -230,18 +309,64 @@ test "whichever key or button begins a night, no notice that was showing or wait
 
 test "notices wait while the tab is hidden, as the night does, whether they were showing or not" {
   set_time_limit(8m)
-  tab = open_town()
+  tab = open_laptop()
   tab.press("escape")
   wait(29s)
   click_railyard_breaker(tab)
   wait(2s)
-  expect showing(tab) == [refusal, hospital_empty]
+  expect showing(tab) == [crew_refusal, hospital_empty]
 
   tab.hide()
   wait(20s)
   tab.show()
   wait(3900ms)
-  expect showing(tab) == [refusal, hospital_empty]
+  expect showing(tab) == [crew_refusal, hospital_empty]
   wait(200ms)
   expect showing(tab) == [gust]
+}
+
+// ## Their room
+
+test "on an upright phone, a warning neither hides the helper's switch nor moves it" {
+  set_time_limit(8m)
+  tab = open_town(address: "/?town=2", window: (390, 664))
+  touch_map(tab, vec2(300, 70))
+  wait(22s)
+  before = helpers_ring(tab, World(2))
+  expect tab.count(css(".toast")) == 0
+
+  wait(1s)
+  ring = helpers_ring(tab, World(2))
+  expect tab.is_visible(hospital_low) and homes_lit(tab) == "675"
+  expect is_in_the_clear(tab, ring) and (middle(ring) - middle(before)).length() < 0.1
+  touch_map(tab, middle(ring))
+  expect homes_lit(tab) == "855"
+}
+
+test "the notice that says to tap any switch leaves the helper's to be tapped" {
+  set_time_limit(8m)
+  tab = open_town(address: "/?town=2", window: (390, 664))
+  wait(12600ms)
+  ring = helpers_ring(tab, World(2))
+  expect tab.has_text(css(".toast"), "Tap any switch to take over") and is_in_the_clear(tab, ring)
+  touch_map(tab, middle(ring))
+  expect homes_lit(tab) == "855" and not tab.is_checked("Let the helper work")
+}
+
+test "a run of refused clicks leaves its notice in the window, and off the list and the helper" {
+  set_time_limit(8m)
+  (tab, twin) = (open_town(address: "/?town=2", window: (1280, 720)), World(2))
+  wait(400ms)
+  switch = middle(ring_of(tab, twin, refusing_switch(twin)))
+  point_at_pixel(tab, switch)
+  for _ in 0..16 {
+    click_here(tab)
+    wait(187ms)
+  }
+
+  expect tab.is_visible(fault_refusal) and homes_lit(tab) == "675"
+  buttons = tab.bounding_boxes(css(".facilities, .helper, .toolbar"))
+  for notice in tab.bounding_boxes(css(".toast")) {
+    expect is_in_window(tab, notice) and not buttons.any(button => button.overlaps(notice))
+  }
 }

@@ -1,5 +1,4 @@
 import test_tabs { BrowserTab, becomes_true, css, wait }
-import ./grid
 import ./known_town { line_named }
 import ./town { Town }
 import ./viewer { after_one_move, all_lit, at_first, click_here, open_town, point_at, tap }
@@ -24,22 +23,6 @@ test "each substation's label gives its load, which falls as the surge settles" 
   expect tab.texts(css(".substation"))
     == ["Railyard in repair", "Weir 24%", "Gasworks 13%", "Foundry 24%"]
   expect tab.texts(css(".wait")) == ["Average wait 3 h 26 min"]
-}
-
-test "a switch that refuses says why, and lights nobody" {
-  set_time_limit(8m)
-  (tab, twin) = (open_town(), World(known_town.seed))
-  wait(400ms)
-  for (reason, text) in [
-    (grid.Refusal.makes_loop, "form a loop"),
-    (grid.Refusal.energizes_fault, "energize a damaged line"),
-  ] {
-    line = twin.statuses.find(:refuses(reason)) else panic("this town has one")
-    tap(tab, twin.town.layout.spans[line].switch)
-    expect tab.has_text(css(".toast"), text)
-  }
-
-  expect tab.texts(css(".count")) == at_first
 }
 
 test "the helper's button cuts the line that it names, and then the advice moves on" {

@@ -174,25 +174,6 @@ test "however a town is reached, the address names it" {
   }
 }
 
-test "there's one warning when a tank falls to 15 minutes, and one when it's empty" {
-  set_time_limit(8m)
-  tab = open_town()
-  tab.press("a")
-  hospital = css(".facility[data-kind=hospital] .state")
-  wait(22s)
-  for (warning, state) in [
-    ("The hospital is down to 15 minutes of fuel.", "On generator 15 min of fuel"),
-    ("The hospital has run out of fuel.", "Without power"),
-  ] {
-    expect tab.count(css(".toast", showing: "fuel")) == 0 and not tab.has_text(hospital, state)
-    expect becomes_true(2s, () => tab.has_text(hospital, state))
-    expect tab.has_text(css(".toast"), warning)
-    wait(3s)
-    expect tab.count(css(".toast", showing: "fuel")) == 1
-    wait(4s)
-  }
-}
-
 // The second click lands where the first did, whatever is there by then.
 fn click_twice(tab: BrowserTab, target: Str, x: F64, y: F64) {
   tab.point_at(target, x, y)

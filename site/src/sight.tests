@@ -4,8 +4,8 @@ import test_tabs { BrowserTab, css, wait }
 import ./facilities { Kind }
 import ./known_town { follow_advice }
 import ./viewer {
-  aimed_at, click_here, helpers_ring, homes_lit, is_in_the_clear, middle, open_town, panel_boxes,
-  point_at_pixel, ring_of, touch_map, wait_with,
+  aimed_at, helpers_ring, homes_lit, is_in_the_clear, middle, open_town, panel_boxes, touch_map,
+  wait_with,
 }
 import ./world { World }
 
@@ -93,87 +93,6 @@ test "the helper's ring ends up in the clear, move after move, as warnings come 
   }
 
   expect notices > 0
-}
-
-test "on an upright phone, a warning neither hides the helper's switch nor moves it" {
-  set_time_limit(8m)
-  tab = open_town(address: "/?town=2", window: (390, 664))
-  touch_map(tab, vec2(300, 70))
-  wait(22s)
-  before = helpers_ring(tab, World(2))
-  expect tab.count(css(".toast")) == 0
-
-  wait(1s)
-  ring = helpers_ring(tab, World(2))
-  expect tab.is_visible("The hospital is down to 15 minutes of fuel.") and homes_lit(tab) == "675"
-  expect is_in_the_clear(tab, ring) and (middle(ring) - middle(before)).length() < 0.1
-  touch_map(tab, middle(ring))
-  expect homes_lit(tab) == "855"
-}
-
-test "the notice that says to tap any switch leaves the helper's to be tapped" {
-  set_time_limit(8m)
-  tab = open_town(address: "/?town=2", window: (390, 664))
-  wait(12600ms)
-  ring = helpers_ring(tab, World(2))
-  expect tab.has_text(css(".toast"), "Tap any switch to take over") and is_in_the_clear(tab, ring)
-  touch_map(tab, middle(ring))
-  expect homes_lit(tab) == "855" and not tab.is_checked("Let the helper work")
-}
-
-// In town 2, it's just east of Millrace substation.
-fn refusing_switch(twin: World) -> Size {
-  plan = twin.town.layout
-  millrace =
-    plan.sites.first_where(site => site.name == "Millrace substation") else panic("it's there")
-  line = plan.switch_near(millrace.at + vec2(74, 0), 40) else panic("a line leads east")
-  expect twin.statuses[line] == :refuses(:energizes_fault)
-  line
-}
-
-const refusal = "The switch won’t close. It would energize a damaged line. Cut that first."
-
-test "a run of refused clicks leaves its notice in the window, and off the list and the helper" {
-  set_time_limit(8m)
-  (tab, twin) = (open_town(address: "/?town=2", window: (1280, 720)), World(2))
-  wait(400ms)
-  switch = middle(ring_of(tab, twin, refusing_switch(twin)))
-  point_at_pixel(tab, switch)
-  for _ in 0..16 {
-    click_here(tab)
-    wait(187ms)
-  }
-
-  expect tab.is_visible(refusal) and homes_lit(tab) == "675"
-  buttons = tab.bounding_boxes(css(".facilities, .helper, .toolbar"))
-  for notice in tab.bounding_boxes(css(".toast")) {
-    expect viewer.is_in_window(tab, notice) and not buttons.any(button => button.overlaps(notice))
-  }
-}
-
-test "a refusal's notice replaces no warning, and both wait while the help is open" {
-  set_time_limit(8m)
-  (tab, twin) = (open_town(address: "/?town=2"), World(2))
-  warning = "The hospital is down to 15 minutes of fuel."
-  tab.press("x")
-  wait(23s)
-  for _ in 0..3 {
-    touch_map(tab, middle(ring_of(tab, twin, refusing_switch(twin))))
-  }
-
-  expect tab.texts(css(".toast > span")) == [refusal, warning]
-
-  tab.press("?")
-  wait(6s)
-  expect tab.count(css(".toast")) == 0
-  tab.press("escape")
-  expect tab.texts(css(".toast > span")) == [refusal, warning]
-
-  tab.click(css(".toast:first-child .toast-dismiss"))
-  expect tab.texts(css(".toast > span")) == [warning]
-  tab.point_at(css("canvas"), 20, 300)
-  wait(4400ms)
-  expect tab.count(css(".toast")) == 0
 }
 
 // ## What the view follows
