@@ -69,7 +69,7 @@ button.primary { background: #ffc266; border-color: #ffc266; color: #24180a; }
 }
 .switch-card p { color: #a5b3d1; }
 
-.helper, .notice {
+.helper, .needs-gpu {
   box-sizing: border-box;
   border: 1px solid #2b3858;
   border-radius: 0.9rem;
@@ -83,7 +83,7 @@ button.primary { background: #ffc266; border-color: #ffc266; color: #24180a; }
 .finale { padding-block: 0.8rem; border-color: #8a6a3a; }
 .finale h2 { margin: 0 0 0.15rem; font: italic 400 1.4rem/1.2 var(--font-heading); color: #ffe3b3; }
 .finale p + p { margin-top: 0.3rem; }
-.notice { position: fixed; top: 40%; left: 50%; translate: -50% 0; padding: 1rem 1.5rem; }
+.needs-gpu { position: fixed; top: 40%; left: 50%; translate: -50% 0; padding: 1rem 1.5rem; }
 
 main { --sign-side: 1.5rem; }
 .map-sign { position: fixed; translate: -50% -50%; border-radius: 22%; box-shadow: 0 0 3px #050914; pointer-events: none; }

@@ -8,6 +8,7 @@ import widgets/dialog
 import widgets/toasts
 import ./controls
 import ./draw/picture { Scenery }
+import ./notices
 import ./panels
 import ./session
 import ./signs
@@ -110,7 +111,7 @@ view Page() {
       on.wheel.prevent={session.move_camera(gestures.wheel(event, always_zooms: true))}
     ></canvas>
     if @has_gpu == false {
-      <p class="notice">"This page needs WebGPU."</p>
+      <p class="needs-gpu">"This page needs WebGPU."</p>
     } else {
       <panels.SubstationLabels/>
       <signs.MapSigns/>
@@ -118,7 +119,7 @@ view Page() {
       <div class="panels">
         <panels.Legend/>
         <panels.Progress/>
-        <panels.NoticeRoom is_paused={@is_paused}/>
+        <notices.NoticeRoom is_paused={@is_paused}/>
         <controls.Toolbar/>
         <signs.FacilityList/>
         if session.world.night.is_over() { <panels.Finale/> } else { <panels.Helper/> }

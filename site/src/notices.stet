@@ -1,57 +1,77 @@
-// The notices that are waiting to be read. The page has room for only a few at a time.
+// A notice's life: what it's posted for, how it shows, and what ends it.
+import tab
+import widgets/toasts
+import ./facilities { Alarm }
+import ./layout { Layout }
+import ./night { News, Night }
+import ./notice_queue { Notice, Notices, Topic }
+import ./words
 
-// style.css gives `.notice-room` the height for this many.
-const most_shown = 2
+pub var pending = Notices()
 
-pub type Topic = warning | refusal | handover
+// ## Posting
 
-pub data Notice { key id: Int, text: Text, topic: Topic }
-
-// The oldest is first.
-pub type Notices { pub readonly queue: List<Notice> = [], next_id: Int = 0 }
-  // No two share an id.
-  claim every notice in @queue { notice.id < @next_id }
-  claim every one in @queue {
-    every other in @queue { one.id != other.id or one == other }
+pub fn announce(news: News, plan: Layout) {
+  if words.warning(news, plan) is some(text) {
+    @pending.post(text, if news.event is :refused(_) { :refusal } else { :warning })
   }
-
-pub fn Notices.new() -> Notices { Notices {} }
-
-pub fn Notices.post(edit self, text: Str, topic: Topic) {
-  claim @queue.last() is some(last) and last.text == text and last.topic == topic
-
-  // However fast they come, none is lost, unless it's a refusal's that gives way to another.
-  claim every notice in old @queue {
-    @queue.has(notice) or (notice.topic is :refusal and topic is :refusal)
-  }
-
-  if topic is :refusal { @queue.retain(notice => notice.topic is not :refusal) }
-  @queue.push(Notice { id: @next_id, text, topic })
-  @next_id += 1
 }
 
-// For one that has had its time, or been dismissed.
-pub fn Notices.remove(edit self, id: Int) {
-  claim every notice in old @queue { @queue.has(notice) == (notice.id != id) }
-
-  @queue.retain(notice => notice.id != id)
+// `fuel_before` has each place's ticks of fuel, before the night last moved on.
+pub fn warn_of_fuel(night: Night, fuel_before: [Int]) {
+  for at, facility in night.facilities {
+    for alarm in Alarm.all {
+      if alarm.sounds(fuel_before[at], facility.fuel_ticks(night.grid)) {
+        @pending.post(words.fuel_warning(facility.kind, alarm), :warning)
+      }
+    }
+  }
 }
 
-pub fn Notices.shown(self) -> [Notice] { @queue[..min(@queue.size, most_shown)] }
+pub fn announce_handover() { @pending.post(words.handover_notice, :handover) }
 
-// The ids go on from where they were, so a later notice can't be taken for one of these.
-pub fn Notices.clear(edit self) { @queue.clear() }
+// ## Showing and ending
 
-test "notices take turns, and a run of refusals keeps no warning waiting" {
-  var notices = Notices()
-  notices.post("gust", :warning)
-  notices.post("loop", :refusal)
-  notices.post("fuel", :warning)
-  expect notices.shown().map(notice => notice.text) == ["gust", "loop"]
+data Manner { kind: toasts.Kind, time_shown: Duration }
 
-  notices.post("fault", :refusal)
-  notices.post("crew", :refusal)
-  expect notices.shown().map(notice => notice.text) == ["gust", "fuel"]
-  notices.remove(0)
-  expect notices.shown().map(notice => notice.text) == ["fuel", "crew"]
+const bad_news = Manner { kind: :warning, time_shown: 4s }
+const helpers_news = Manner { kind: :info, time_shown: 5s }
+
+table manner_of(topic: Topic) -> Manner {
+  :warning or :refusal => bad_news
+  :handover            => helpers_news
+}
+
+// Toasts would lie over a dialog, so notices wait while one is open.
+pub view NoticeRoom(is_paused: Bool) {
+  <div class="notice-room"></div>
+  if not is_paused {
+    for notice in @pending.shown() { <Toast notice={notice}/> }
+  }
+}
+
+// A notice ends when it's dismissed or has had its time, whichever comes first.
+view Toast(notice: Notice) {
+  live manner = manner_of(notice.topic)
+
+  // Only a toast that has a button can be waited for or withdrawn. style.css hides that button.
+  task show_until_dismissed {
+    _ = await toasts.show_with_button(notice.text, "", kind: @manner.kind, duration: 0s)
+    @pending.remove(notice.id)
+  }
+
+  // The toast's own timer would stop for the mouse and the focus, and keep later notices waiting.
+  task end_turn {
+    run while tab.visible
+
+    await sleep(@manner.time_shown)
+    @pending.remove(notice.id)
+  }
+}
+
+// Ends them all, whether they're showing or waiting.
+pub fn clear() {
+  claim @pending.queue.is_empty()
+
+  @pending.clear()
 }

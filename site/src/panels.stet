@@ -2,10 +2,7 @@
 import browser
 import page
 import shading { vec2 }
-import tab
-import widgets/toasts
 import ./layout { substation_count }
-import ./notices { Notice }
 import ./room { Area, Covers }
 import ./session
 import ./words
@@ -43,31 +40,6 @@ pub view Legend() {
     <div class="tints"></div>
     <div class="hours"><span>"2 h"</span><span>"5 h"</span><span>"8 h+"</span></div>
   </figure>
-}
-
-// Toasts would lie over a dialog, so notices wait while one is open.
-pub view NoticeRoom(is_paused: Bool) {
-  <div class="notice-room"></div>
-  if not is_paused {
-    for notice in session.unread.shown() { <Toast notice={notice}/> }
-  }
-}
-
-// Only a toast that has a button can be waited for or withdrawn. style.css hides that button.
-view Toast(notice: Notice) {
-  task show {
-    kind: toasts.Kind = if notice.topic is :handover { :info } else { :warning }
-    _ = await toasts.show_with_button(notice.text, "", kind: kind, duration: 0s)
-    session.mark_read(notice.id)
-  }
-
-  // The toast's own timer would stop for the mouse and the focus, and keep later notices waiting.
-  task end_turn {
-    run while tab.visible
-
-    await sleep(if notice.topic is :handover { 5s } else { 4s })
-    session.mark_read(notice.id)
-  }
 }
 
 pub view Helper() {

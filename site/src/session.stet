@@ -4,12 +4,10 @@ import shading { Vec2, vec2 }
 import extra/gestures { Motion }
 import widgets/dialog
 import ./camera { Camera }
-import ./facilities { Alarm, Kind }
-import ./night { News }
-import ./notices { Notices }
+import ./facilities { Kind }
+import ./notices
 import ./preview { Preview }
 import ./room { Covers }
-import ./words
 import ./world { World }
 
 // How near to a switch the pointer has to be, in CSS pixels.
@@ -33,7 +31,6 @@ var in_sight: Sight? = none
 
 // As they were measured at the last frame.
 pub var covers = Covers {}
-pub var unread = Notices()
 pub var world = first_world()
 pub var lens = Camera(vec2(1280, 800))
 
@@ -63,12 +60,12 @@ pub fn advance(seconds: F32, window: Vec2, covers_now: Covers) {
   @lens.resize(window)
   @covers = covers_now
   fuel_before = @world.night.facilities.map(facility => facility.fuel_ticks(@world.night.grid))
-  for news in @world.advance(seconds) { announce(news) }
-  warn_of_fuel(fuel_before)
+  for news in @world.advance(seconds) { notices.announce(news, @world.town.layout) }
+  notices.warn_of_fuel(@world.night, fuel_before)
   steer_camera(seconds)
   if @is_untouched and @world.time > idle_seconds {
     let_helper_work(true)
-    @unread.post("The helper has set to work. Tap any switch to take over.", :handover)
+    notices.announce_handover()
   }
 }
 
@@ -145,34 +142,16 @@ task ask_before_leaving {
 
 fn begin(seed: u32) {
   // Every notice is about the night that's being played. Only this replaces a night (app.stet).
-  claim @unread.queue.is_empty()
+  claim notices.pending.queue.is_empty()
 
   is_piloted = @world.is_piloted()
   @hovered = none
   turn_to_helper()
-  @unread.clear()
   @world = World(seed)
   @world.set_piloted(is_piloted)
   @lens = Camera(@lens.window)
+  notices.clear()
 }
-
-fn announce(news: News) {
-  if words.warning(news, @world.town.layout) is some(text) {
-    @unread.post(text, if news.event is :refused(_) { :refusal } else { :warning })
-  }
-}
-
-fn warn_of_fuel(fuel_before: [Int]) {
-  for at, facility in @world.night.facilities {
-    for alarm in Alarm.all {
-      if alarm.sounds(fuel_before[at], facility.fuel_ticks(@world.night.grid)) {
-        @unread.post(words.fuel_warning(facility.kind, alarm), :warning)
-      }
-    }
-  }
-}
-
-pub fn mark_read(id: Int) { @unread.remove(id) }
 
 pub fn move_camera(motion: Motion) {
   (@hovered, @follows_helper, @in_sight) = (none, false, none)
@@ -246,5 +225,5 @@ pub fn follow_advice() {
 
 fn operate(line: Size) {
   let_helper_work(false)
-  announce(@world.operate(line))
+  notices.announce(@world.operate(line), @world.town.layout)
 }

@@ -172,6 +172,8 @@ pub fn warning(news: News, plan: Layout) -> Text? {
   }
 }
 
+pub const handover_notice = "The helper has set to work. Tap any switch to take over."
+
 pub fn fuel_warning(kind: Kind, alarm: Alarm) -> Text {
   match alarm {
     :low => "The {kind.noun} is down to {alarm.minutes_left} minutes of fuel."
