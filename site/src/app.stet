@@ -8,6 +8,7 @@ import widgets/dialog
 import widgets/toasts
 import ./controls
 import ./draw/picture { Scenery }
+import ./help
 import ./notices
 import ./panels
 import ./session
@@ -32,7 +33,7 @@ const encore_pause = 25s
 var screen: HTMLCanvasElement? = none
 var has_gpu: Bool? = none
 var pointers = gestures.Pointers.new()
-live is_paused = controls.is_reading_help or session.is_asking
+live is_paused = help.is_open or session.is_asking
 
 // A browser may take its GPU away, as after a long sleep, and then have none for a while.
 task find_gpu {
@@ -67,7 +68,7 @@ task animate {
 }
 
 task encore {
-  run while session.world.is_ready_for_encore() and not controls.is_reading_help
+  run while session.world.is_ready_for_encore() and not help.is_open
 
   await sleep(encore_pause)
   session.new_town()
