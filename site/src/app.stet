@@ -9,6 +9,7 @@ import widgets/toasts
 import ./controls
 import ./draw/picture { Scenery }
 import ./help
+import ./leaving
 import ./notices
 import ./panels
 import ./session
@@ -33,7 +34,7 @@ const encore_pause = 25s
 var screen: HTMLCanvasElement? = none
 var has_gpu: Bool? = none
 var pointers = gestures.Pointers.new()
-live is_paused = help.is_open or session.is_asking
+live is_paused = help.is_open or leaving.is_asking
 
 // A browser may take its GPU away, as after a long sleep, and then have none for a while.
 task find_gpu {
@@ -71,7 +72,7 @@ task encore {
   run while session.world.is_ready_for_encore() and not help.is_open
 
   await sleep(encore_pause)
-  session.new_town()
+  leaving.new_town()
 }
 
 view Page() {

@@ -4,6 +4,7 @@ import shading { Vec2, vec2 }
 import widgets/shortcuts { Command }
 import ./facilities { Kind }
 import ./help
+import ./leaving
 import ./session
 
 pub type Action =
@@ -64,15 +65,15 @@ pub fn press(key: KeyEvent) {
     :follow_advice => session.follow_advice()
     :toggle_helper => session.let_helper_work(not session.world.is_piloted())
     :toggle_aim(kind) => session.toggle_aim(kind)
-    :new_town => session.new_town()
-    :start_over => session.start_over()
+    :new_town => leaving.new_town()
+    :start_over => leaving.start_over()
     :help => help.open()
   }
 }
 
 pub view Toolbar() {
   <nav class="toolbar" aria-label="Game">
-    <button class="ghost small" on.click={session.new_town()}>
+    <button class="ghost small" on.click={leaving.new_town()}>
       <Icon name={icons.refresh_cw}/>
       <span>"New town"</span>
     </button>

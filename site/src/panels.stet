@@ -3,6 +3,7 @@ import browser
 import page
 import shading { vec2 }
 import ./layout { substation_count }
+import ./leaving
 import ./room { Area, Covers }
 import ./session
 import ./words
@@ -72,8 +73,8 @@ pub view Finale() {
       <p>{words.verdict(session.world.night, session.world.rival_night())}</p>
       <p>{words.facilities_verdict(session.world.night, session.world.rival_night())}</p>
     </div>
-    <button disabled={@is_new} on.click={session.start_over()}>"Play it again"</button>
-    <button class="primary" disabled={@is_new} on.click={session.new_town()}>"Next town"</button>
+    <button disabled={@is_new} on.click={leaving.start_over()}>"Play it again"</button>
+    <button class="primary" disabled={@is_new} on.click={leaving.new_town()}>"Next town"</button>
   </section>
 }
 

@@ -1,8 +1,7 @@
 // The page's state, and what the player's hands can do to it.
-import router
 import shading { Vec2, vec2 }
 import extra/gestures { Motion }
-import widgets/dialog
+import ./address
 import ./camera { Camera }
 import ./facilities { Kind }
 import ./notices
@@ -43,18 +42,9 @@ pub live shown = if @hovered is some(line) {
   Preview {}
 }
 
-// An address such as /?town=7 always gives the same town and the same storm.
-fn first_world() -> World {
-  asked = (router.query("town") else "").to_int() else Random.below(100_000)
-  World(u32.wrap(asked))
-}
+pub fn pick_town() -> u32 { u32(Random.below(100_000)) }
 
-// The address follows the town, and is put right if Back or Forward brings an earlier one's.
-task name_town_in_address {
-  restart on @world.seed, router.query("town")
-
-  router.replace(router.with_current_query("/?town={@world.seed}"))
-}
+fn first_world() -> World { World(address.town_asked_for() else pick_town()) }
 
 pub fn advance(seconds: F32, window: Vec2, covers_now: Covers) {
   @lens.resize(window)
@@ -98,49 +88,8 @@ fn turn_to_helper() {
   (@follows_helper, @stays_on_aim, @in_sight) = (true, false, none)
 }
 
-// The ways to drop a night, and what the page asks first if there's work to lose.
-table Exit   | question: Str            | agreement: Str {
-  new_town   | "Go to a new town?"      | "Leave this town"
-  start_over | "Start this night over?" | "Start over"
-}
-
-// The night stands still while this is true.
-pub live is_asking = drop_night.running
-
-pub fn new_town() { drop_night(:new_town) }
-
-pub fn start_over() { drop_night(:start_over) }
-
-action drop_night(exit: Exit) {
-  skip if running
-
-  if @world.has_work_to_lose() {
-    has_agreed = await dialog.confirm(
-      exit.question,
-      detail: "Your work on this night will be lost.",
-      accept: exit.agreement,
-      decline: "Keep playing",
-      is_destructive: true,
-    )
-    if not has_agreed { return }
-  }
-
-  match exit {
-    :new_town => begin(u32(Random.below(100_000)))
-    :start_over => {
-      let_helper_work(false)
-      begin(@world.seed)
-    }
-  }
-}
-
-task ask_before_leaving {
-  run while @world.has_work_to_lose()
-
-  await router.ask_before_leaving("Leave, and lose your work on this night?")
-}
-
-fn begin(seed: u32) {
+// app.stet claims that this is only called with no work to lose, or once the player has agreed.
+pub fn begin(seed: u32) {
   // Every notice is about the night that's being played. Only this replaces a night (app.stet).
   claim notices.pending.queue.is_empty()
 

@@ -42,6 +42,15 @@ pub fn homes_lit(tab: BrowserTab) -> Text { tab.texts(css(".count strong")).join
 
 pub fn aimed_at(tab: BrowserTab) -> List<Text> { tab.texts(css(".facility[aria-pressed=true] b")) }
 
+// The number in the address, which has to be the one beside the title.
+pub fn town_number(tab: BrowserTab) -> Text {
+  number = tab.address().strip_prefix("/?town=") else "missing"
+  expect tab.texts(css(".town")) == ["Town {number}"]
+  number
+}
+
+pub fn shows_question(tab: BrowserTab) -> Bool { tab.is_visible("Keep playing") }
+
 pub fn camera() -> Camera { Camera(vec2(width, height)) }
 
 pub fn color_of(tab: BrowserTab, at: Vec2) -> TestColor {
