@@ -9,6 +9,7 @@ import widgets/toasts
 import ./controls
 import ./draw/picture { Scenery }
 import ./help
+import ./idle
 import ./leaving
 import ./notices
 import ./panels
@@ -27,9 +28,6 @@ claim before session.begin(_) {
 // A toast's own timer stops for the mouse and the focus, so no notice's turn is left to one.
 claim never uses toasts.show
 claim before toasts.show_with_button(duration: timer) { timer == 0s }
-
-// A helper that has finished lets the town be admired for this long, and then goes on to another.
-const encore_pause = 25s
 
 var screen: HTMLCanvasElement? = none
 var has_gpu: Bool? = none
@@ -63,16 +61,10 @@ task animate {
     // A hidden tab gets no frames, so the gap is limited.
     seconds = F32(min(now - last_frame, 250.0) / 1000)
     session.advance(if @is_paused { 0 } else { seconds }, window_size, panels.measure())
+    idle.start_helper_if_due()
     last_frame = now
     picture.draw(canvas, scenery, session.world, session.lens, session.shown)
   }
-}
-
-task encore {
-  run while session.world.is_ready_for_encore() and not help.is_open
-
-  await sleep(encore_pause)
-  leaving.new_town()
 }
 
 view Page() {
@@ -80,13 +72,13 @@ view Page() {
     class="dark"
     on.mount={strays.stop_clicks(element)}
     on.pointerdown={
-      session.note_touch()
+      idle.note_touch()
       strays.press(event)
     }
     on.pointerup={strays.lift(event)}
-    on.wheel={session.note_touch()}
+    on.wheel={idle.note_touch()}
     on.keydown={
-      session.note_touch()
+      idle.note_touch()
       controls.press(event)
     }
   >

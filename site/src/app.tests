@@ -1,11 +1,13 @@
+// The GPU, and what it draws.
 import shading { Vec2, direction, vec2 }
 import test_tabs { BrowserTab, becomes_true, css, open_tab, wait }
 import ./draw/scene { Scene }
 import ./draw/weather
 import ./known_town { drovers_way, fennel_court, follow_advice, line_named }
+import ./town { Town }
 import ./viewer {
-  badge_color, brightest, brightness, color_of, draw_frame, lamp_color, open_town, tap,
-  window_color,
+  after_one_move, badge_color, brightest, brightness, camera, color_of, draw_frame, hold_view,
+  lamp_color, open_town, tap, window_color,
 }
 import ./world { World }
 
@@ -118,13 +120,7 @@ test "snowflakes are drawn over the fields" {
   tab.press("?")
   wait(400ms)
   draw_frame(tab)
-  scene = Scene {
-    view: viewer.camera().rectangle(),
-    time: 0,
-    pixel: 2,
-    symbol_size: 1,
-    lightning: 0,
-  }
+  scene = Scene { view: camera().rectangle(), time: 0, pixel: 2, symbol_size: 1, lightning: 0 }
 
   quads = List.filled_by(weather.flake_count, flake => weather.quad(u32(flake), scene))
   flakes = quads.filter(quad => quad.across.x > 3 and 420 < quad.center.y.abs() < 490)
@@ -162,7 +158,7 @@ test "the ring, the words and the button stay with one switch, though a larger o
   spans = twin.town.layout.spans
   suggested = spans[twin.night.advice.line() else panic("it names Drovers Way")].switch
   larger = spans[line_named("the line from Fennel Court to Cherry Walk")].switch
-  viewer.hold_view(tab)
+  hold_view(tab)
   wait(12s)
   draw_frame(tab)
   expect tab.texts(css(".hint")) == [drovers_way]
@@ -172,7 +168,7 @@ test "the ring, the words and the button stay with one switch, though a larger o
 
   // A switch flashes as it closes, which would pass for a ring.
   tab.click("Close it")
-  viewer.hold_view(tab)
+  hold_view(tab)
   wait(1600ms)
   draw_frame(tab)
   expect tab.texts(css(".count")) == ["1,545 of 5,602 homes lit"]
@@ -196,7 +192,7 @@ test "a switch turns from green to amber once the surges ahead of it leave no ro
     }
   }
 
-  viewer.hold_view(tab)
+  hold_view(tab)
   draw_frame(tab)
   ring = badge_color(tab, twin.town.layout.spans[turned else panic("the loop found one")].switch)
   expect ring.r > ring.g + 40 and ring.g > ring.b + 40
@@ -232,4 +228,19 @@ test "an overloaded line turns red and trips, and its homes go dark again" {
   lit_before = tab.texts(css(".count"))
   expect becomes_true(4s, () => tab.has_text(css("main"), "An overload tripped"))
   expect tab.texts(css(".count")) != lit_before
+}
+
+test "the night goes on where it was after the GPU is lost" {
+  set_time_limit(8m)
+  tab = open_town()
+  tab.press("d")
+  hold_view(tab)
+  tab.lose_gpu()
+  wait(12s)
+  draw_frame(tab)
+  expect tab.texts(css(".count")) == after_one_move
+  town = Town(known_town.seed)
+  relit =
+    town.layout.sites.find_where(site => site.name == "Weavers Court") else panic("it's in town")
+  expect window_color(tab, town, relit).r > 130
 }

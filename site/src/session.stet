@@ -4,6 +4,7 @@ import extra/gestures { Motion }
 import ./address
 import ./camera { Camera }
 import ./facilities { Kind }
+import ./idle
 import ./notices
 import ./preview { Preview }
 import ./room { Covers }
@@ -11,11 +12,6 @@ import ./world { World }
 
 // How near to a switch the pointer has to be, in CSS pixels.
 const reach: F32 = 26
-
-// If nobody has touched anything by this many seconds, the helper sets to work.
-const idle_seconds: F32 = 12
-
-var is_untouched = true
 
 // The camera keeps the helper's switch in sight, until the player goes their own way.
 var follows_helper = true
@@ -53,10 +49,6 @@ pub fn advance(seconds: F32, window: Vec2, covers_now: Covers) {
   for news in @world.advance(seconds) { notices.announce(news, @world.town.layout) }
   notices.warn_of_fuel(@world.night, fuel_before)
   steer_camera(seconds)
-  if @is_untouched and @world.time > idle_seconds {
-    let_helper_work(true)
-    notices.announce_handover()
-  }
 }
 
 fn steer_camera(seconds: F32) {
@@ -75,11 +67,8 @@ fn steer_camera(seconds: F32) {
   }
 }
 
-// Any press, scroll or key shows that someone is here, whatever it was aimed at.
-pub fn note_touch() { @is_untouched = false }
-
 pub fn let_helper_work(is_working: Bool) {
-  @is_untouched = false
+  idle.note_touch()
   @world.set_piloted(is_working)
   if is_working { turn_to_helper() }
 }

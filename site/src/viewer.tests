@@ -185,3 +185,25 @@ pub fn is_in_the_clear(tab: BrowserTab, box: BoundingBox) -> Bool {
   covers = tab.bounding_boxes(css("{panels.join(", ")}, .toast"))
   is_in_window(tab, box) and not covers.any(cover => cover.overlaps(box))
 }
+
+// Things that show someone is there, and aren't moves.
+pub type Touch = drag | scroll | tap_on_snow | unused_key | read_help | new_town
+
+pub fn touch(tab: BrowserTab, how: Touch) {
+  match how {
+    :drag => {
+      point_at(tab, vec2(0, 0))
+      tab.pointer_down()
+      point_at(tab, vec2(100, 40))
+      tab.pointer_up()
+    }
+    :scroll => tab.scroll_by(css("canvas"), 0, -100)
+    :tap_on_snow => tap(tab, vec2(-850, -200))
+    :unused_key => tab.press("x")
+    :read_help => {
+      tab.click("How to play")
+      tab.click("Back to the town")
+    }
+    :new_town => tab.click("New town")
+  }
+}
