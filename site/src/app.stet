@@ -85,7 +85,7 @@ view Page() {
     <canvas
       role="img"
       aria-label="A snowy town at night, seen from above."
-      class.pointing={session.hovered is not none}
+      class.pointing={session.previewed is not none}
       on.mount={@screen = element}
       on.pointerdown={@pointers.press(event)}
       on.pointermove={
@@ -109,7 +109,7 @@ view Page() {
     } else {
       <panels.SubstationLabels/>
       <signs.MapSigns/>
-      if session.hovered is some(line) { <panels.SwitchCard line={line}/> }
+      if session.previewed is some(line) { <panels.SwitchCard line={line}/> }
       <div class="panels">
         <panels.Legend/>
         <panels.Progress/>

@@ -4,6 +4,7 @@ import extra/gestures { Motion }
 import ./address
 import ./camera { Camera }
 import ./facilities { Kind }
+import ./gaze { Act, Gaze }
 import ./idle
 import ./notices
 import ./preview { Preview }
@@ -13,26 +14,17 @@ import ./world { World }
 // How near to a switch the pointer has to be, in CSS pixels.
 const reach: F32 = 26
 
-// The camera keeps the helper's switch in sight, until the player goes their own way.
-var follows_helper = true
-
-// It stays on a place that's been aimed at until the aim ends, or the player turns to the helper.
-var stays_on_aim = false
-
-// What the arrows or an aim last brought into view. The panels can grow and the window can turn, so
-// it's kept clear until the player moves the map or turns to the helper.
-type Sight = switch(line: Size) | sign(site: Size)
-var in_sight: Sight? = none
-
 // As they were measured at the last frame.
 pub var covers = Covers {}
 pub var world = first_world()
 pub var lens = Camera(vec2(1280, 800))
+var following = Gaze.helper
 
-// The line whose switch the pointer is resting on, or the arrow keys have chosen.
-pub var hovered: Size? = none
+// The line whose switch has a preview: the pointer rests on it, the arrows chose it, or it has just
+// refused a tap.
+pub var previewed: Size? = none
 
-pub live shown = if @hovered is some(line) {
+pub live shown = if @previewed is some(line) {
   preview.of_switch(@world.night.grid, line, @world.statuses[line])
 } else {
   Preview {}
@@ -53,28 +45,23 @@ pub fn advance(seconds: F32, window: Vec2, covers_now: Covers) {
 
 fn steer_camera(seconds: F32) {
   plan = @world.town.layout
-  is_held = @stays_on_aim and @world.night.goal is not none
-  if @follows_helper and not is_held {
-    @lens.glide_toward(
-      @world.night.advice.line().map(line => plan.spans[line].switch),
-      @covers.all(),
-      seconds,
-    )
-  } else if @in_sight is some(:switch(line)) and @hovered == line {
-    @lens.keep_clear(plan.spans[line].switch, @covers.all())
-  } else if @in_sight is some(:sign(site)) and @world.night.goal == site {
-    @lens.keep_clear(plan.sites[site].at, @covers.all())
+  match @following.subject(@world.night.goal, @previewed) {
+    some(:helper) => {
+      ringed = @world.night.advice.line().map(line => plan.spans[line].switch)
+      @lens.glide_toward(ringed, @covers.all(), seconds)
+    }
+    some(:switch(line)) => @lens.keep_clear(plan.spans[line].switch, @covers.all())
+    some(:sign(site)) => @lens.keep_clear(plan.sites[site].at, @covers.all())
+    none => {}
   }
 }
+
+fn note(act: Act) { @following = gaze.after(act, @following) }
 
 pub fn let_helper_work(is_working: Bool) {
   idle.note_touch()
   @world.set_piloted(is_working)
-  if is_working { turn_to_helper() }
-}
-
-fn turn_to_helper() {
-  (@follows_helper, @stays_on_aim, @in_sight) = (true, false, none)
+  if is_working { note(:turn_to_helper) }
 }
 
 // app.stet claims that this is only called with no work to lose, or once the player has agreed.
@@ -83,8 +70,8 @@ pub fn begin(seed: u32) {
   claim notices.pending.queue.is_empty()
 
   is_piloted = @world.is_piloted()
-  @hovered = none
-  turn_to_helper()
+  @previewed = none
+  note(:turn_to_helper)
   @world = World(seed)
   @world.set_piloted(is_piloted)
   @lens = Camera(@lens.window)
@@ -92,7 +79,8 @@ pub fn begin(seed: u32) {
 }
 
 pub fn move_camera(motion: Motion) {
-  (@hovered, @follows_helper, @in_sight) = (none, false, none)
+  @previewed = none
+  note(:move_map)
   @lens.follow(motion)
 }
 
@@ -102,27 +90,27 @@ fn switch_under(event: PointerEvent) -> Size? {
 }
 
 pub fn hover(event: PointerEvent) {
-  if not event.touch { @hovered = switch_under(event) }
+  if not event.touch { @previewed = switch_under(event) }
 }
 
 pub fn leave(event: PointerEvent) {
-  if not event.touch { @hovered = none }
+  if not event.touch { @previewed = none }
 }
 
 pub fn tap(event: PointerEvent) {
-  @hovered = none
+  @previewed = none
   line = switch_under(event) else return
-  @follows_helper = false
+  note(:tap_switch)
   operate(line)
 
   // A finger can't hover, so a switch that has refused it shows why until the next touch.
-  if @world.statuses[line] is :refuses(_) { @hovered = line }
+  if @world.statuses[line] is :refuses(_) { @previewed = line }
 }
 
 // The first press chooses the helper's switch, or else the one nearest the middle of the window.
 pub fn choose(heading: Vec2) {
   plan = @world.town.layout
-  line = if @hovered is some(from) {
+  line = if @previewed is some(from) {
     plan.switch_toward(from, heading) else from
   } else {
     @world.night.advice.line()
@@ -130,21 +118,22 @@ pub fn choose(heading: Vec2) {
       else panic("a town has switches")
   }
 
-  (@hovered, @follows_helper, @in_sight) = (line, false, :switch(line))
+  @previewed = line
+  note(:choose(line))
   @lens.bring_into_view(plan.spans[line].switch, @covers.all())
 }
 
-pub fn clear_choice() { @hovered = none }
+pub fn clear_choice() { @previewed = none }
 
 pub fn throw_chosen() {
-  if @hovered is some(line) { operate(line) }
+  if @previewed is some(line) { operate(line) }
 }
 
 // The chosen switch stays where it is, or else the middle of the window does.
 pub fn zoom(scale: F64) {
-  at = if @hovered is some(line) { @world.town.layout.spans[line].switch } else { @lens.center }
+  at = if @previewed is some(line) { @world.town.layout.spans[line].switch } else { @lens.center }
   pixel = @lens.to_window(at)
-  @in_sight = none
+  note(:zoom_by_key)
   @lens.follow(Motion { x: F64(pixel.x), y: F64(pixel.y), scale })
 }
 
@@ -152,12 +141,13 @@ pub fn toggle_aim(kind: Kind) {
   @world.toggle_aim(kind)
   site = @world.night.facility(kind).site
   if @world.night.goal != site { return }
-  (@hovered, @stays_on_aim, @in_sight) = (none, true, :sign(site))
+  @previewed = none
+  note(:aim)
   @lens.center_on(@world.town.layout.sites[site].at, @covers.all())
 }
 
 pub fn follow_advice() {
-  turn_to_helper()
+  note(:turn_to_helper)
   if @world.night.advice.line() is some(line) { operate(line) }
 }
 
