@@ -1,4 +1,4 @@
-// The page: it finds a GPU, passes input to the session, and draws each frame.
+// The page: it finds a GPU, passes on the input, and draws each frame.
 import browser
 import gpu
 import graphics
@@ -16,6 +16,7 @@ import ./panels
 import ./session
 import ./signs
 import ./strays
+import ./viewport
 import ./world { World }
 
 // No handler or task drops a night with work to lose, unless the player has agreed.
@@ -59,11 +60,13 @@ task animate {
     window_size = vec2(F32(max(canvas.client_width, 1)), F32(max(canvas.client_height, 1)))
 
     // A hidden tab gets no frames, so the gap is limited.
-    seconds = F32(min(now - last_frame, 250.0) / 1000)
-    session.advance(if @is_paused { 0 } else { seconds }, window_size, panels.measure())
+    seconds: F32 = if @is_paused { 0 } else { F32(min(now - last_frame, 250.0) / 1000) }
+    covers = panels.measure()
+    session.advance(seconds)
+    viewport.steer(seconds, window_size, covers)
     idle.start_helper_if_due()
     last_frame = now
-    picture.draw(canvas, scenery, session.world, session.lens, session.shown)
+    picture.draw(canvas, scenery, session.world, viewport.lens, viewport.shown)
   }
 }
 
@@ -85,31 +88,31 @@ view Page() {
     <canvas
       role="img"
       aria-label="A snowy town at night, seen from above."
-      class.pointing={session.previewed is not none}
+      class.pointing={viewport.previewed is not none}
       on.mount={@screen = element}
       on.pointerdown={@pointers.press(event)}
       on.pointermove={
         if @pointers.move(event) is some(motion) {
-          session.move_camera(motion)
+          viewport.move_camera(motion)
         } else {
-          session.hover(event)
+          viewport.hover(event)
         }
       }
-      on.pointerleave={session.leave(event)}
+      on.pointerleave={viewport.leave(event)}
       on.pointerup={
         if @pointers.lift(event) and event.button == 0 and not strays.is_stray {
-          session.tap(event)
+          viewport.tap(event)
         }
       }
       on.pointercancel={@pointers.cancel(event)}
-      on.wheel.prevent={session.move_camera(gestures.wheel(event, always_zooms: true))}
+      on.wheel.prevent={viewport.move_camera(gestures.wheel(event, always_zooms: true))}
     ></canvas>
     if @has_gpu == false {
       <p class="needs-gpu">"This page needs WebGPU."</p>
     } else {
       <panels.SubstationLabels/>
       <signs.MapSigns/>
-      if session.previewed is some(line) { <panels.SwitchCard line={line}/> }
+      if viewport.previewed is some(line) { <panels.SwitchCard line={line}/> }
       <div class="panels">
         <panels.Legend/>
         <panels.Progress/>

@@ -6,6 +6,7 @@ import ./facilities { Kind }
 import ./help
 import ./leaving
 import ./session
+import ./viewport
 
 pub type Action =
   | choose(heading: Vec2)
@@ -58,10 +59,10 @@ pub fn press(key: KeyEvent) {
   action = @listener.press(key, commands() + aliases()) else return
   if key.repeat and not action.repeats() { return }
   match action {
-    :choose(heading) => session.choose(heading)
-    :throw_chosen => session.throw_chosen()
-    :clear_choice => session.clear_choice()
-    :zoom(scale) => session.zoom(scale)
+    :choose(heading) => viewport.choose(heading)
+    :throw_chosen => viewport.throw_previewed()
+    :clear_choice => viewport.clear_preview()
+    :zoom(scale) => viewport.zoom(scale)
     :follow_advice => session.follow_advice()
     :toggle_helper => session.let_helper_work(not session.world.is_piloted())
     :toggle_aim(kind) => session.toggle_aim(kind)

@@ -6,6 +6,7 @@ import ./layout { substation_count }
 import ./leaving
 import ./room { Area, Covers }
 import ./session
+import ./viewport
 import ./words
 
 // Where the panels are now, which depends on the window, the font and their words.
@@ -82,7 +83,7 @@ pub view Finale() {
 const card_margin = 4
 
 fn area_of_switch(line: Size) -> Area {
-  session.lens.area_around(session.world.town.layout.spans[line].switch)
+  viewport.lens.area_around(session.world.town.layout.spans[line].switch)
 }
 
 // Frames a switch, and says what a tap on it would do.
@@ -94,13 +95,13 @@ pub view SwitchCard(line: Size) {
     line,
     session.world.statuses[line],
   )
-  live pixel = session.lens.to_window(session.world.town.layout.spans[line].switch)
+  live pixel = viewport.lens.to_window(session.world.town.layout.spans[line].switch)
   live place = room.place_card(
     @size,
     area_of_switch(line),
     if session.world.night.advice.line() is some(ringed) { [area_of_switch(ringed)] } else { [] },
-    session.lens.area(),
-    session.covers,
+    viewport.lens.area(),
+    viewport.covers,
   )
 
   fn watch_size(card_element: HTMLElement) {
@@ -114,11 +115,11 @@ pub view SwitchCard(line: Size) {
   <div
     class="switch-card"
     role="presentation"
-    class.over-panel={session.covers.panels.any(panel => panel.overlaps(@place))}
+    class.over-panel={viewport.covers.panels.any(panel => panel.overlaps(@place))}
     style.left="{@place.left + card_margin}px"
     style.top="{@place.top + card_margin}px"
     on.mount={watch_size(element)}
-    on.click={session.clear_choice()}
+    on.click={viewport.clear_preview()}
   >
     <div role="tooltip">
       <b>{@card.title}</b>
@@ -136,7 +137,7 @@ view SubstationLabel(breaker: Size) {
   live span = session.world.town.layout.spans[breaker]
 
   // It sits on the line that comes from out of town, far enough for its font to hide no switch.
-  live pixel = session.lens.to_window(@span.switch)
+  live pixel = viewport.lens.to_window(@span.switch)
   live rems = (@span.from - @span.to).normalize_or_zero() * vec2(2.875, 1.75)
   live percent = session.world.loads[breaker] * 100 / session.world.night.grid.lines[breaker].rating
   live state = match session.world.statuses[breaker] {

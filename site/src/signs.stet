@@ -6,6 +6,7 @@ import ./draw/switches { Mark }
 import ./facilities { Facility, Kind, Supply }
 import ./layout { Layout }
 import ./session
+import ./viewport
 import ./words
 
 // The side of a sign that has room, in the same units as a badge's radius.
@@ -27,8 +28,8 @@ pub view MapSigns() {
 }
 
 view MapSign(facility: Facility) {
-  live pixel = session.lens.to_window(session.world.town.layout.sites[facility.site].at)
-  live side = side_at(facility.site, session.world.town.layout, session.lens)
+  live pixel = viewport.lens.to_window(session.world.town.layout.sites[facility.site].at)
+  live side = side_at(facility.site, session.world.town.layout, viewport.lens)
 
   <div
     class="map-sign"
