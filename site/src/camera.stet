@@ -1,31 +1,38 @@
 // Which part of the town the window shows.
 import shading { Camera2d, Vec2, vec2 }
 import extra/gestures { Motion }
+import ./draw/helper_ring
 import ./layout
 import ./room { Area }
 
 const most_scale: F32 = 6
 
-// The town is fitted above this many CSS pixels at the bottom of the window, for the helper's
-// panel.
-const panel_height: F32 = 72
+// The panels are allowed for twice. These two fixed allowances, in CSS pixels, frame the town: they
+// decide its scale, its middle, and whether it's shown whole. They aren't measured, or the whole
+// map would shift or zoom whenever a panel's words took another line. They promise nothing either,
+// so `keep_clear` then moves one switch or sign out from under the panels as they really are.
 
-// A place that's aimed at isn't left within this many of the window's corners.
-const corner_size = vec2(270, 175)
+// The town is fitted above this much of the window's bottom, for the helper's panel.
+const bottom_allowance: F32 = 72
 
-// The town's edge can be dragged this many into the window.
+// An aimed place that's this near a corner, and so near its panels, is brought toward the middle.
+const corner_allowance = vec2(270, 175)
+
+// The town's edge can be dragged this many CSS pixels into the window.
 const usual_slack = vec2(120, 120)
 
 // In a symbol's units, these hold the helper's ring at its widest, and its steady part or a place's
 // sign. Zoomed far in, a small window has room for only the second.
-const ring_radius: F32 = 33
+const ring_radius = helper_ring.widest_radius
 const sign_radius: F32 = 17
 
 // This many CSS pixels are kept clear beyond them, for the panels' shadows.
 const clear_margin: F32 = 8
 
 // The part of a window that the town is fitted to and centered in.
-fn stage(window: Vec2) -> Vec2 { vec2(window.x, max(window.y - panel_height, window.y / 2)) }
+fn stage(window: Vec2) -> Vec2 {
+  vec2(window.x, max(window.y - bottom_allowance, window.y / 2))
+}
 
 // `window` is in CSS pixels, and `scale` is how many of those one of the town's units takes.
 pub type Camera { pub readonly window: Vec2, pub readonly center: Vec2, pub readonly scale: F32 }
@@ -120,7 +127,7 @@ pub fn Camera.center_on(edit self, at: Vec2, panels: [Area]) {
   @center = Vec2.zero()
   pixel = @to_window(at)
   inset = pixel.min(@window - pixel)
-  is_in_corner = inset.x < corner_size.x and inset.y < corner_size.y
+  is_in_corner = inset.x < corner_allowance.x and inset.y < corner_allowance.y
   if not @fits_whole_town() or is_in_corner { @look_at(at) }
   @keep_clear(at, panels)
 }

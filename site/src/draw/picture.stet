@@ -10,12 +10,12 @@ import ../river { River }
 import ../streets { Street }
 import ../town { Town }
 import ../world { World }
-import ./beacon
 import ./feeders
 import ./film
 import ./fireworks
 import ./glow { Glow }
 import ./ground
+import ./helper_ring
 import ./houses
 import ./roads
 import ./scene { Scene }
@@ -183,8 +183,8 @@ fn draw_switches(edit pass: RenderPass, world: World, scene: Scene) {
     pass.draw_quads(
       gpu.Buffer.of([world.town.layout.spans[line].switch]),
       :alpha,
-      switch => beacon.quad(switch, scene),
-      (pixel, switch) => beacon.color_at(pixel.position_2d(), switch, scene),
+      switch => helper_ring.quad(switch, scene),
+      (pixel, switch) => helper_ring.color_at(pixel.position_2d(), switch, scene),
     )
   }
 
