@@ -119,7 +119,7 @@ view Page() {
         <notices.NoticeRoom is_paused={@is_paused}/>
         <controls.Toolbar/>
         <signs.FacilityList/>
-        if session.world.night.is_over() { <panels.Finale/> } else { <panels.Helper/> }
+        if session.world.night.is_won() { <panels.Finale/> } else { <panels.Helper/> }
       </div>
     }
     <dialog.ConfirmDialog/>

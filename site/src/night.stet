@@ -66,8 +66,8 @@ pub fn Night.new(town: Town, seed: u32) -> Night {
   Night { advice: advise(grid), grid, facilities: placed, gusts: Gusts(rng) }
 }
 
-// Whether the night is won. The page says "Every light is on" just when this is true.
-pub fn Night.is_over(self) -> Bool {
+// The page says "Every light is on" just when this is true.
+pub fn Night.is_won(self) -> Bool {
   claim result == (@grid.is_all_lit() and is_within_ratings(@grid))
 
   @advice is :remedy(:finished)
@@ -210,7 +210,7 @@ pub fn Night.tick(edit self, is_by_hand: Bool = false) -> News? {
   }
 
   // Time never takes a win away.
-  claim if old @is_over() { result is none and @is_over() }
+  claim if old @is_won() { result is none and @is_won() }
 
   // A dark tick costs a place a tick's fuel, or counts as time without power if there's none left.
   // A lit one does neither.

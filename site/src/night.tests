@@ -6,7 +6,7 @@ import ./samples { east_breaker, east_feeder, sample, spur, tie, west_breaker, w
 // Does as the helper says, and checks the grid after every tick.
 fn follow_helper(seed: u32) -> Night {
   var night = Night(Town(seed), seed), pilot = Pilot()
-  while not night.is_over() and night.ticks < 3000 {
+  while not night.is_won() and night.ticks < 3000 {
     _ = night.tick()
     expect pilot.work(edit night)?.event is not some(:refused(_))
     for line in night.grid.lines { expect line.heat == 0 }
@@ -22,13 +22,13 @@ fn follow_helper(seed: u32) -> Night {
 test "the helper lights every home, and never warms a line" {
   set_time_limit(2m)
   night = follow_helper(each(1, 2, 6, 7, 216, 263, 443))
-  expect night.is_over() and night.trips == 0 and night.grid.dark_homes() == 0
+  expect night.is_won() and night.trips == 0 and night.grid.dark_homes() == 0
 }
 
 // Takes eight seconds over each piece of advice, which is longer than the helper plans for.
 fn follow_slowly(seed: u32, is_by_hand: Bool) -> Night {
   var night = Night(Town(seed), seed), waited = 0
-  while not night.is_over() and night.ticks < 8000 {
+  while not night.is_won() and night.ticks < 8000 {
     _ = night.tick(is_by_hand: is_by_hand)
     waited = if night.advice.line() is none { 0 } else { waited + 1 }
     if waited == 80 and night.advice.line() is some(line) {
@@ -42,7 +42,7 @@ fn follow_slowly(seed: u32, is_by_hand: Bool) -> Night {
 
 test "a slow player who follows the helper lights every home too" {
   set_time_limit(4m)
-  expect follow_slowly(each(217, 265), each(false, true)).is_over()
+  expect follow_slowly(each(217, 265), each(false, true)).is_won()
 }
 
 test "a night begins mostly dark, with faults to cut and one substation out" {
@@ -87,7 +87,7 @@ test "the helper points for 1.4 seconds before each move" {
 
 test "a gust brings down a live line, and darkens only a few neighborhoods" {
   var night = Night(Town(2), 2), pilot = Pilot(), falls = 0
-  while not night.is_over() {
+  while not night.is_won() {
     lit_before = night.grid.wiring.places.count(place => place.root == 0)
     if night.tick() is some(news) {
       falls += 1
@@ -169,7 +169,7 @@ test "a night that's won before the substation is repaired stays won" {
   }
 
   expect night.grid.lines[..4].any(breaker => breaker.condition is :mending(_))
-  for _ in 0..300 { expect night.tick() is none and night.is_over() }
+  for _ in 0..300 { expect night.tick() is none and night.is_won() }
 }
 
 // The helper works in town 1 for this many seconds, and then the player closes the named switch.
@@ -188,22 +188,22 @@ fn close_after_helper(seconds: Int, name: Str) -> Night {
 test "a night isn't won by an overload that goes on to trip" {
   var night = close_after_helper(90, "the line from Fennel Court to Cherry Walk")
   for _ in 0..13 {
-    expect night.grid.dark_homes() == 0 and not night.is_over()
+    expect night.grid.dark_homes() == 0 and not night.is_won()
     expect night.tick() is none
   }
 
-  expect not night.is_over() and night.tick()?.event == :tripped
-  expect night.grid.dark_homes() == 5602 - 4496 and not night.is_over()
+  expect not night.is_won() and night.tick()?.event == :tripped
+  expect night.grid.dark_homes() == 5602 - 4496 and not night.is_won()
 }
 
 test "a night is won in the tick that its last overload eases, and stays won" {
   var night = close_after_helper(94, "the line from Rookery to Fennel Court")
   for _ in 0..13 {
-    expect night.grid.dark_homes() == 0 and not night.is_over()
+    expect night.grid.dark_homes() == 0 and not night.is_won()
     expect night.tick() is none
   }
 
-  for _ in 0..600 { expect night.is_over() and night.tick() is none }
+  for _ in 0..600 { expect night.is_won() and night.tick() is none }
   expect night.average_wait() == 4 * 60 + 11 and night.trips == 0
 }
 
@@ -211,7 +211,7 @@ test "a night is won in the tick that its last overload eases, and stays won" {
 // that's always at the first of them that's off the grid.
 fn keeps_all_going(seed: u32, is_aimed: Bool) -> Bool {
   var night = Night(Town(seed), seed), pilot = Pilot()
-  while not night.is_over() {
+  while not night.is_won() {
     first = night.facilities.first_where(facility => facility.supply(night.grid) is not :on_grid)
     if is_aimed and first is some(facility) and night.goal != facility.site {
       expect night.toggle_aim(facility.kind)

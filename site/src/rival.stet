@@ -18,7 +18,7 @@ pub type Rival {
     is_within_ratings(@night.grid) and @night.trips == @start.trips
   }
 
-// How a night stands once the helper has worked at every tick from its start, until it's over.
+// How a night stands once the helper has worked at every tick from its start, until it's won.
 spec fn helper_alone(start: Night, ticks: Size) -> (Night, Pilot)? {
   if ticks == 0 { return (start, Pilot()) }
   (night, pilot) = try helper_alone(start, ticks - 1)
@@ -43,7 +43,7 @@ pub fn Rival.tick(edit self) {
   claim @start == old @start and @ticks == old @ticks + 1
 
   @ticks += 1
-  if @night.is_over() { return }
+  if @night.is_won() { return }
   _ = @night.tick()
   _ = @pilot.work(edit @night)
 }

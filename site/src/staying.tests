@@ -1,5 +1,6 @@
-// A plain model of which switch the helper stays with, from the ticket's words. It's played beside
-// a world, on a night of its own whose helper never stays with anything.
+// A plain model of which switch the helper stays with. Unless it's aimed or at work, it keeps the
+// one that it suggests until the player's next move, or until that switch is no longer green. The
+// model is played beside a world, on a night of its own whose helper never stays with anything.
 import ./facilities { Kind }
 import ./grid { Grid }
 import ./night { Night }

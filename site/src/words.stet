@@ -187,7 +187,7 @@ pub fn verdict(night: Night, rival: read Night?) -> Text {
   trips = if night.trips == 0 { "nothing" } else { night.trips.with_noun("line", "lines") }
   score = "The average home waited {duration(night.average_wait())}, and {trips} tripped."
   alone = rival else return "The helper lit the town. {score}"
-  if alone.is_over() {
+  if alone.is_won() {
     "{score} The helper alone made it {duration(alone.average_wait())}."
   } else {
     "{score} The helper alone would still have {home_count(alone.grid.dark_homes())} in the dark."
@@ -203,7 +203,7 @@ pub fn facilities_verdict(night: Night, rival: read Night?) -> Text {
   }
 
   alone = rival else return own
-  helper = if alone.is_over() { "The helper alone" } else { "So far, the helper alone has" }
+  helper = if alone.is_won() { "The helper alone" } else { "So far, the helper alone has" }
   match fates(alone, "without power") {
     (none, _) => "{own} {helper} kept all three going."
     (some(lost), none) => "{own} {helper} left the {lost}."

@@ -64,11 +64,11 @@ pub fn World.advance(edit self, seconds: F32) -> List<News> {
   claim @has_been_played == old @has_been_played
 
   // Neither time nor the helper takes a win away, and there are no fireworks without one.
-  claim if old @night.is_over() { @night.is_over() }
-  claim @night.is_over() or @seconds_won == 0
+  claim if old @night.is_won() { @night.is_won() }
+  claim @night.is_won() or @seconds_won == 0
 
   @time += seconds
-  @seconds_won = if @night.is_over() { @seconds_won + seconds } else { 0 }
+  @seconds_won = if @night.is_won() { @seconds_won + seconds } else { 0 }
   oldest = @time - news_seconds
   @recent.retain(item => item.time > oldest)
 
@@ -84,7 +84,7 @@ pub fn World.advance(edit self, seconds: F32) -> List<News> {
 }
 
 fn World.tick(edit self, edit happened: List<News>) {
-  claim if old @night.is_over() { @night.is_over() }
+  claim if old @night.is_won() { @night.is_won() }
 
   // A helper that's neither at work nor aimed stays with its switch for as long as that's green.
   claim if old @pilot is none
@@ -127,7 +127,7 @@ pub fn World.has_work_to_lose(self) -> Bool {
   spec is_won = @night.grid.is_all_lit() and is_within_ratings(@night.grid)
   claim result == (@has_been_played and not is_won)
 
-  @has_been_played and not @night.is_over()
+  @has_been_played and not @night.is_won()
 }
 
 // Whether the helper has done all that it can, and the page may go on to another town unasked.

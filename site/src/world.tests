@@ -26,7 +26,7 @@ test "a second is ten ticks, at any frame rate" {
 
 fn play_out(edit world: World) {
   world.set_piloted(true)
-  while not world.night.is_over() {
+  while not world.night.is_won() {
     expect world.time < 300
     _ = world.advance(0.1)
   }
@@ -36,7 +36,7 @@ test "a player who leaves it all to the helper ties with it, and isn't compared 
   set_time_limit(2m)
   var world = World(1)
   play_out(edit world)
-  expect world.rival.night.is_over() and world.rival.night.average_wait() == 4 * 60 + 12
+  expect world.rival.night.is_won() and world.rival.night.average_wait() == 4 * 60 + 12
   expect words.verdict(world.night, world.rival_night())
     == "The helper lit the town. The average home waited 4 h 12 min, and nothing tripped."
 }
@@ -57,7 +57,7 @@ test "the helper's score doesn't depend on what the player does" {
 test "a player who beats the helper is told how many homes it has left" {
   set_time_limit(2m)
   var world = World(1)
-  while not world.night.is_over() {
+  while not world.night.is_won() {
     expect world.time < 300
 
     // This player spots a larger switch than the one that the helper is staying with.
@@ -166,7 +166,7 @@ test "aimed at the hospital, the helper lights it in four moves, and its rival i
   expect listed(world, :hospital) == "On the grid 49 min of fuel" and world.has_work_to_lose()
 
   _ = run_to(edit world, 1200)
-  expect world.night.is_over()
+  expect world.night.is_won()
   expect words.facilities_verdict(world.night, world.rival_night()).ends_with(
     "The helper alone left the hospital without power for 2 h 27 min and the waterworks for 33 min, but kept the care home going."
   )
