@@ -83,7 +83,7 @@ pub spec fn is_still_green(earlier: Advice, grid: Grid) -> Bool {
 pub fn Advice.renewed(self, grid: Grid) -> Suggestion? {
   :close(Suggestion { line, .. }) = self else return none
   :ready(outcome) = status.of_line(grid, line) else return none
-  Suggestion { line, homes: outcome.homes, peak_percent: outcome.peak_percent() }
+  Suggestion(line, outcome)
 }
 
 // A substation's breaker relights nobody by itself, but is still worth closing.

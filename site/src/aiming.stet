@@ -1,9 +1,8 @@
 // What the helper does to bring power nearer to one site, when it's aimed there.
 import ./chains { leading_to, leads_to }
-import ./forecast { homes_relit, is_safe }
+import ./forecast { is_safe }
 import ./grid { Grid }
-import ./helper { Suggestion }
-import ./remedies { homes_on }
+import ./helper { Suggestion, is_no_worse }
 
 // A `split` opens a dark line, so that a switch that's too heavy has fewer homes to wake.
 pub type Step = close(Suggestion) | cut(line: Size) | split(line: Size)
@@ -11,7 +10,7 @@ pub type Step = close(Suggestion) | cut(line: Size) | split(line: Size)
 // What each step's words take for granted.
 pub spec fn Step.is_true_of(self, grid: Grid) -> Bool {
   match self {
-    :close(chosen) => is_safe(grid, chosen.line) and chosen.homes == homes_relit(grid, chosen.line)
+    :close(chosen) => chosen.is_true_of(grid)
     :cut(line) => line < grid.lines.size and grid.lines[line].condition is :damaged
     :split(line) => line < grid.lines.size
       and grid.lines[line].condition is :sound
@@ -57,50 +56,15 @@ pub fn next_step(grid: Grid, goal: Size) -> Step? {
   }
 
   leading = leading_to(grid, goal)
-  if best_to_close(grid, leading) is some(suggestion) { return :close(suggestion) }
+  if helper.best_to_close(grid, leading) is some(suggestion) { return :close(suggestion) }
   if first_to_cut(grid, leading) is some(line) { return :cut(line) }
-  :split(try best_to_open(grid, leading))
-}
-
-spec fn is_no_worse(chosen: Suggestion, other: Size, grid: Grid) -> Bool {
-  if grid.last_opened == chosen.line and other != chosen.line {
-    homes_relit(grid, other) < chosen.homes
-  } else {
-    homes_relit(grid, other) <= chosen.homes
-  }
-}
-
-spec fn is_best_of(best: Suggestion?, lines: [Size], grid: Grid) -> Bool {
-  chosen = best else return every line in lines { not is_safe(grid, line) }
-  lines.has(chosen.line) and Step.close(chosen).is_true_of(grid) and every line in lines {
-    if is_safe(grid, line) { is_no_worse(chosen, line, grid) }
-  }
-}
-
-fn best_to_close(grid: Grid, leading: [Size]) -> Suggestion? {
-  claim is_best_of(result, leading, grid)
-
-  var best: Suggestion? = none
-  for at, line in leading {
-    invariant is_best_of(best, leading[..at], grid)
-
-    outcome = forecast.of_closing(grid, line) else continue
-    if not outcome.is_safe() { continue }
-    candidate = Suggestion { line, homes: outcome.homes, peak_percent: outcome.peak_percent() }
-    if best is not some(rival) or candidate.beats(rival, grid.last_opened) { best = candidate }
-  }
-
-  best
-}
-
-fn dark_end(grid: Grid, line: Size) -> Size {
-  ends = grid.wiring.ends[line]
-  if grid.wiring.is_lit(ends.a) { ends.b } else { ends.a }
+  :split(try lightest_split(grid, leading))
 }
 
 fn is_blocked_by(grid: Grid, line: Size, fallen: Size) -> Bool {
   grid.lines[fallen].condition is :damaged
-    and grid.wiring.island(grid.wiring.ends[fallen].a) == grid.wiring.island(dark_end(grid, line))
+    and grid.wiring.island(grid.wiring.ends[fallen].a)
+      == grid.wiring.island(grid.wiring.dark_end(line))
 }
 
 fn first_to_cut(grid: Grid, leading: [Size]) -> Size? {
@@ -123,14 +87,14 @@ fn first_to_cut(grid: Grid, leading: [Size]) -> Size? {
 
 // Whether `joined` is a closed line at the switch's dark end.
 fn can_lighten(grid: Grid, line: Size, joined: Size) -> Bool {
-  site = dark_end(grid, line)
+  site = grid.wiring.dark_end(line)
   not grid.wiring.is_lit(site)
     and grid.wiring.is_closed[joined]
     and grid.wiring.ends[joined].has(site)
 }
 
 // The opening that leaves one of these switches the fewest homes to wake.
-fn best_to_open(grid: Grid, too_heavy: [Size]) -> Size? {
+fn lightest_split(grid: Grid, too_heavy: [Size]) -> Size? {
   claim if result is some(joined) {
     joined < grid.lines.size and any line in too_heavy { can_lighten(grid, line, joined) }
   } else {
@@ -145,7 +109,7 @@ fn best_to_open(grid: Grid, too_heavy: [Size]) -> Size? {
       if not can_lighten(grid, line, joined) { continue }
       var trial = copy grid
       trial.open(joined)
-      left = homes_on(trial, trial.wiring.island(dark_end(grid, line)))
+      left = trial.homes_on(trial.wiring.island(grid.wiring.dark_end(line)))
       if best is none or left < fewest { (best, fewest) = (joined, left) }
     }
   }

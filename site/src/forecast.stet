@@ -57,7 +57,6 @@ pub spec fn Forecast.is_true_of(self, grid: Grid, line: Size) -> Bool {
 
 pub fn of_closing(grid: Grid, line: Size) -> Forecast? {
   claim is_safe(grid, line) == (result is some(forecast) and forecast.is_safe())
-  claim if result is some(forecast) { forecast.homes == homes_relit(grid, line) }
   claim if result is some(forecast) { forecast.is_true_of(grid, line) }
 
   after = try after_closing(grid, line)

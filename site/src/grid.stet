@@ -275,6 +275,15 @@ pub fn Grid.dark_homes(self) -> Int {
   count
 }
 
+pub fn Grid.homes_on(self, island: Size) -> Int {
+  var count = 0
+  for site, neighborhood in @homes {
+    if @wiring.island(site) == island { count += neighborhood.count }
+  }
+
+  count
+}
+
 pub fn Grid.sites_fed_by(self, line: Size) -> List<Size> {
   claim every site: Size {
     result.has(site)

@@ -1,12 +1,20 @@
 // The helper, which suggests the next switch.
-import ./forecast { homes_relit, is_safe }
+import ./forecast { Forecast, homes_relit, is_safe }
 import ./grid { Grid }
 
 pub data Suggestion { line: Size, homes: Int, peak_percent: Int }
 
+pub fn Suggestion.new(line: Size, outcome: Forecast) -> Suggestion {
+  Suggestion { line, homes: outcome.homes, peak_percent: outcome.peak_percent() }
+}
+
+pub spec fn Suggestion.is_true_of(self, grid: Grid) -> Bool {
+  is_safe(grid, @line) and @homes == homes_relit(grid, @line)
+}
+
 // Of two switches that light as many homes, the worse is the one that has just been opened, since
 // that was done to feed them another way. Otherwise the better leaves more room on its lines.
-pub fn Suggestion.beats(self, other: Suggestion, last_opened: Size?) -> Bool {
+fn Suggestion.beats(self, other: Suggestion, last_opened: Size?) -> Bool {
   if @homes != other.homes { return @homes > other.homes }
   last_opened == other.line or (last_opened != @line and @peak_percent < other.peak_percent)
 }
@@ -28,28 +36,39 @@ pub fn suggest(grid: Grid) -> Suggestion? {
     }
   }
 
+  best = try best_to_close(grid, List.filled_by(grid.lines.size, line => Size(line)))
+  if best.homes > 0 { best } else { none }
+}
+
+// The best of these switches that's safe, even if it relights no homes.
+pub fn best_to_close(grid: Grid, lines: [Size]) -> Suggestion? {
+  claim is_best_of(result, lines, grid)
+
   var best: Suggestion? = none
-  for line in 0..grid.lines.size {
-    invariant if best is some(found) {
-      is_safe(grid, found.line) and found.homes == homes_relit(grid, found.line) and found.homes > 0
-    }
-
-    // No safe switch that has been tried beats the best so far.
-    invariant every tried in 0..line {
-      if is_safe(grid, tried) { homes_relit(grid, tried) <= (best?.homes else 0) }
-    }
-
-    invariant if best is some(found) and grid.last_opened == found.line {
-      every tried in 0..line {
-        if tried != found.line and is_safe(grid, tried) { homes_relit(grid, tried) < found.homes }
-      }
-    }
+  for at, line in lines {
+    invariant is_best_of(best, lines[..at], grid)
 
     outcome = forecast.of_closing(grid, line) else continue
-    if outcome.homes <= 0 or not outcome.is_safe() { continue }
-    candidate = Suggestion { line, homes: outcome.homes, peak_percent: outcome.peak_percent() }
+    if not outcome.is_safe() { continue }
+    candidate = Suggestion(line, outcome)
     if best is not some(rival) or candidate.beats(rival, grid.last_opened) { best = candidate }
   }
 
   best
+}
+
+spec fn is_best_of(best: Suggestion?, lines: [Size], grid: Grid) -> Bool {
+  chosen = best else return every line in lines { not is_safe(grid, line) }
+  lines.has(chosen.line) and chosen.is_true_of(grid) and every line in lines {
+    if is_safe(grid, line) { is_no_worse(chosen, line, grid) }
+  }
+}
+
+// It relights as many homes as the other switch would, and more if it undoes the last opening.
+pub spec fn is_no_worse(chosen: Suggestion, other: Size, grid: Grid) -> Bool {
+  if grid.last_opened == chosen.line and other != chosen.line {
+    homes_relit(grid, other) < chosen.homes
+  } else {
+    homes_relit(grid, other) <= chosen.homes
+  }
 }

@@ -79,14 +79,14 @@ pub fn find(grid: Grid) -> Remedy {
     return :wait_for_surges
   }
 
-  if best_to_open(settled, is_lit: false) is some(line) { return :split(line) }
-  if best_to_open(grid, is_lit: true) is some(line) { return :shift(line) }
+  if most_helpful_opening(settled, is_lit: false) is some(line) { return :split(line) }
+  if most_helpful_opening(grid, is_lit: true) is some(line) { return :shift(line) }
   if is_surging(grid) { return :wait_for_surges }
   if has_crews(grid) { return :wait_for_crews }
 
   // No single opening is enough, so break up what's dark, even out what's lit, and look again.
   if closed_lines(grid, is_lit: false).first() is some(line) { return :split(line) }
-  :shift(best_to_open(grid, is_lit: true, evens_out: true) else return :stuck)
+  :shift(most_helpful_opening(grid, is_lit: true, evens_out: true) else return :stuck)
 }
 
 // A substation has no homes, so it has no surge to wait for, however long it was dark.
@@ -109,16 +109,7 @@ fn worst_fault(grid: Grid) -> Size? {
   }
 
   damaged = closed_lines(grid, is_lit: false).filter(line => grid.lines[line].condition is :damaged)
-  damaged.max_by(line => homes_on(grid, grid.wiring.island(grid.wiring.ends[line].a)))
-}
-
-pub fn homes_on(grid: Grid, island: Size) -> Int {
-  var count = 0
-  for site, homes in grid.homes {
-    if grid.wiring.island(site) == island { count += homes.count }
-  }
-
-  count
+  damaged.max_by(line => grid.homes_on(grid.wiring.island(grid.wiring.ends[line].a)))
 }
 
 fn closed_lines(grid: Grid, is_lit: Bool = false) -> List<Size> {
@@ -135,7 +126,7 @@ fn closed_lines(grid: Grid, is_lit: Bool = false) -> List<Size> {
 }
 
 // The opening that leads to the best outlook, if any is better than leaving things as they are.
-fn best_to_open(grid: Grid, is_lit: Bool = false, evens_out: Bool = false) -> Size? {
+fn most_helpful_opening(grid: Grid, is_lit: Bool = false, evens_out: Bool = false) -> Size? {
   claim if result is some(line) { is_closed(grid, line) and has_power(grid, line) == is_lit }
   claim if result is some(line) and is_lit { grid.openings[line] < most_openings }
 

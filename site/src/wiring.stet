@@ -79,6 +79,12 @@ pub fn Wiring.lower_end(self, line: Size) -> Size {
   if @places[a].route.size > @places[b].route.size { a } else { b }
 }
 
+// The end that a switch would bring power to, if just one of its ends has any.
+pub fn Wiring.dark_end(self, line: Size) -> Size {
+  Ends { a, b } = @ends[line]
+  if @is_lit(a) { b } else { a }
+}
+
 // Joins the islands at a line's two ends into one.
 pub fn Wiring.close(edit self, line: Size) {
   require line < @ends.size and not @would_loop(line)

@@ -76,8 +76,7 @@ fn hint(advice: Advice, grid: Grid, placed: [Facility], plan: Layout) -> Hint {
       button: "Close it",
     }
     :close(best) | :aimed(:close(best)) => {
-      ends = grid.wiring.ends[best.line]
-      place = plan.sites[if grid.wiring.is_lit(ends.a) { ends.b } else { ends.a }].name
+      place = plan.sites[grid.wiring.dark_end(best.line)].name
       Hint {
         text: "The switch into {place} would safely relight {home_count(best.homes)}.",
         button: "Close it",
