@@ -1,35 +1,32 @@
 // All that the helper has to say: a switch to close if there is one, and otherwise a remedy. If
 // it's aimed, a step toward its goal comes before either.
-import ./aiming { Step }
+import ./aiming
 import ./forecast { homes_relit, is_safe }
 import ./grid { Grid }
 import ./helper { Suggestion }
 import ./remedies { Remedy }
 import ./status
+import ./steps { Step }
 import ./wiring { source }
 
-pub type Advice = close(Suggestion) | remedy(Remedy) | aimed(Step)
+// `is_aimed` says that the step is toward a goal. A helper that has a goal may have no such step.
+pub data Advice { step: Step, is_aimed: Bool = false }
 
-// The switch or the damaged line that it points at.
-pub fn Advice.line(self) -> Size? {
-  match self {
-    :close(suggestion) | :aimed(:close(suggestion)) => suggestion.line
-    :aimed(:cut(line) | :split(line)) => line
-    :remedy(:cut(line) | :split(line) | :shift(line)) => line
-    :remedy(_) => none
-  }
-}
+pub fn Advice.line(self) -> Size? { @step.line() }
 
 // It says to close a switch only while some home is dark. That switch is green, and would relight
 // as many homes as it says. If it names none, no safe switch would relight any, and its remedy is
 // true of the grid. An aimed step has to be as safe and as true.
 pub spec fn is_sound(advice: Advice, grid: Grid) -> Bool {
-  match advice {
+  if advice.is_aimed {
+    return not grid.is_all_lit() and aiming.is_true_of(advice.step, grid)
+  }
+
+  match advice.step {
     :close(suggestion) => not grid.is_all_lit()
       and status.is_green(grid, suggestion.line)
       and homes_relit(grid, suggestion.line) == suggestion.homes
     :remedy(remedy) => remedy.is_true_of(grid) and none_relights_more(grid, 0)
-    :aimed(step) => not grid.is_all_lit() and step.is_true_of(grid)
   }
 }
 
@@ -42,15 +39,15 @@ spec fn none_relights_more(grid: Grid, most: Int) -> Bool {
 // It isn't staying with an earlier switch. So unless it's an aimed step, it closes the one that the
 // helper would choose now, and no safe switch would relight more homes.
 pub spec fn is_fresh(advice: Advice, grid: Grid, goal: Size?) -> Bool {
-  :close(chosen) = advice else return true
-  advice == advise(grid, goal: goal) and none_relights_more(grid, chosen.homes)
+  :close(chosen) = advice.step else return true
+  advice.is_aimed or (advice == advise(grid, goal: goal) and none_relights_more(grid, chosen.homes))
 }
 
 // With a goal, it takes the next step there whenever there is one. With no goal, it takes none.
 pub spec fn heeds(advice: Advice, grid: Grid, goal: Size?) -> Bool {
-  site = goal else return advice is not :aimed(_)
-  if advice is :aimed(step) {
-    aiming.next_step(grid, site) == step
+  site = goal else return not advice.is_aimed
+  if advice.is_aimed {
+    aiming.next_step(grid, site) == advice.step
   } else {
     aiming.next_step(grid, site) is none
   }
@@ -60,28 +57,36 @@ pub spec fn heeds(advice: Advice, grid: Grid, goal: Size?) -> Bool {
 pub fn advise(grid: Grid, goal: Size? = none, known: Remedy? = none) -> Advice {
   proved require known is not some(remedy) or remedy.is_true_of(grid)
   claim is_sound(result, grid)
-  claim if result is :close(chosen) { none_relights_more(grid, chosen.homes) }
-  claim if goal is none or not grid.is_all_lit() { heeds(result, grid, goal) }
-  claim if result is :close(chosen) and chosen.homes > 0 { helper.suggest(grid) == chosen }
-
-  if grid.dark_homes() == 0 { return :remedy(remedies.find(grid)) }
-  if goal is some(site) and aiming.next_step(grid, site) is some(step) { return :aimed(step) }
-  if helper.suggest(grid) is some(suggestion) { return :close(suggestion) }
-  if idle_breaker(grid) is some(line) {
-    return :close(Suggestion { line, homes: 0, peak_percent: 0 })
+  claim if not result.is_aimed and result.step is :close(chosen) {
+    none_relights_more(grid, chosen.homes)
   }
 
-  :remedy(known else remedies.find(grid))
+  claim if goal is none or not grid.is_all_lit() { heeds(result, grid, goal) }
+  claim if not result.is_aimed and result.step is :close(chosen) and chosen.homes > 0 {
+    helper.suggest(grid) == chosen
+  }
+
+  if grid.dark_homes() == 0 { return Advice { step: :remedy(remedies.find(grid)) } }
+  if goal is some(site) and aiming.next_step(grid, site) is some(step) {
+    return Advice { step, is_aimed: true }
+  }
+
+  if helper.suggest(grid) is some(suggestion) { return Advice { step: :close(suggestion) } }
+  if idle_breaker(grid) is some(line) {
+    return Advice { step: :close(Suggestion { line, homes: 0, peak_percent: 0 }) }
+  }
+
+  Advice { step: :remedy(known else remedies.find(grid)) }
 }
 
 pub spec fn is_still_green(earlier: Advice, grid: Grid) -> Bool {
-  earlier is :close(suggestion) and status.is_green(grid, suggestion.line)
+  earlier.step is :close(suggestion) and status.is_green(grid, suggestion.line)
 }
 
 // The switch that it says to close, forecast anew, if that's still green. It may not be, since the
 // homes behind it go on cooling, and a gust can take its power.
 pub fn Advice.renewed(self, grid: Grid) -> Suggestion? {
-  :close(Suggestion { line, .. }) = self else return none
+  :close(Suggestion { line, .. }) = @step else return none
   :ready(outcome) = status.of_line(grid, line) else return none
   Suggestion(line, outcome)
 }

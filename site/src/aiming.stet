@@ -2,26 +2,26 @@
 import ./chains { leading_to, leads_to }
 import ./forecast { is_safe }
 import ./grid { Grid }
-import ./helper { Suggestion, is_no_worse }
+import ./helper { is_no_worse }
+import ./steps { Step }
 
-// A `split` opens a dark line, so that a switch that's too heavy has fewer homes to wake.
-pub type Step = close(Suggestion) | cut(line: Size) | split(line: Size)
-
-// What each step's words take for granted.
-pub spec fn Step.is_true_of(self, grid: Grid) -> Bool {
-  match self {
+// An aimed helper only closes, cuts or splits, and this is what its words take for granted. A split
+// opens a dark line, so that a switch that's too heavy has fewer homes to wake.
+pub spec fn is_true_of(step: Step, grid: Grid) -> Bool {
+  match step {
     :close(chosen) => chosen.is_true_of(grid)
-    :cut(line) => line < grid.lines.size and grid.lines[line].condition is :damaged
-    :split(line) => line < grid.lines.size
+    :remedy(:cut(line)) => line < grid.lines.size and grid.lines[line].condition is :damaged
+    :remedy(:split(line)) => line < grid.lines.size
       and grid.lines[line].condition is :sound
       and grid.wiring.is_closed[line]
       and not grid.wiring.is_lit(grid.wiring.ends[line].a)
+    :remedy(_) => false
   }
 }
 
 // It's none if nothing can be done about any switch that leads there.
 pub fn next_step(grid: Grid, goal: Size) -> Step? {
-  claim if result is some(step) { step.is_true_of(grid) }
+  claim if result is some(step) { is_true_of(step, grid) }
 
   // If a safe switch leads there, it closes the one that relights most homes. It undoes the last
   // opening only if no other would relight as many.
@@ -34,7 +34,7 @@ pub fn next_step(grid: Grid, goal: Size) -> Step? {
   // Failing that, if one refuses because of a fallen line, it cuts.
   claim every line in 0..grid.lines.size {
     if leads_to(grid, line, goal) and grid.refusal(line) == :energizes_fault {
-      result is some(:close(_) | :cut(_))
+      result is some(:close(_) | :remedy(:cut(_)))
     }
   }
 
@@ -42,12 +42,13 @@ pub fn next_step(grid: Grid, goal: Size) -> Step? {
   // lightened.
   claim match result {
     some(:close(chosen)) => leads_to(grid, chosen.line, goal)
-    some(:cut(fallen)) => any line in 0..grid.lines.size {
+    some(:remedy(:cut(fallen))) => any line in 0..grid.lines.size {
       leads_to(grid, line, goal) and is_blocked_by(grid, line, fallen)
     }
-    some(:split(joined)) => any line in 0..grid.lines.size {
+    some(:remedy(:split(joined))) => any line in 0..grid.lines.size {
       leads_to(grid, line, goal) and can_lighten(grid, line, joined)
     }
+    some(:remedy(_)) => false
     none => every line in 0..grid.lines.size {
       every joined in 0..grid.lines.size {
         not (leads_to(grid, line, goal) and can_lighten(grid, line, joined))
@@ -57,8 +58,8 @@ pub fn next_step(grid: Grid, goal: Size) -> Step? {
 
   leading = leading_to(grid, goal)
   if helper.best_to_close(grid, leading) is some(suggestion) { return :close(suggestion) }
-  if first_to_cut(grid, leading) is some(line) { return :cut(line) }
-  :split(try lightest_split(grid, leading))
+  if first_to_cut(grid, leading) is some(line) { return :remedy(:cut(line)) }
+  :remedy(:split(try lightest_split(grid, leading)))
 }
 
 fn is_blocked_by(grid: Grid, line: Size, fallen: Size) -> Bool {

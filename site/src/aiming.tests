@@ -15,14 +15,14 @@ test "of the safe switches that lead there, it closes the one that relights most
 test "it cuts a fallen line that makes such a switch refuse, even one beyond the goal" {
   var grid = sample(0, [west_breaker, tie, back_lane])
   grid.damage(back_lane)
-  expect next_step(grid, 3) == :cut(back_lane)
+  expect next_step(grid, 3) == :remedy(:cut(back_lane))
 }
 
 test "it leaves a heavy switch the fewest homes, even if that parts the goal from it" {
   // Opening the tie leaves the west feeder 150 homes, and opening the spur would leave it 300.
   var grid = sample(60, [west_breaker, tie, spur])
   grid.take_out(east_breaker, 100)
-  expect next_step(grid, each(3, 4, 5)) == :split(tie)
+  expect next_step(grid, each(3, 4, 5)) == :remedy(:split(tie))
 }
 
 test "it has no step for a heavy switch with nothing to open" {

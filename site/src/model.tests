@@ -5,6 +5,7 @@ import ./aiming
 import ./grid { Condition, Grid, Refusal }
 import ./samples { SampleLine, sample }
 import ./status
+import ./steps { Step }
 import ./wiring { Ends }
 
 data ModelLine {
@@ -217,12 +218,13 @@ fn Model.choices(self, goal: Size) -> List<Choice> {
   choices
 }
 
-fn expect_best_step(step: aiming.Step?, choices: [Choice]) {
+fn expect_best_step(step: Step?, choices: [Choice]) {
   expect (step is none) == choices.is_empty()
   (rule, line) = match step {
     some(:close(suggestion)) => (1, suggestion.line)
-    some(:cut(fallen)) => (2, fallen)
-    some(:split(joined)) => (3, joined)
+    some(:remedy(:cut(fallen))) => (2, fallen)
+    some(:remedy(:split(joined))) => (3, joined)
+    some(:remedy(_)) => panic("an aimed helper only closes, cuts or splits")
     none => return
   }
 

@@ -70,7 +70,7 @@ pub fn Night.new(town: Town, seed: u32) -> Night {
 pub fn Night.is_won(self) -> Bool {
   claim result == (@grid.is_all_lit() and is_within_ratings(@grid))
 
-  @advice is :remedy(:finished)
+  @advice.step is :remedy(:finished)
 }
 
 pub fn Night.facility(self, kind: Kind) -> Facility { @facilities[Int(kind)] }
@@ -107,9 +107,9 @@ pub spec fn Night.is_same_but_for_advice(self, other: Night) -> Bool {
 // helper that's set to work would otherwise make its moves at other times.
 pub fn Night.choose_afresh(edit self) {
   claim is_fresh(@advice, @grid, @goal) and @is_same_but_for_advice(old self)
-  claim if old @advice is not :close(_) { identical(self, old self) }
+  claim if old @advice.is_aimed or old @advice.step is not :close(_) { identical(self, old self) }
 
-  if @advice is :close(_) { @advice = advise(@grid, goal: @goal) }
+  if not @advice.is_aimed and @advice.step is :close(_) { @advice = advise(@grid, goal: @goal) }
 }
 
 // Cuts the line if it's damaged, and otherwise throws its switch.
@@ -141,13 +141,10 @@ pub fn Night.operate(edit self, line: Size) -> News {
   }
 
   // Doing as the helper says does just what its words say, and overloads nothing.
-  claim match old @advice {
+  claim match old @advice.step {
     :close(suggestion) if suggestion.line == line => result.event is :closed
     :remedy(:cut(named)) if named == line => result.event is :cut
     :remedy(:split(named) | :shift(named)) if named == line => result.event is :opened
-    :aimed(:close(suggestion)) if suggestion.line == line => result.event is :closed
-    :aimed(:cut(named)) if named == line => result.event is :cut
-    :aimed(:split(named)) if named == line => result.event is :opened
     else => true
   }
 
@@ -226,7 +223,7 @@ pub fn Night.tick(edit self, is_by_hand: Bool = false) -> News? {
   // It stays for as long as that switch is green, whatever else has happened.
   spec may_stay = is_by_hand and old @goal is none
   claim if may_stay and is_still_green(old @advice, @grid) {
-    @advice is :close(_) and @advice.line() == old @advice.line()
+    @advice.step is :close(_) and @advice.line() == old @advice.line()
   }
 
   // Otherwise it chooses its switch afresh at every tick. It thinks afresh about the rest after a
@@ -251,12 +248,15 @@ pub fn Night.tick(edit self, is_by_hand: Bool = false) -> News? {
   prove if news is none { @grid.is_all_lit() == old @grid.is_all_lit() }
   prove if news is none { @grid.openings == old @grid.openings }
   if is_by_hand and @goal is none and @advice.renewed(@grid) is some(suggestion) {
-    @advice = :close(suggestion)
+    @advice = Advice { step: :close(suggestion) }
     return news
   }
 
   is_due = news is not none or @ticks % ticks_between_remedies == 0
-  known: Remedy? = if not is_due and @advice is :remedy(remedy) and not remedy.has_lapsed(@grid) {
+  known: Remedy? = if not is_due
+      and not @advice.is_aimed
+      and @advice.step is :remedy(remedy)
+      and not remedy.has_lapsed(@grid) {
     remedy
   } else {
     none

@@ -12,7 +12,7 @@ fn follow_helper(seed: u32) -> Night {
     for line in night.grid.lines { expect line.heat == 0 }
 
     // In towns 216, 263 and 443, it once went on saying this after the last surge was over.
-    if night.advice is :remedy(:wait_for_surges) { expect night.grid.settled() != night.grid }
+    if night.advice.step is :remedy(:wait_for_surges) { expect night.grid.settled() != night.grid }
   }
 
   night
@@ -104,7 +104,7 @@ test "a gust brings down a live line, and darkens only a few neighborhoods" {
 test "in a town that it can't finish, the helper says so" {
   set_time_limit(2m)
   night = follow_helper(2283)
-  expect night.advice == :remedy(:stuck) and night.grid.dark_homes() == 174
+  expect night.advice.step == :remedy(:stuck) and night.grid.dark_homes() == 174
 }
 
 test "on a grid that it can't finish, the helper says so and leaves the switches alone" {
@@ -114,7 +114,9 @@ test "on a grid that it can't finish, the helper says so and leaves the switches
   for tick in 0..250 {
     _ = night.tick()
     moved = pilot.work(edit night)
-    if tick > 200 { expect moved is none and night.advice == :remedy(:stuck) }
+    if tick > 200 {
+      expect moved is none and night.advice.step == :remedy(:stuck)
+    }
   }
 
   expect night.grid.dark_homes() == 50
@@ -245,7 +247,7 @@ test "by hand, the helper stays with a small switch when a larger one comes with
   for _ in 0..40 {
     _ = by_hand.tick(is_by_hand: true)
     _ = at_work.tick()
-    expect by_hand.advice is :close(Suggestion { line, homes: 50, .. }) and line == spur
+    expect by_hand.advice.step is :close(Suggestion { line, homes: 50, .. }) and line == spur
   }
 
   expect at_work.advice.line() == tie
@@ -255,7 +257,7 @@ test "it lets go of a switch in the tick that its homes grow too cold to fit" {
   // The breaker has 320 kW to spare, and after 400 ticks the tie's 200 homes want 1,600 watts each.
   var night = night_on(sample(0, [west_breaker, west_feeder]))
   for _ in 0..400 { _ = night.tick(is_by_hand: true) }
-  expect night.advice == :close(Suggestion { line: tie, homes: 200, peak_percent: 100 })
+  expect night.advice.step == :close(Suggestion { line: tie, homes: 200, peak_percent: 100 })
 
   _ = night.tick(is_by_hand: true)
   expect night.advice.line() == spur
@@ -281,8 +283,8 @@ test "it stays with a breaker that relights nobody" {
   var night = night_on(sample(190, [east_breaker, east_feeder, tie]))
   for _ in 0..100 {
     expect night.tick(is_by_hand: true) is none
-    expect night.advice == :close(Suggestion { line: west_breaker, homes: 0, peak_percent: 0 })
+    expect night.advice.step == :close(Suggestion { line: west_breaker, homes: 0, peak_percent: 0 })
   }
 
-  expect advise(night.grid) is :close(Suggestion { homes: 50, .. })
+  expect advise(night.grid).step is :close(Suggestion { homes: 50, .. })
 }

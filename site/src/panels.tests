@@ -29,12 +29,13 @@ test "the helper's button cuts the line that it names, and then the advice moves
   set_time_limit(8m)
   tab = open_town()
   var twin = World(known_town.seed)
-  while twin.night.advice is :close(suggestion) {
+  while twin.night.advice.step is :close(suggestion) {
     tab.click("Close it")
     _ = twin.operate(copy suggestion.line)
   }
 
-  :remedy(:cut(line)) = copy twin.night.advice else panic("with no room left, a fault comes next")
+  :remedy(:cut(line)) =
+    copy twin.night.advice.step else panic("with no room left, a fault comes next")
   expect tab.texts(css(".hint")) == ["Cut the line from Fairground to Saddlers Row. It’s down."]
   tab.click("Cut it")
   expect not tab.has_text(css(".hint"), "Fairground to Saddlers Row")

@@ -22,7 +22,11 @@ pub type Rival {
 spec fn helper_alone(start: Night, ticks: Size) -> (Night, Pilot)? {
   if ticks == 0 { return (start, Pilot()) }
   (night, pilot) = try helper_alone(start, ticks - 1)
-  if night.advice is :remedy(:finished) { (night, pilot) } else { after_piloted_tick(night, pilot) }
+  if night.advice.step is :remedy(:finished) {
+    (night, pilot)
+  } else {
+    after_piloted_tick(night, pilot)
+  }
 }
 
 // A spec can't edit, so this takes the step on copies. It's none only if that never returns.

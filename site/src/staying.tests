@@ -26,7 +26,7 @@ fn is_green(grid: Grid, line: Size) -> Bool {
 
 fn Model.think_afresh(edit self) {
   is_by_hand = @pilot is none and @night.goal is none
-  @staying_with = if is_by_hand and @night.advice is :close(best) { best.line } else { none }
+  @staying_with = if is_by_hand and @night.advice.step is :close(best) { best.line } else { none }
 }
 
 fn Model.tick(edit self) {
@@ -38,7 +38,7 @@ fn Model.tick(edit self) {
 fn expect_agreement(world: World, model: Model) {
   expect world.night.grid == model.night.grid
   if model.staying_with is some(line) {
-    expect world.night.advice is :close(suggestion) and suggestion.line == line
+    expect world.night.advice.step is :close(suggestion) and suggestion.line == line
   } else {
     expect world.night.advice == model.night.advice
   }

@@ -66,27 +66,30 @@ pub fn helper_says(night: Night, plan: Layout) -> Hint {
 }
 
 fn hint(advice: Advice, grid: Grid, placed: [Facility], plan: Layout) -> Hint {
-  match advice {
-    :close(best) if best.homes == 0 => Hint {
-      text: "{line_name(plan, best.line)} is ready to close.",
-      button: "Close it",
+  match advice.step {
+    :close(best) if best.homes == 0 => {
+      name = line_name(plan, best.line)
+      Hint {
+        text: if advice.is_aimed {
+          "Close {name}, to bring power nearer."
+        } else {
+          "{name} is ready to close."
+        },
+        button: "Close it",
+      }
     }
-    :aimed(:close(best)) if best.homes == 0 => Hint {
-      text: "Close {line_name(plan, best.line)}, to bring power nearer.",
-      button: "Close it",
-    }
-    :close(best) | :aimed(:close(best)) => {
+    :close(best) => {
       place = plan.sites[grid.wiring.dark_end(best.line)].name
       Hint {
         text: "The switch into {place} would safely relight {home_count(best.homes)}.",
         button: "Close it",
       }
     }
-    :remedy(:cut(line)) | :aimed(:cut(line)) => Hint {
+    :remedy(:cut(line)) => Hint {
       text: "Cut {line_name(plan, line)}. It’s down.",
       button: "Cut it",
     }
-    :remedy(:split(line)) | :aimed(:split(line)) => Hint {
+    :remedy(:split(line)) => Hint {
       text: "Too many cold homes are joined together. Open {line_name(plan, line)}.",
       button: "Open it",
     }

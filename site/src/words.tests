@@ -43,6 +43,12 @@ test "the helper names the place that would wake, from whichever end it's fed" {
   expect hint_for(sample(0, [])) == ("West’s breaker is ready to close.", "Close it")
 }
 
+test "an aimed helper says why to close a switch that lights nobody" {
+  grid = sample(0, [])
+  expect hint(advise(grid, goal: 4), grid, [], sample_plan())
+    == Hint { text: "Close East’s breaker, to bring power nearer.", button: "Close it" }
+}
+
 test "its button says what it will do, and there's none while it waits" {
   var grid = sample(0, [west_breaker, east_breaker, tie, spur])
   grid.damage(spur)

@@ -90,7 +90,7 @@ fn World.tick(edit self, edit happened: List<News>) {
   claim if old @pilot is none
       and old @night.goal is none
       and is_still_green(old @night.advice, @night.grid) {
-    @night.advice is :close(_) and @night.advice.line() == old @night.advice.line()
+    @night.advice.step is :close(_) and @night.advice.line() == old @night.advice.line()
   }
 
   if @night.tick(is_by_hand: not @is_piloted()) is some(news) { happened.push(news) }
@@ -117,7 +117,9 @@ pub fn World.set_piloted(edit self, is_piloted: Bool) {
 
   // Only the switch that it suggests can change, and only as it's set to work.
   claim @night.is_same_but_for_advice(old @night)
-  claim if not is_piloted or old @night.advice is not :close(_) { identical(@night, old @night) }
+  claim if not is_piloted or old @night.advice.is_aimed or old @night.advice.step is not :close(_) {
+    identical(@night, old @night)
+  }
 
   if is_piloted { @night.choose_afresh() }
   @pilot = if is_piloted { Pilot() } else { none }
@@ -135,7 +137,7 @@ pub fn World.is_ready_for_encore(self) -> Bool {
   // Nothing of the player's is lost that way.
   claim if result { not @has_been_played }
 
-  @is_piloted() and not @has_been_played and @night.advice is :remedy(:finished | :stuck)
+  @is_piloted() and not @has_been_played and @night.advice.step is :remedy(:finished | :stuck)
 }
 
 pub fn World.operate(edit self, line: Size) -> News {

@@ -61,7 +61,7 @@ test "a player who beats the helper is told how many homes it has left" {
     expect world.time < 300
 
     // This player spots a larger switch than the one that the helper is staying with.
-    best = if world.night.advice is :close(_) {
+    best = if world.night.advice.step is :close(_) {
       advice.advise(world.night.grid)
     } else {
       world.night.advice
