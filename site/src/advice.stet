@@ -83,12 +83,40 @@ pub spec fn is_still_green(earlier: Advice, grid: Grid) -> Bool {
   earlier.step is :close(suggestion) and status.is_green(grid, suggestion.line)
 }
 
+// Who's throwing the switches. A player needs time to find one, so the helper stays with it.
+pub type Operator = player | helper
+
+// The advice once a tick has passed. `is_remedy_due` says that it's time to look for a new remedy.
+pub fn Advice.reconsidered(
+  self,
+  grid: Grid,
+  goal: Size?,
+  operator: Operator,
+  is_remedy_due: Bool,
+) -> Advice {
+  proved require if not is_remedy_due and @lasting_remedy(grid) is some(remedy) {
+    remedy.is_true_of(grid)
+  }
+
+  if operator is :player and goal is none and @switch_still_green(grid) is some(suggestion) {
+    Advice { step: :close(suggestion) }
+  } else {
+    advise(grid, goal: goal, known: if is_remedy_due { none } else { @lasting_remedy(grid) })
+  }
+}
+
 // The switch that it says to close, forecast anew, if that's still green. It may not be, since the
 // homes behind it go on cooling, and a gust can take its power.
-pub fn Advice.renewed(self, grid: Grid) -> Suggestion? {
+fn Advice.switch_still_green(self, grid: Grid) -> Suggestion? {
   :close(Suggestion { line, .. }) = @step else return none
   :ready(outcome) = status.of_line(grid, line) else return none
   Suggestion(line, outcome)
+}
+
+// Its remedy, unless that has lapsed. An aimed step is never kept, since those are found anew.
+fn Advice.lasting_remedy(self, grid: Grid) -> Remedy? {
+  :remedy(remedy) = @step else return none
+  if @is_aimed or remedy.has_lapsed(grid) { none } else { remedy }
 }
 
 // A substation's breaker relights nobody by itself, but is still worth closing.

@@ -1,6 +1,6 @@
 // One night's work: a grid, the clock, and the helper's advice about it.
 import random
-import ./advice { Advice, advise, heeds, is_fresh, is_sound, is_still_green }
+import ./advice { Advice, Operator, advise, heeds, is_fresh, is_sound, is_still_green }
 import ./facilities { Facility, Kind }
 import ./forecast { after_closing }
 import ./grid {
@@ -10,7 +10,6 @@ import ./grid {
 import ./gusts { Gusts }
 import ./homes
 import ./outage
-import ./remedies { Remedy }
 import ./town { Town }
 import ./wiring
 
@@ -181,8 +180,7 @@ pub fn Night.operate(edit self, line: Size) -> News {
   News { line, event }
 }
 
-// While the night `is_by_hand`, a helper that isn't aimed stays with the switch that it suggests.
-pub fn Night.tick(edit self, is_by_hand: Bool = false) -> News? {
+pub fn Night.tick(edit self, operator: Operator) -> News? {
   claim @ticks == old @ticks + 1 and homes_have_aged(old @grid, @grid)
   claim @goal == old @goal
   claim @grid.lines.size == old @grid.lines.size
@@ -220,8 +218,9 @@ pub fn Night.tick(edit self, is_by_hand: Bool = false) -> News? {
         == (if is_dark and not has_fuel { 1 } else { 0 })
   }
 
-  // It stays for as long as that switch is green, whatever else has happened.
-  spec may_stay = is_by_hand and old @goal is none
+  // For a player, a helper that isn't aimed stays with its switch for as long as that's green,
+  // whatever else has happened.
+  spec may_stay = operator is :player and old @goal is none
   claim if may_stay and is_still_green(old @advice, @grid) {
     @advice.step is :close(_) and @advice.line() == old @advice.line()
   }
@@ -233,37 +232,25 @@ pub fn Night.tick(edit self, is_by_hand: Bool = false) -> News? {
       and if result is not none or @ticks % 20 == 0 { @advice == advise(@grid, goal: @goal) }
   }
 
-  is_any_dark = @grid.dark_homes() > 0
   @ticks += 1
-  var news: News? = none
-  if @grid.tick() is some(line) {
-    @trips += 1
-    news = News { line, event: :tripped }
-  } else if is_any_dark and @gusts.blow(edit @grid, @ticks) is some(line) {
-    news = News { line, event: :fell }
-  }
+  news = pass_time(edit @grid, edit @gusts, @ticks)
+  if news?.event == :tripped { @trips += 1 }
 
   prove if @goal is some(site) { not @grid.wiring.is_lit(site) }
   prove if @goal is some(site) { facilities.is_waiting(@grid, site) }
   prove if news is none { @grid.is_all_lit() == old @grid.is_all_lit() }
   prove if news is none { @grid.openings == old @grid.openings }
-  if is_by_hand and @goal is none and @advice.renewed(@grid) is some(suggestion) {
-    @advice = Advice { step: :close(suggestion) }
-    return news
-  }
-
-  is_due = news is not none or @ticks % ticks_between_remedies == 0
-  known: Remedy? = if not is_due
-      and not @advice.is_aimed
-      and @advice.step is :remedy(remedy)
-      and not remedy.has_lapsed(@grid) {
-    remedy
-  } else {
-    none
-  }
-
-  @advice = advise(@grid, goal: @goal, known: known)
+  is_remedy_due = news is not none or @ticks % ticks_between_remedies == 0
+  @advice = @advice.reconsidered(@grid, @goal, operator, is_remedy_due)
   news
+}
+
+// The grid ages by a tick. If nothing trips, and some home was dark, a gust may bring a line down.
+fn pass_time(edit grid: Grid, edit gusts: Gusts, ticks: Int) -> News? {
+  is_any_dark = grid.dark_homes() > 0
+  if grid.tick() is some(line) { return News { line, event: :tripped } }
+  if not is_any_dark { return none }
+  News { line: try gusts.blow(edit grid, ticks), event: :fell }
 }
 
 // The minutes that the average home has spent in the dark.

@@ -7,7 +7,7 @@ import ./samples { east_breaker, east_feeder, sample, spur, tie, west_breaker, w
 fn follow_helper(seed: u32) -> Night {
   var night = Night(Town(seed), seed), pilot = Pilot()
   while not night.is_won() and night.ticks < 3000 {
-    _ = night.tick()
+    _ = night.tick(:helper)
     expect pilot.work(edit night)?.event is not some(:refused(_))
     for line in night.grid.lines { expect line.heat == 0 }
 
@@ -26,10 +26,10 @@ test "the helper lights every home, and never warms a line" {
 }
 
 // Takes eight seconds over each piece of advice, which is longer than the helper plans for.
-fn follow_slowly(seed: u32, is_by_hand: Bool) -> Night {
+fn follow_slowly(seed: u32, operator: Operator) -> Night {
   var night = Night(Town(seed), seed), waited = 0
   while not night.is_won() and night.ticks < 8000 {
-    _ = night.tick(is_by_hand: is_by_hand)
+    _ = night.tick(operator)
     waited = if night.advice.line() is none { 0 } else { waited + 1 }
     if waited == 80 and night.advice.line() is some(line) {
       _ = night.operate(line)
@@ -42,7 +42,7 @@ fn follow_slowly(seed: u32, is_by_hand: Bool) -> Night {
 
 test "a slow player who follows the helper lights every home too" {
   set_time_limit(4m)
-  expect follow_slowly(each(217, 265), each(false, true)).is_won()
+  expect follow_slowly(each(217, 265), each(Operator.helper, Operator.player)).is_won()
 }
 
 test "a night begins mostly dark, with faults to cut and one substation out" {
@@ -61,7 +61,7 @@ test "closing every switch at once trips lines" {
     if not night.grid.wiring.is_closed[line] { _ = night.operate(line) }
   }
 
-  for _ in 0..50 { _ = night.tick() }
+  for _ in 0..50 { _ = night.tick(:helper) }
   expect night.trips > 0
 }
 
@@ -71,14 +71,14 @@ test "the advice is new in the very tick that a line trips" {
     if not night.grid.wiring.is_closed[line] { _ = night.operate(line) }
   }
 
-  while night.tick()?.event != :tripped { expect night.ticks < 61 }
+  while night.tick(:helper)?.event != :tripped { expect night.ticks < 61 }
   expect night.advice == advise(night.grid)
 }
 
 test "the helper points for 1.4 seconds before each move" {
   var night = Night(Town(1), 1), pilot = Pilot(), moves = List<Int>()
   while moves.size < 3 {
-    _ = night.tick()
+    _ = night.tick(:helper)
     if pilot.work(edit night) is not none { moves.push(night.ticks) }
   }
 
@@ -89,7 +89,7 @@ test "a gust brings down a live line, and darkens only a few neighborhoods" {
   var night = Night(Town(2), 2), pilot = Pilot(), falls = 0
   while not night.is_won() {
     lit_before = night.grid.wiring.places.count(place => place.root == 0)
-    if night.tick() is some(news) {
+    if night.tick(:helper) is some(news) {
       falls += 1
       expect news.event == :fell and night.grid.lines[news.line].condition == :damaged
       expect 2 <= lit_before - night.grid.wiring.places.count(place => place.root == 0) <= 4
@@ -112,7 +112,7 @@ test "on a grid that it can't finish, the helper says so and leaves the switches
   grid = sample(0, [east_breaker, east_feeder, tie]).cooled(5000)
   var night = Night { grid, advice: advise(grid), gusts: Gusts(random.new(1)) }, pilot = Pilot()
   for tick in 0..250 {
-    _ = night.tick()
+    _ = night.tick(:helper)
     moved = pilot.work(edit night)
     if tick > 200 {
       expect moved is none and night.advice.step == :remedy(:stuck)
@@ -127,7 +127,7 @@ test "the average wait counts each home once, and only while it's dark" {
   grid = sample(60, [west_breaker, west_feeder])
   var night = Night { grid, advice: advise(grid), gusts: Gusts(random.new(1)) }
   expect night.average_wait() == 60
-  for _ in 0..70 { _ = night.tick() }
+  for _ in 0..70 { _ = night.tick(:helper) }
   expect night.average_wait() == 70
 }
 
@@ -152,7 +152,7 @@ test "whatever is tapped, at most two lines fall, and each darkens little" (seed
     }
 
     lit_before = lit_sites(night)
-    if night.tick()?.event == :fell {
+    if night.tick(:helper)?.event == :fell {
       falls += 1
       expect 2 <= lit_before - lit_sites(night) <= 4
     }
@@ -166,12 +166,12 @@ test "whatever is tapped, at most two lines fall, and each darkens little" (seed
 test "a night that's won before the substation is repaired stays won" {
   var night = Night(Town(479), 479)
   while night.grid.dark_homes() > 0 {
-    _ = night.tick()
+    _ = night.tick(:helper)
     if night.ticks % 5 == 0 and night.advice.line() is some(line) { _ = night.operate(line) }
   }
 
   expect night.grid.lines[..4].any(breaker => breaker.condition is :mending(_))
-  for _ in 0..300 { expect night.tick() is none and night.is_won() }
+  for _ in 0..300 { expect night.tick(:helper) is none and night.is_won() }
 }
 
 // The helper works in town 1 for this many seconds, and then the player closes the named switch.
@@ -179,7 +179,7 @@ fn close_after_helper(seconds: Int, name: Str) -> Night {
   town = Town(1)
   var night = Night(town, 1), pilot = Pilot()
   for _ in 0..seconds * 10 {
-    _ = night.tick()
+    _ = night.tick(:helper)
     _ = pilot.work(edit night)
   }
 
@@ -191,10 +191,10 @@ test "a night isn't won by an overload that goes on to trip" {
   var night = close_after_helper(90, "the line from Fennel Court to Cherry Walk")
   for _ in 0..13 {
     expect night.grid.dark_homes() == 0 and not night.is_won()
-    expect night.tick() is none
+    expect night.tick(:helper) is none
   }
 
-  expect not night.is_won() and night.tick()?.event == :tripped
+  expect not night.is_won() and night.tick(:helper)?.event == :tripped
   expect night.grid.dark_homes() == 5602 - 4496 and not night.is_won()
 }
 
@@ -202,10 +202,10 @@ test "a night is won in the tick that its last overload eases, and stays won" {
   var night = close_after_helper(94, "the line from Rookery to Fennel Court")
   for _ in 0..13 {
     expect night.grid.dark_homes() == 0 and not night.is_won()
-    expect night.tick() is none
+    expect night.tick(:helper) is none
   }
 
-  for _ in 0..600 { expect night.is_won() and night.tick() is none }
+  for _ in 0..600 { expect night.is_won() and night.tick(:helper) is none }
   expect night.average_wait() == 4 * 60 + 11 and night.trips == 0
 }
 
@@ -219,7 +219,7 @@ fn keeps_all_going(seed: u32, is_aimed: Bool) -> Bool {
       expect night.toggle_aim(facility.kind)
     }
 
-    _ = night.tick()
+    _ = night.tick(:helper)
     _ = pilot.work(edit night)
     expect night.ticks < 3000 and night.trips == 0
   }
@@ -245,8 +245,8 @@ test "by hand, the helper stays with a small switch when a larger one comes with
   // The tie's 200 homes are too many for the breaker, until the first 100 have settled a little.
   var by_hand = night_on(sample(55, [west_breaker, west_feeder])), at_work = copy by_hand
   for _ in 0..40 {
-    _ = by_hand.tick(is_by_hand: true)
-    _ = at_work.tick()
+    _ = by_hand.tick(:player)
+    _ = at_work.tick(:helper)
     expect by_hand.advice.step is :close(Suggestion { line, homes: 50, .. }) and line == spur
   }
 
@@ -256,17 +256,17 @@ test "by hand, the helper stays with a small switch when a larger one comes with
 test "it lets go of a switch in the tick that its homes grow too cold to fit" {
   // The breaker has 320 kW to spare, and after 400 ticks the tie's 200 homes want 1,600 watts each.
   var night = night_on(sample(0, [west_breaker, west_feeder]))
-  for _ in 0..400 { _ = night.tick(is_by_hand: true) }
+  for _ in 0..400 { _ = night.tick(:player) }
   expect night.advice.step == :close(Suggestion { line: tie, homes: 200, peak_percent: 100 })
 
-  _ = night.tick(is_by_hand: true)
+  _ = night.tick(:player)
   expect night.advice.line() == spur
 }
 
 test "it lets go of a switch whose power a gust has taken, and stays with the next" {
   var night = Night(Town(5), 5)
   first = night.advice.line() else panic("a night begins with a suggestion")
-  while night.tick(is_by_hand: true)?.event != :fell { expect night.advice.line() == first }
+  while night.tick(:player)?.event != :fell { expect night.advice.line() == first }
 
   ends = night.grid.wiring.ends[first]
   expect not night.grid.wiring.is_lit(ends.a) and not night.grid.wiring.is_lit(ends.b)
@@ -274,7 +274,7 @@ test "it lets go of a switch whose power a gust has taken, and stays with the ne
   next = night.advice.line() else panic("another switch is safe")
   expect next != first
   for _ in 0..200 {
-    expect night.tick(is_by_hand: true) is none and night.advice.line() == next
+    expect night.tick(:player) is none and night.advice.line() == next
   }
 }
 
@@ -282,7 +282,7 @@ test "it stays with a breaker that relights nobody" {
   // The east breaker is overloaded by the first 300 homes' surge, so at first nothing else fits.
   var night = night_on(sample(190, [east_breaker, east_feeder, tie]))
   for _ in 0..100 {
-    expect night.tick(is_by_hand: true) is none
+    expect night.tick(:player) is none
     expect night.advice.step == :close(Suggestion { line: west_breaker, homes: 0, peak_percent: 0 })
   }
 

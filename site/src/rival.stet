@@ -32,7 +32,7 @@ spec fn helper_alone(start: Night, ticks: Size) -> (Night, Pilot)? {
 // A spec can't edit, so this takes the step on copies. It's none only if that never returns.
 fn after_piloted_tick(night: Night, pilot: Pilot) -> (Night, Pilot)? {
   var later = night, later_pilot = pilot
-  _ = later.tick()
+  _ = later.tick(:helper)
   _ = later_pilot.work(edit later)
   (later, later_pilot)
 }
@@ -48,6 +48,6 @@ pub fn Rival.tick(edit self) {
 
   @ticks += 1
   if @night.is_won() { return }
-  _ = @night.tick()
+  _ = @night.tick(:helper)
   _ = @pilot.work(edit @night)
 }

@@ -30,7 +30,7 @@ fn Model.think_afresh(edit self) {
 }
 
 fn Model.tick(edit self) {
-  _ = @night.tick()
+  _ = @night.tick(:helper)
   if edit @pilot is some(pilot) { _ = pilot.work(edit @night) }
   if @staying_with is not some(line) or not is_green(@night.grid, line) { @think_afresh() }
 }

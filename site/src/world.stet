@@ -1,5 +1,5 @@
 // A town, its night, and what the eye needs besides. The page passes it time and taps.
-import ./advice { is_fresh, is_still_green }
+import ./advice { Operator, is_fresh, is_still_green }
 import ./facilities { Kind }
 import ./grid { Grid, is_within_ratings, load }
 import ./night { News, Night }
@@ -93,7 +93,8 @@ fn World.tick(edit self, edit happened: List<News>) {
     @night.advice.step is :close(_) and @night.advice.line() == old @night.advice.line()
   }
 
-  if @night.tick(is_by_hand: not @is_piloted()) is some(news) { happened.push(news) }
+  operator: Operator = if @is_piloted() { :helper } else { :player }
+  if @night.tick(operator) is some(news) { happened.push(news) }
   prove if @pilot is not none { is_fresh(@night.advice, @night.grid, @night.goal) }
   if edit @pilot is some(pilot) and pilot.work(edit @night) is some(news) { happened.push(news) }
   prove if @pilot is not none { is_fresh(@night.advice, @night.grid, @night.goal) }

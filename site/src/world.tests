@@ -87,11 +87,11 @@ test "the result gives each place's time without power, and no comparison for a 
 test "the result has words for all three kept going, all three lost, and a rival that isn't done" {
   fresh = World(1).night
   var idle = copy fresh
-  for _ in 0..301 { _ = idle.tick() }
+  for _ in 0..301 { _ = idle.tick(:helper) }
   expect words.facilities_verdict(fresh, idle)
     == "All three places kept going. So far, the helper alone has left the hospital without power for 1 min, but kept the waterworks and the care home going."
 
-  for _ in 0..300 { _ = idle.tick() }
+  for _ in 0..300 { _ = idle.tick(:helper) }
   expect words.facilities_verdict(idle, fresh)
     == "The hospital was without power for 1 h 01 min, the waterworks for 31 min and the care home for 1 min. So far, the helper alone has kept all three going."
 }
