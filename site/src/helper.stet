@@ -49,7 +49,7 @@ pub fn best_to_close(grid: Grid, lines: [Size]) -> Suggestion? {
     invariant is_best_of(best, lines[..at], grid)
 
     outcome = forecast.of_closing(grid, line) else continue
-    if not outcome.is_safe() { continue }
+    if outcome.homes < (best?.homes else 0) or not outcome.is_safe() { continue }
     candidate = Suggestion(line, outcome)
     if best is not some(rival) or candidate.beats(rival, grid.last_opened) { best = candidate }
   }
