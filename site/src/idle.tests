@@ -1,8 +1,11 @@
+import shading { vec2 }
 import test_tabs { becomes_true, css, wait }
 import ./draw/fireworks
 import ./known_town
 import ./town { Town }
-import ./viewer { Touch, all_lit, at_first, brightness, color_of, draw_frame, open_town, touch }
+import ./viewer {
+  Touch, all_lit, at_first, brightness, color_of, draw_frame, open_town, point_at, touch,
+}
 
 with test_tabs
 
@@ -47,6 +50,17 @@ test "after a touch of any kind, the helper waits to be asked" {
   }
 
   expect ignored == []
+}
+
+test "only moving the mouse isn't a touch" {
+  set_time_limit(8m)
+  tab = open_town()
+  for step in 0..13 {
+    point_at(tab, vec2(F32(step) * 40, 0))
+    wait(1s)
+  }
+
+  expect tab.is_checked("Let the helper work")
 }
 
 test "the helper doesn't go on to another town while the help is open" {

@@ -107,6 +107,24 @@ test "a refusal's notice replaces no warning, and both wait while the help is op
   expect tab.count(css(".toast")) == 0
 }
 
+test "a gust that takes the helper's switch has a notice, but the helper's new choice has none" {
+  set_time_limit(8m)
+  tab = open_town(address: "/?town=5")
+  tab.press("escape")
+  expect tab.has_text(css(".hint"), "Hatters Row")
+  expect becomes_true(40s, () => not tab.has_text(css(".hint"), "Hatters Row"))
+  expect tab.has_text(css(".hint"), "Vine Street")
+
+  var seen = Set<Text>()
+  for _ in 0..8 {
+    wait(1s)
+    for text in showing(tab) { _ = seen.add(text) }
+  }
+
+  expect seen.count(text => text.starts_with("A gust")) == 1
+  expect seen.all(text => text.starts_with("A gust") or text.contains("fuel"))
+}
+
 // ## Taking turns
 
 test "a mouse that's left where it dismissed a notice holds back no warning" {
