@@ -2,7 +2,11 @@
 import test_tabs { css, wait }
 import ./known_town { drovers_way, fennel_court, line_named }
 import ./town { Town }
-import ./viewer { Touch, after_one_move, at_first, open_town, point_at, touch }
+import ./viewer {
+  Touch, after_one_move, at_first, click_here, helpers_ring, homes_lit, middle, open_town, point_at,
+  point_at_pixel, touch,
+}
+import ./world { World }
 
 with test_tabs
 
@@ -42,4 +46,35 @@ test "looking around doesn't change the helper's mind, and setting it to work do
   expect tab.texts(css(".hint")) == [fennel_court]
   wait(1600ms)
   expect tab.texts(css(".count")) == ["1,752 of 5,602 homes lit"]
+}
+
+test "the first moves in README.md go as it says, for a quick player and a slow one" {
+  set_time_limit(8m)
+  pause = each(400ms, 5s)
+  (tab, twin) = (open_town(window: (1280, 720)), World(known_town.seed))
+  wait(pause)
+  expect tab.texts(css(".count")) == at_first
+  expect tab.texts(css(".hint"))
+    == ["The switch into Weavers Court would safely relight 196 homes."]
+
+  point_at_pixel(tab, middle(helpers_ring(tab, twin)))
+  expect tab.texts(css(".switch-card b")) == ["Close to light 196 homes"]
+  click_here(tab)
+  wait(pause)
+  expect homes_lit(tab) == "1,092" and tab.has_text(css(".hint"), "Oak Hollow")
+
+  tab.click("Close it")
+  wait(pause)
+  expect homes_lit(tab) == "1,235"
+
+  tab.press("2")
+  expect tab.texts(css(".hint"))
+    == ["Aiming for the waterworks. Cut the line from Nightingale to School Lane. It’s down."]
+  for _ in 0..2 {
+    wait(pause)
+    tab.press("d")
+  }
+
+  expect homes_lit(tab) == "1,311"
+  expect tab.has_text(css(".facility[data-kind=waterworks]"), "On the grid")
 }
